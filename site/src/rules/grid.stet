@@ -69,3 +69,19 @@ pub proof fn lanes_run_straight(side: Side, lane: Int, step: Int) {
   claim column_of(side.place(lane, step)) == column_of(side.place(lane, step - 1)) + side.across
   claim row_of(side.place(lane, step)) == row_of(side.place(lane, step - 1)) + side.down
 }
+
+// The squares that share an edge with this one.
+pub fn neighbors(place: Place) -> List<Place> {
+  claim every other in 0..square_count { result.has(other) == share_an_edge(place, other) }
+
+  var found = List<Place>()
+  if row_of(place) > 0 { found.push(place - columns) }
+  if row_of(place) < rows - 1 { found.push(place + columns) }
+  if column_of(place) > 0 { found.push(place - 1) }
+  if column_of(place) < columns - 1 { found.push(place + 1) }
+  found
+}
+
+pub spec fn share_an_edge(a: Place, b: Place) -> Bool {
+  (column_of(a) - column_of(b)).abs() + (row_of(a) - row_of(b)).abs() == 1
+}

@@ -1,0 +1,62 @@
+// One attempt at a reef: the swells sent so far, and whether the terns have their island.
+import ./island { is_island, largest_island }
+import ./reef { Reef }
+import ./swell { Swell }
+
+pub type Outcome = building | nesting | coral_buried
+
+pub type Game {
+  pub readonly reef: Reef,
+  // How many squares the island needs.
+  pub readonly goal: Int,
+  pub readonly swells: List<Swell>,
+}
+
+pub fn Game.new(take reef: Reef, goal: Int) -> Game { Game { reef, goal, swells: [] } }
+
+pub fn Game.outcome(self) -> Outcome {
+  claim (result == :coral_buried)
+    == any square in @reef.squares { square.has_coral and square.rubble > 0 }
+  claim if result == :nesting {
+    is_island(@reef, largest_island(@reef)) and largest_island(@reef).size >= @goal
+  }
+
+  claim if result == :building { largest_island(@reef).size < @goal }
+
+  if @reef.buried_coral() > 0 { return :coral_buried }
+  if largest_island(@reef).size >= @goal { :nesting } else { :building }
+}
+
+// Returns false if the game is over. So buried coral can't be dug out again by a later swell.
+pub fn Game.send(edit self, swell: Swell) -> ignorable Bool {
+  claim result == (old @outcome() == :building)
+  claim if result {
+    @swells == old @swells + [swell] and @goal == old @goal
+  } else {
+    identical(self, old self)
+  }
+
+  if @outcome() != :building { return false }
+  @reef.receive(swell)
+  @swells.push(swell)
+  true
+}
+
+pub fn Game.after(self, swell: Swell) -> Game {
+  var next = self
+  next.send(swell)
+  next
+}
+
+pub type Stars = Int where 1 <= it <= 3
+
+// How many swells over par still earn two stars.
+pub const leeway = 2
+
+pub fn stars_for(swells: Size, par: Size) -> Stars {
+  if swells <= par { 3 } else if swells <= par + leeway { 2 } else { 1 }
+}
+
+pub proof fn fewer_swells_never_score_worse(fewer: Size, more: Size, par: Size) {
+  claim if fewer <= more { stars_for(fewer, par) >= stars_for(more, par) }
+}

@@ -1,6 +1,8 @@
+import ./game { Game }
 import ./grid { Place, square_count }
 import ./notation { read_reef }
 import ./reef { Reef, Square }
+import ./swell { Swell }
 
 // A reef in deep water, of which only the top rows are given.
 pub fn reef_with(top_rows: Str) -> Reef {
@@ -19,4 +21,10 @@ pub fn reef_of(patches: [Patch]) -> Reef {
   }
 
   Reef(squares)
+}
+
+pub fn played(start: Game, route: [Swell]) -> Game {
+  var game = start
+  for swell in route { expect game.send(swell) }
+  game
 }

@@ -1,0 +1,35 @@
+// Positions in the picture. The unit is one square, and the map's northwest corner is the origin.
+import ../rules/grid { Place, column_of, columns, row_of, rows }
+
+// The open sea that shows on each side of the map.
+pub const margin = 1.25
+pub const picture_width: F64 = F64(columns) + 2.0 * margin
+pub const picture_height: F64 = F64(rows) + 2.0 * margin
+
+pub data Point { x: F64 = 0.0, y: F64 = 0.0 }
+
+pub fn Point.plus(self, x: F64, y: F64) -> Point { Point { x: @x + x, y: @y + y } }
+
+// The point that lies this far away in a direction, which is in radians clockwise from east.
+pub fn Point.moved(self, angle: F64, distance: F64) -> Point {
+  @plus(angle.cos() * distance, angle.sin() * distance)
+}
+
+pub fn Point.toward(self, other: Point, share: F64) -> Point {
+  @plus((other.x - @x) * share, (other.y - @y) * share)
+}
+
+pub fn center_of(place: Place) -> Point {
+  Point { x: F64(column_of(place)) + 0.5, y: F64(row_of(place)) + 0.5 }
+}
+
+// Rises smoothly from 0 to 1 as `share` does, and is flat on either side.
+pub fn ease(share: F64) -> F64 {
+  t = share.clamp(0.0, 1.0)
+  t * t * (3.0 - 2.0 * t)
+}
+
+// A number from 0 to 1 that looks random, but is the same in every frame.
+pub fn scatter(seed: Int, index: Int) -> F64 {
+  ((F64(seed) * 12.9898 + F64(index) * 78.233 + 1.0).sin() * 43758.5453).floor_mod(1.0)
+}

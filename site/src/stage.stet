@@ -1,0 +1,33 @@
+// The map, on two canvases. The seabed is slow to draw and seldom changes, so it has its own.
+import browser
+import ./picture/map { Scene, draw_map, map_pen }
+import ./picture/seabed { draw_seabed }
+import ./play
+
+pub view Stage() {
+  <div class="stage">
+    <canvas id="seabed" width="1380" height="1140" aria-hidden="true"></canvas>
+    <canvas
+      id="map"
+      width="1380"
+      height="1140"
+      role="img"
+      aria-label="Map of the reef"
+      on.mount={await animate(element)}
+    ></canvas>
+  </div>
+}
+
+fn animate(canvas: HTMLCanvasElement) {
+  pen = map_pen(canvas) else return
+  seabed_pen = map_pen(document.element("canvas#seabed")) else return
+  var drawn_depths = List<F64>()
+  loop {
+    now = await Window.next_frame()
+    scene = Scene { reef: play.game.reef, clock: now / 1000.0 }
+    depths = scene.depths()
+    if depths != drawn_depths { draw_seabed(seabed_pen, depths) }
+    drawn_depths = depths
+    draw_map(pen, scene)
+  }
+}

@@ -4,14 +4,40 @@
 
 :root {
   --paper: #f7f0e1;
+  --paper-light: #fffaf0;
+  --rule: #ddd0b4;
   --ink: #12344a;
+  --faded-ink: #526875;
+  --deep: #0b3a63;
+  --gold: #ffd166;
   --font-heading: "Iowan Old Style", "Palatino Linotype", Palatino, Georgia, serif;
 }
 
-body { background: var(--paper); color: var(--ink) }
+.page {
+  min-height: 100dvh;
+  padding: 0 1.25rem 1.25rem;
+  background: var(--paper);
+  color: var(--ink);
+}
 
-.game { padding: 1rem }
-.stage { position: relative; width: 760px }
-.stage canvas { display: block; width: 100%; border-radius: 18px }
-#seabed { background: #0b3a63 }
-#map { position: absolute; inset: 0 }
+/* The map is as large as the window's height allows, and the panel stands beside it. */
+.masthead, .game {
+  max-width: calc(max(100dvh - 5.25rem, 28rem) * 11.5 / 9.5 + 23rem);
+  margin-inline: auto;
+}
+
+.masthead { display: flex; align-items: center; gap: 0.25rem; min-height: 4rem }
+.masthead h1 { margin-right: auto; font-size: 1.6rem }
+
+.game {
+  display: grid;
+  grid-template: "stage briefing" auto "stage forecast" auto "stage section" auto "stage tools" 1fr / 1fr 21.5rem;
+  align-items: start;
+  gap: 0.9rem 1.5rem;
+}
+
+@media (max-width: 56rem) {
+  .page { padding: 0 0.6rem 1rem }
+  .masthead h1 { font-size: 1.15rem }
+  .game { grid-template: "briefing" "stage" "tools" "forecast" "section" / minmax(0, 1fr); gap: 0.7rem }
+}

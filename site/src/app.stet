@@ -1,9 +1,15 @@
 // A puzzle in which breaking waves heap a reef's rubble into an island.
+import ./panel { Briefing, Forecast, Tools }
 import ./stage { Stage }
 
 view Page() {
-  <main class="game light">
+  <div class="page light">
     <header class="masthead"><h1>"Breakers Build an Island"</h1></header>
-    <Stage/>
-  </main>
+    <main class="game">
+      <Briefing/>
+      <Stage/>
+      <Forecast/>
+      <Tools/>
+    </main>
+  </div>
 }

@@ -3,6 +3,7 @@ import browser
 import ./picture/map { Scene, draw_map, map_pen }
 import ./picture/seabed { draw_seabed }
 import ./play
+import ./swell_buttons { SwellButtons }
 
 pub view Stage() {
   <div class="stage">
@@ -15,6 +16,7 @@ pub view Stage() {
       aria-label="Map of the reef"
       on.mount={await animate(element)}
     ></canvas>
+    <SwellButtons/>
   </div>
 }
 
@@ -24,7 +26,7 @@ fn animate(canvas: HTMLCanvasElement) {
   var drawn_depths = List<F64>()
   loop {
     now = await Window.next_frame()
-    scene = Scene { reef: play.game.reef, clock: now / 1000.0 }
+    scene = Scene { reef: play.game.reef, prospect: play.prospect, clock: now / 1000.0 }
     depths = scene.depths()
     if depths != drawn_depths { draw_seabed(seabed_pen, depths) }
     drawn_depths = depths

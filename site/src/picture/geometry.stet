@@ -1,5 +1,5 @@
 // Positions in the picture. The unit is one square, and the map's northwest corner is the origin.
-import ../rules/grid { Place, column_of, columns, row_of, rows }
+import ../rules/grid { Place, Side, column_of, columns, row_of, rows }
 
 // The open sea that shows on each side of the map.
 pub const margin = 1.25
@@ -22,6 +22,19 @@ pub fn Point.toward(self, other: Point, share: F64) -> Point {
 pub fn center_of(place: Place) -> Point {
   Point { x: F64(column_of(place)) + 0.5, y: F64(row_of(place)) + 0.5 }
 }
+
+// A point in a swell's own terms: how far it is across the lanes, and how far along them.
+pub fn lane_point(side: Side, across: F64, along: F64) -> Point {
+  match side {
+    :north => Point { x: across, y: along }
+    :east => Point { x: F64(columns) - along, y: across }
+    :south => Point { x: across, y: F64(rows) - along }
+    :west => Point { x: along, y: across }
+  }
+}
+
+// The direction in which a swell from this side travels.
+pub fn heading_of(side: Side) -> F64 { F64(side.down).atan2(F64(side.across)) }
 
 // Rises smoothly from 0 to 1 as `share` does, and is flat on either side.
 pub fn ease(share: F64) -> F64 {

@@ -1,6 +1,7 @@
 // The sea and the land, as bands of color that get paler as the water gets shallower.
 import browser
 import ../rules/grid { columns, rows }
+import ../words { column_name }
 import ./brush { Pen, add_line, disc, label, stroke }
 import ./contour { outlines }
 import ./geometry { Point, margin, picture_height, picture_width, scatter }
@@ -91,7 +92,7 @@ fn draw_grid(pen: Pen) {
 
   color = "rgb(190 220 240 / 0.75)"
   for column in 0..columns {
-    label(pen, "{Char(u8(65 + column))}", Point { x: F64(column) + 0.5, y: -0.17 }, 0.2, color)
+    label(pen, column_name(column), Point { x: F64(column) + 0.5, y: -0.17 }, 0.2, color)
   }
 
   for row in 0..rows {

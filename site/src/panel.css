@@ -1,0 +1,31 @@
+.briefing { grid-area: briefing; display: grid; gap: 0.35rem }
+.briefing h2 { font-family: var(--font-heading); font-size: 1.75rem; line-height: 1.1 }
+.briefing p { color: var(--faded-ink) }
+
+.tally {
+  display: grid;
+  grid-template-columns: repeat(3, 1fr);
+  gap: 0.5rem;
+  margin: 0.4rem 0 0;
+  padding-block: 0.55rem;
+  border-block: 1px solid var(--rule);
+}
+
+.tally > div { display: block }
+.tally dt { color: var(--faded-ink); font-size: 0.7rem; font-weight: 700; letter-spacing: 0.08em; text-transform: uppercase }
+.tally dd { margin: 0; font: 700 1.6rem/1.2 var(--font-heading); white-space: nowrap }
+.tally small { color: var(--faded-ink); font: 0.78rem var(--font-sans) }
+
+.forecast { grid-area: forecast; display: grid; grid-template-rows: auto 1fr; gap: 0.15rem; min-height: 6.8rem }
+.forecast h3 { font-family: var(--font-heading); font-size: 1.15rem }
+.forecast strong { color: #b3203f }
+.forecast small { color: var(--faded-ink) }
+.for-touch { display: none }
+
+@media (hover: none) {
+  .for-mouse { display: none }
+  .for-touch { display: block }
+}
+
+.tools { grid-area: tools; display: flex; gap: 0.4rem }
+.tools button { flex: auto; padding-inline: 0.4rem }

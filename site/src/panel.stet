@@ -1,0 +1,56 @@
+// The panel beside the map: the goal, the score so far, the forecast, and the ways to go back.
+import icons { Icon }
+import ./play
+import ./words { describe_danger, describe_prospect, swell_title }
+
+pub view Briefing() {
+  <section class="briefing">
+    <h2>{play.chart.name}</h2>
+    <p>{play.chart.note}</p>
+    <Tally/>
+  </section>
+}
+
+view Tally() {
+  live reef = play.game.reef
+
+  <dl class="tally">
+    <div>
+      <dt>"Island"</dt><dd>"{play.island.size} " <small>"of {play.game.goal} squares"</small></dd>
+    </div>
+    <div>
+      <dt>"Swells"</dt><dd>"{play.game.swells.size} " <small>"par {play.chart.par()}"</small></dd>
+    </div>
+    <div>
+      <dt>"Swept off"</dt><dd>"{@reef.swept_off} " <small>"of {@reef.supply} rubble"</small></dd>
+    </div>
+  </dl>
+}
+
+pub view Forecast() {
+  <section class="forecast" aria-label="Forecast" aria-live="polite">
+    if play.prospect is some(prospect) {
+      <h3>{swell_title(prospect.swell)}</h3>
+      <p>
+        "{describe_prospect(prospect, play.island.size)} "
+        if not prospect.buried.is_empty() { <strong>{describe_danger(prospect)}</strong> }
+      </p>
+    }
+    <small class="for-mouse">"Point at a swell to see its forecast. Click to send it."</small>
+    <small class="for-touch">"Tap a swell to see its forecast. Tap it again to send it."</small>
+  </section>
+}
+
+pub view Tools() {
+  <div class="tools">
+    <button disabled={not play.history.can_undo()} on.click={play.take_back()}>
+      <Icon name={icons.undo_2}/>"Undo"
+    </button>
+    <button disabled={not play.history.can_redo()} on.click={play.redo()}>
+      <Icon name={icons.redo_2}/>"Redo"
+    </button>
+    <button disabled={not play.history.can_undo()} on.click={play.start_over()}>
+      <Icon name={icons.rotate_ccw}/>"Restart"
+    </button>
+  </div>
+}

@@ -1,0 +1,94 @@
+// Shows on the map what the aimed swell would do.
+import browser
+import math { tau }
+import ../rules/grid { Place, Side }
+import ../rules/prospect { Prospect }
+import ../rules/reef { Breaker }
+import ../rules/swell { Swell }
+import ./brush { Pen, add_line, disc, label, placed, stroke }
+import ./geometry { Point, center_of, heading_of, lane_point }
+
+const gold = "#ffc94d"
+const red = "#ff3d5e"
+const outline = "rgb(8 40 66 / 0.75)"
+
+// Ripples run up each lane as far as its break, which is marked by a white crest.
+pub fn draw_lanes(pen: Pen, prospect: Prospect, clock: F64) {
+  side = prospect.swell.side
+  for lane, found in prospect.breakers {
+    middle = F64(lane) + 0.5
+    if found is some(breaker) {
+      step = side.step_of(breaker.place)
+      draw_ripples(pen, side, middle, step, 0.5, clock)
+      draw_crest(pen, lane_point(side, middle, F64(step)), side, breaker.units > 0)
+    } else {
+      draw_ripples(pen, side, middle, side.lane_length, 0.2, clock)
+    }
+  }
+}
+
+fn draw_ripples(pen: Pen, side: Side, middle: F64, length: Int, opacity: F64, clock: F64) {
+  for step in 0..length {
+    along = F64(step) + (clock * 0.6).floor_mod(1.0)
+    fade = min(min(along, F64(length) - along) * 3.0, 1.0)
+    placed(pen, lane_point(side, middle, along), heading_of(side), 1.0, () => {
+      pen.begin_path()
+      pen.arc(-0.3, 0, 0.3, -0.55, 0.55)
+      stroke(pen, 0.035, "rgb(255 255 255 / {opacity * fade})")
+    })
+  }
+}
+
+fn draw_crest(pen: Pen, at: Point, side: Side, has_rubble: Bool) {
+  placed(pen, at, heading_of(side), 1.0, () => {
+    pen.begin_path()
+    for offset in [-0.27, 0.0, 0.27] { pen.arc(-0.06, offset, 0.15, -1.1, 1.1) }
+    if has_rubble { stroke(pen, 0.12, "rgb(8 40 66 / 0.3)") }
+    stroke(pen, if has_rubble { 0.07 } else { 0.05 }, "#fff")
+  })
+}
+
+// An arrow goes from each heap that would move to where it would land.
+pub fn draw_throws(pen: Pen, prospect: Prospect) {
+  for found in prospect.breakers {
+    breaker = found else continue
+    if breaker.units == 0 { continue }
+    var color = gold
+    if breaker.landing is some(place) {
+      if prospect.buried.has(place) { color = red }
+      draw_target(pen, place, color, prospect.dried.has(place))
+    }
+
+    draw_arrow(pen, prospect.swell, breaker, color)
+  }
+}
+
+// A square that would come out of the water is tinted like sand.
+fn draw_target(pen: Pen, place: Place, color: Str, would_dry: Bool) {
+  center = center_of(place)
+  if would_dry { disc(pen, center, 0.42, "rgb(255 232 170 / 0.6)") }
+  pen.begin_path()
+  pen.arc(center.x, center.y, 0.42, 0, tau)
+  stroke(pen, 0.075, "rgb(8 40 66 / 0.35)")
+  stroke(pen, 0.045, color)
+}
+
+fn draw_arrow(pen: Pen, swell: Swell, breaker: Breaker, color: Str) {
+  // An arrow that leaves the map stops just past its edge.
+  to_edge = F64(swell.side.lane_length - swell.side.step_of(breaker.place)) - 0.2
+  length = if breaker.landing is none { to_edge } else { F64(swell.size.reach) - 0.08 }
+  start = center_of(breaker.place)
+  placed(pen, start, heading_of(swell.side), 1.0, () => {
+    tip = Point { x: length }
+    pen.begin_path()
+    add_line(pen, Point { x: 0.42 }, tip)
+    for wing in [-0.11, 0.11] { add_line(pen, tip.plus(-0.13, wing), tip) }
+    stroke(pen, 0.1, outline)
+    stroke(pen, 0.055, color)
+  })
+
+  badge = start.moved(heading_of(swell.side), 0.44)
+  disc(pen, badge, 0.15, outline)
+  disc(pen, badge, 0.128, color)
+  label(pen, "{breaker.units}", badge, 0.19, "#12344a")
+}

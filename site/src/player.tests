@@ -1,0 +1,10 @@
+// Steps that the page's tests share.
+import test_tabs { BrowserTab, css, wait }
+
+// Clicks a swell's button, and lets the wave play out.
+pub fn send(tab: BrowserTab, size: Str, side: Str) {
+  tab.click("{size} swell from the {side}")
+  wait(3s)
+}
+
+pub fn tally(tab: BrowserTab) -> List<Text> { tab.texts(css(".tally dd")) }

@@ -1,0 +1,34 @@
+// What the page says about the game.
+import ./rules/grid { Place, column_of, row_of }
+import ./rules/prospect { Prospect }
+import ./rules/swell { Strength, Swell }
+
+pub table size_title(size: Strength) -> Str {
+  :small  => "Small"
+  :medium => "Medium"
+  :large  => "Large"
+}
+
+pub fn swell_title(swell: Swell) -> Text {
+  "{size_title(swell.size)} swell from the {swell.side.name}"
+}
+
+pub fn column_name(column: Int) -> Text { "{Char(u8('A' + column))}" }
+
+pub fn square_name(place: Place) -> Text { "{column_name(column_of(place))}{row_of(place) + 1}" }
+
+pub fn units(count: Int) -> Text { count.with_noun("unit", "units") }
+
+pub fn describe_prospect(prospect: Prospect, island_size: Int) -> Text {
+  if prospect.moved == 0 { return "It would move no rubble." }
+  var text = "It would move {units(prospect.moved)} of rubble"
+  if prospect.swept_off > 0 { text.add(", {prospect.swept_off} off the map") }
+  if prospect.island_size == island_size { return text + "." }
+  if prospect.island_size == 0 { return text + ", and leave no dry land." }
+  verb = if prospect.island_size > island_size { "grow" } else { "shrink" }
+  "{text}, and {verb} the island to {prospect.island_size.with_noun("square", "squares")}."
+}
+
+pub fn describe_danger(prospect: Prospect) -> Text {
+  "It would bury the coral at {prospect.buried.map(square_name).join(" and ")}!"
+}

@@ -20,6 +20,8 @@
   color: var(--ink);
 }
 
+:where(.page) :is(h1, h2, h3, p) { margin: 0 }
+
 /* The map is as large as the window's height allows, and the panel stands beside it. */
 .masthead, .game {
   max-width: calc(max(100dvh - 5.25rem, 28rem) * 11.5 / 9.5 + 23rem);

@@ -1,4 +1,4 @@
-import test_tabs { open_tab }
+import test_tabs { open_tab, wait }
 import ./player { send, tally }
 
 with test_tabs
@@ -35,4 +35,38 @@ test "Restart goes back to the start, and Redo replays the swells until a new on
   expect tally(tab)[1] == "1 par 1" and tab.is_enabled("Redo")
   send(tab, "Small", "south")
   expect tab.is_disabled("Redo")
+}
+
+test "the tally waits for the wave to pass" {
+  tab = open_tab("/")
+  tab.click("Medium swell from the west")
+  wait(500ms)
+  expect tab.is_visible("Here it comes…") and tally(tab)[0] == "0 of 3 squares"
+  wait(2s)
+  expect not tab.is_visible("Here it comes…") and tally(tab)[0] == "3 of 3 squares"
+}
+
+test "a double click sends one swell, but a later click needn't wait for the wave" {
+  tab = open_tab("/")
+  tab.double_click("Small swell from the west")
+  wait(600ms)
+  send(tab, "Small", "west")
+  expect tally(tab)[..2] == ["3 of 3 squares", "2 par 1"]
+}
+
+test "Undo calls back a swell that's still rolling" {
+  tab = open_tab("/")
+  tab.click("Medium swell from the west")
+  wait(800ms)
+  tab.click("Undo")
+  expect not tab.is_visible("Here it comes…")
+  wait(3s)
+  expect tally(tab)[..2] == ["0 of 3 squares", "0 par 1"]
+}
+
+test "with reduced motion, a swell takes effect at once" {
+  tab = open_tab("/")
+  tab.set_reduced_motion(true)
+  tab.click("Medium swell from the west")
+  expect tally(tab)[0] == "3 of 3 squares"
 }

@@ -12,14 +12,14 @@ pub view Briefing() {
 }
 
 view Tally() {
-  live reef = play.game.reef
+  live reef = play.shown.reef
 
   <dl class="tally">
     <div>
-      <dt>"Island"</dt><dd>"{play.island.size} " <small>"of {play.game.goal} squares"</small></dd>
+      <dt>"Island"</dt><dd>"{play.island.size} " <small>"of {play.shown.goal} squares"</small></dd>
     </div>
     <div>
-      <dt>"Swells"</dt><dd>"{play.game.swells.size} " <small>"par {play.chart.par()}"</small></dd>
+      <dt>"Swells"</dt><dd>"{play.shown.swells.size} " <small>"par {play.chart.par()}"</small></dd>
     </div>
     <div>
       <dt>"Swept off"</dt><dd>"{@reef.swept_off} " <small>"of {@reef.supply} rubble"</small></dd>
@@ -35,6 +35,9 @@ pub view Forecast() {
         "{describe_prospect(prospect, play.island.size)} "
         if not prospect.buried.is_empty() { <strong>{describe_danger(prospect)}</strong> }
       </p>
+    } else if play.rolling is some(rolling) {
+      <h3>{swell_title(rolling.roll.swell)}</h3>
+      <p>"Here it comes…"</p>
     }
     <small class="for-mouse">"Point at a swell to see its forecast. Click to send it."</small>
     <small class="for-touch">"Tap a swell to see its forecast. Tap it again to send it."</small>

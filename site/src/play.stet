@@ -1,5 +1,6 @@
 // The state of play.
 import extra/undo
+import ./roll { Roll }
 import ./rules/charts { charts }
 import ./rules/game { Game }
 import ./rules/island { largest_island }
@@ -13,21 +14,68 @@ pub var history = undo.History<Game>.new()
 // The swell whose forecast is on the map.
 pub var aim = Swell { side: :west, size: :small }
 
-pub live outcome = @game.outcome()
-pub live island = largest_island(@game.reef)
-pub live prospect: Prospect? = if @outcome == :building { prospect_of(@game, @aim) } else { none }
+// A swell that's still crossing the map. `game` already has its result, and `before` is what the
+// page goes on showing until the wave has passed.
+pub data Rolling { before: Game, roll: Roll, began: MonotonicTime }
+
+pub var rolling: Rolling? = none
+
+pub live shown = @rolling?.before else @game
+pub live outcome = @shown.outcome()
+pub live island = largest_island(@shown.reef)
+
+pub live prospect: Prospect? = if @rolling is none and @outcome == :building {
+  prospect_of(@game, @aim)
+} else {
+  none
+}
 
 pub fn aim_at(swell: Swell) { @aim = swell }
 
+// A swell that's sent while another is rolling cuts that one short.
 pub fn send(swell: Swell) {
-  @aim = swell
+  if ignore_double_click.running { return }
   before = copy @game
-  if @game.send(swell) { @history.record(before) }
+  if not @game.send(swell) { return }
+  @history.record(before)
+  @aim = swell
+  ignore_double_click()
+  if not prefers_stillness() { show_roll(before, swell) }
 }
 
-pub fn take_back() { @history.undo(edit @game) }
+action ignore_double_click() {
+  restart if running
 
-pub fn redo() { @history.redo(edit @game) }
+  await sleep(400ms)
+}
+
+pub fn prefers_stillness() -> Bool { Window.matches_media("(prefers-reduced-motion: reduce)") }
+
+action show_roll(before: Game, swell: Swell) {
+  restart if running
+
+  roll = Roll(before.reef, swell)
+  length = Duration.from_ms((roll.length() * 1000.0).to_int_clamped(0, 10_000))
+  @rolling = Rolling { before, roll, began: Clock.monotonic() }
+  await sleep(length)
+  @rolling = none
+}
+
+fn stop_roll() {
+  show_roll.stop()
+  ignore_double_click.stop()
+  @rolling = none
+}
+
+pub fn take_back() {
+  stop_roll()
+  @history.undo(edit @game)
+}
+
+pub fn redo() {
+  stop_roll()
+  @history.redo(edit @game)
+}
 
 // Starting over undoes every swell, so Redo can bring them back.
 pub fn start_over() {

@@ -26,10 +26,20 @@ fn animate(canvas: HTMLCanvasElement) {
   var drawn_depths = List<F64>()
   loop {
     now = await Window.next_frame()
-    scene = Scene { reef: play.game.reef, prospect: play.prospect, clock: now / 1000.0 }
+    scene = scene_at(if play.prefers_stillness() { 0.0 } else { now / 1000.0 })
     depths = scene.depths()
     if depths != drawn_depths { draw_seabed(seabed_pen, depths) }
     drawn_depths = depths
     draw_map(pen, scene)
   }
+}
+
+fn scene_at(clock: F64) -> Scene {
+  var scene = Scene { reef: play.shown.reef, prospect: play.prospect, clock }
+  if play.rolling is some(rolling) {
+    scene.roll = rolling.roll
+    scene.roll_time = F64((Clock.monotonic() - rolling.began).ms()) / 1000.0
+  }
+
+  scene
 }

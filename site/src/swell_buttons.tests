@@ -47,6 +47,7 @@ test "the forecast counts the rubble that would leave the map" {
 fn open_phone() -> BrowserTab {
   tab = open_blank_tab()
   tab.add_touch_screen()
+  tab.set_frame_rate(4)
   tab.visit("/")
   tab
 }

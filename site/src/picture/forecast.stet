@@ -6,39 +6,32 @@ import ../rules/prospect { Prospect }
 import ../rules/reef { Breaker }
 import ../rules/swell { Swell }
 import ./brush { Pen, add_line, disc, label, placed, stroke }
-import ./geometry { Point, center_of, heading_of, lane_point }
+import ./geometry { Point, center_of, heading_of, lane_point, margin }
+import ./waves { Wave, draw_wave }
 
 const gold = "#ffc94d"
 const red = "#ff3d5e"
 const outline = "rgb(8 40 66 / 0.75)"
 
-// Ripples run up each lane as far as its break, which is marked by a white crest.
+// Faint waves run up each lane as far as its break, so the sheltered water behind looks calm.
 pub fn draw_lanes(pen: Pen, prospect: Prospect, clock: F64) {
-  side = prospect.swell.side
+  Swell { side, size } = prospect.swell
+  spacing = 0.5 + 0.5 * F64(size.height)
+  var along = (clock * 0.55).floor_mod(spacing) - margin
+  while along < F64(side.lane_length) + margin + 1.0 {
+    wave = Wave { side, along, breadth: 0.15 * F64(size.height), opacity: 0.17 }
+    draw_wave(pen, wave, prospect.breakers, clock)
+    along += spacing
+  }
+
   for lane, found in prospect.breakers {
-    middle = F64(lane) + 0.5
-    if found is some(breaker) {
-      step = side.step_of(breaker.place)
-      draw_ripples(pen, side, middle, step, 0.5, clock)
-      draw_crest(pen, lane_point(side, middle, F64(step)), side, breaker.units > 0)
-    } else {
-      draw_ripples(pen, side, middle, side.lane_length, 0.2, clock)
-    }
+    breaker = found else continue
+    at = lane_point(side, F64(lane) + 0.5, F64(side.step_of(breaker.place)))
+    draw_crest(pen, at, side, breaker.units > 0)
   }
 }
 
-fn draw_ripples(pen: Pen, side: Side, middle: F64, length: Int, opacity: F64, clock: F64) {
-  for step in 0..length {
-    along = F64(step) + (clock * 0.6).floor_mod(1.0)
-    fade = min(min(along, F64(length) - along) * 3.0, 1.0)
-    placed(pen, lane_point(side, middle, along), heading_of(side), 1.0, () => {
-      pen.begin_path()
-      pen.arc(-0.3, 0, 0.3, -0.55, 0.55)
-      stroke(pen, 0.035, "rgb(255 255 255 / {opacity * fade})")
-    })
-  }
-}
-
+// A scalloped white line marks where a lane breaks.
 fn draw_crest(pen: Pen, at: Point, side: Side, has_rubble: Bool) {
   placed(pen, at, heading_of(side), 1.0, () => {
     pen.begin_path()

@@ -1,16 +1,30 @@
 // Draws all that lies on the seabed or moves above it, on a clear canvas in front of the seabed's.
 import browser
+import ../roll { Roll }
 import ../rules/prospect { Prospect }
 import ../rules/reef { Reef }
 import ./brush { Pen, fit }
 import ./forecast { draw_lanes, draw_throws }
 import ./geometry { Point, margin, picture_height, picture_width }
 import ./pieces { draw_coral, draw_heap, draw_sounding }
+import ./surf { draw_surf }
 
-// All that one frame shows. `clock` is in seconds, and drives whatever moves by itself.
-pub data Scene { reef: Reef, prospect: Prospect?, clock: F64 }
+// All that one frame shows. Times are in seconds, and `clock` drives whatever moves by itself.
+pub data Scene {
+  reef: Reef,
+  prospect: Prospect?,
+  clock: F64,
+  roll: Roll? = none,
+  roll_time: F64 = 0.0,
+}
 
-pub fn Scene.depths(self) -> List<F64> { @reef.squares.map(square => F64(square.depth())) }
+pub fn Scene.depths(self) -> List<F64> {
+  @roll?.depths_at(@roll_time) else @reef.squares.map(square => F64(square.depth()))
+}
+
+fn Scene.heaps(self) -> List<Int> {
+  @roll?.heaps_at(@roll_time) else @reef.squares.map(square => Int(square.rubble))
+}
 
 pub fn map_pen(canvas: HTMLCanvasElement) -> Pen? {
   pen = try canvas.get_context("2d")
@@ -21,14 +35,13 @@ pub fn map_pen(canvas: HTMLCanvasElement) -> Pen? {
 pub fn draw_map(pen: Pen, scene: Scene) {
   pen.clear_rect(-margin, -margin, picture_width, picture_height)
   if scene.prospect is some(prospect) { draw_lanes(pen, prospect, scene.clock) }
+  heaps = scene.heaps()
   for place, square in scene.reef.squares {
-    if square.has_coral {
-      draw_coral(pen, place, square.has_buried_coral(), scene.clock)
-    }
-
-    draw_heap(pen, place, square.rubble)
-    draw_sounding(pen, place, square.depth())
+    if square.has_coral { draw_coral(pen, place, heaps[place] > 0, scene.clock) }
+    draw_heap(pen, place, heaps[place])
   }
 
   if scene.prospect is some(prospect) { draw_throws(pen, prospect) }
+  for place, square in scene.reef.squares { draw_sounding(pen, place, square.floor - heaps[place]) }
+  if scene.roll is some(roll) { draw_surf(pen, roll, scene.roll_time) }
 }

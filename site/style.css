@@ -9,6 +9,7 @@
   --ink: #12344a;
   --faded-ink: #526875;
   --deep: #0b3a63;
+  --warning-ink: #b3203f;
   --gold: #ffd166;
   --font-heading: "Iowan Old Style", "Palatino Linotype", Palatino, Georgia, serif;
 }
@@ -33,7 +34,7 @@
 
 .game {
   display: grid;
-  grid-template: "stage briefing" auto "stage forecast" auto "stage section" auto "stage tools" 1fr / 1fr 21.5rem;
+  grid-template: "stage briefing" auto "stage tools" auto "stage forecast" auto "stage section" 1fr / 1fr 21.5rem;
   align-items: start;
   gap: 0.9rem 1.5rem;
 }
@@ -41,5 +42,5 @@
 @media (max-width: 56rem) {
   .page { padding: 0 0.6rem 1rem }
   .masthead h1 { font-size: 1.15rem }
-  .game { grid-template: "briefing" "stage" "tools" "forecast" "section" / minmax(0, 1fr); gap: 0.7rem }
+  .game { grid-template: "briefing" "stage" "forecast" "tools" "section" / minmax(0, 1fr); gap: 0.7rem }
 }

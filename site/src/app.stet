@@ -1,5 +1,7 @@
 // A puzzle in which breaking waves heap a reef's rubble into an island.
+import ./ending { Ending }
 import ./panel { Briefing, Forecast, Tools }
+import ./play
 import ./stage { Stage }
 
 view Page() {
@@ -8,7 +10,8 @@ view Page() {
     <main class="game">
       <Briefing/>
       <Stage/>
-      <Forecast/>
+      if play.outcome == :building { <Forecast/> }
+      <Ending/>
       <Tools/>
     </main>
   </div>

@@ -18,7 +18,7 @@
 
 .forecast { grid-area: forecast; display: grid; grid-template-rows: auto 1fr; gap: 0.15rem; min-height: 6.8rem }
 .forecast h3 { font-family: var(--font-heading); font-size: 1.15rem }
-.forecast strong { color: #b3203f }
+.forecast strong { color: var(--warning-ink) }
 .forecast small { color: var(--faded-ink) }
 .for-touch { display: none }
 

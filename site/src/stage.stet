@@ -2,6 +2,7 @@
 import browser
 import ./picture/map { Scene, draw_map, map_pen }
 import ./picture/seabed { draw_seabed }
+import ./picture/terns { Colony }
 import ./play
 import ./swell_buttons { SwellButtons }
 
@@ -23,10 +24,18 @@ pub view Stage() {
 fn animate(canvas: HTMLCanvasElement) {
   pen = map_pen(canvas) else return
   seabed_pen = map_pen(document.element("canvas#seabed")) else return
-  var drawn_depths = List<F64>()
+  var drawn_depths = List<F64>(), nesting_since = 0.0
   loop {
-    now = await Window.next_frame()
-    scene = scene_at(if play.prefers_stillness() { 0.0 } else { now / 1000.0 })
+    now = (await Window.next_frame()) / 1000.0
+    if play.outcome != :nesting { nesting_since = now }
+
+    // With reduced motion, the sea stands still and the terns land at once.
+    scene = if play.prefers_stillness() {
+      scene_at(0.0, 60.0)
+    } else {
+      scene_at(now, now - nesting_since)
+    }
+
     depths = scene.depths()
     if depths != drawn_depths { draw_seabed(seabed_pen, depths) }
     drawn_depths = depths
@@ -34,8 +43,10 @@ fn animate(canvas: HTMLCanvasElement) {
   }
 }
 
-fn scene_at(clock: F64) -> Scene {
-  var scene = Scene { reef: play.shown.reef, prospect: play.prospect, clock }
+fn scene_at(clock: F64, nesting_time: F64) -> Scene {
+  var colony = Colony { terns: play.shown.goal, time: nesting_time }
+  if play.outcome == :nesting { colony.nests = play.island }
+  var scene = Scene { reef: play.shown.reef, prospect: play.prospect, colony, clock }
   if play.rolling is some(rolling) {
     scene.roll = rolling.roll
     scene.roll_time = F64((Clock.monotonic() - rolling.began).ms()) / 1000.0

@@ -32,3 +32,9 @@ pub fn describe_prospect(prospect: Prospect, island_size: Int) -> Text {
 pub fn describe_danger(prospect: Prospect) -> Text {
   "It would bury the coral at {prospect.buried.map(square_name).join(" and ")}!"
 }
+
+pub fn describe_score(swells: Int, par: Int) -> Text {
+  built = "Built in {swells.with_noun("swell", "swells")}"
+  if swells > par { return "{built}. It can be done in {par}." }
+  if swells == par { "{built}, which is par." } else { "{built}, which beats par!" }
+}

@@ -7,12 +7,15 @@ import ./brush { Pen, fit }
 import ./forecast { draw_lanes, draw_throws }
 import ./geometry { Point, margin, picture_height, picture_width }
 import ./pieces { draw_coral, draw_heap, draw_sounding }
+import ./sea_life { draw_fish, draw_glints }
 import ./surf { draw_surf }
+import ./terns { Colony, draw_nests, draw_terns }
 
 // All that one frame shows. Times are in seconds, and `clock` drives whatever moves by itself.
 pub data Scene {
   reef: Reef,
   prospect: Prospect?,
+  colony: Colony,
   clock: F64,
   roll: Roll? = none,
   roll_time: F64 = 0.0,
@@ -37,11 +40,21 @@ pub fn draw_map(pen: Pen, scene: Scene) {
   if scene.prospect is some(prospect) { draw_lanes(pen, prospect, scene.clock) }
   heaps = scene.heaps()
   for place, square in scene.reef.squares {
+    if 1 <= square.floor - heaps[place] <= 3 { draw_glints(pen, place, scene.clock) }
+    if square.has_coral and heaps[place] == 0 { draw_fish(pen, place, scene.clock) }
     if square.has_coral { draw_coral(pen, place, heaps[place] > 0, scene.clock) }
     draw_heap(pen, place, heaps[place])
   }
 
   if scene.prospect is some(prospect) { draw_throws(pen, prospect) }
-  for place, square in scene.reef.squares { draw_sounding(pen, place, square.floor - heaps[place]) }
+  if scene.colony.nests.is_empty() {
+    for place, square in scene.reef.squares {
+      draw_sounding(pen, place, square.floor - heaps[place])
+    }
+  } else {
+    draw_nests(pen, scene.colony)
+  }
+
   if scene.roll is some(roll) { draw_surf(pen, roll, scene.roll_time) }
+  draw_terns(pen, scene.colony, scene.clock)
 }

@@ -1,0 +1,44 @@
+// The card that comes up when the terns have nested, or coral has been buried.
+import icons { Icon }
+import ./play
+import ./rules/game { Stars, stars_for }
+import ./words { describe_score }
+
+pub view Ending() {
+  match play.outcome {
+    :building => {}
+    :nesting => <Nesting/>
+    :coral_buried => <CoralBuried/>
+  }
+}
+
+view Nesting() {
+  live swells = play.shown.swells.size
+  live par = play.chart.par()
+
+  <section class="ending" role="status">
+    <div>
+      <h3>"The terns are nesting " <StarRating stars={stars_for(@swells, @par)}/></h3>
+      <p>{describe_score(@swells, @par)}</p>
+    </div>
+    <button on.click={play.start_over()}>"Play again"</button>
+  </section>
+}
+
+view CoralBuried() {
+  <section class="ending lost" role="status">
+    <div>
+      <h3>"The coral is buried"</h3>
+      <p>"Rubble landed on living coral. Try another way."</p>
+    </div>
+    <button class="primary" autofocus on.click={play.take_back()}>"Take it back"</button>
+  </section>
+}
+
+pub view StarRating(stars: Stars) {
+  <span class="stars" role="img" aria-label="{stars} of 3 stars">
+    for star in 1..=3 {
+      <span class.earned={star <= stars}><Icon name={icons.star}/></span>
+    }
+  </span>
+}

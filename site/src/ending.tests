@@ -1,0 +1,33 @@
+import test_tabs { css, open_tab, role }
+import ./player { send, tally }
+
+with test_tabs
+
+test "an island built in par earns three stars, and ends the game" {
+  tab = open_tab("/")
+  send(tab, "Medium", "west")
+  expect tab.texts(css(".ending p")) == ["Built in 1 swell, which is par."]
+  expect tab.is_visible(role(:img, "3 of 3 stars")) and tab.count(css(".ending .earned")) == 3
+  expect tab.is_disabled("Small swell from the north")
+  tab.click("Play again")
+  expect tab.count(css(".ending")) == 0 and tally(tab)[..2] == ["0 of 3 squares", "0 par 1"]
+}
+
+test "a swell that moves nothing still counts against the score" {
+  tab = open_tab("/")
+  for _ in 0..3 { send(tab, "Small", "east") }
+  send(tab, "Medium", "west")
+  expect tab.texts(css(".ending p")) == ["Built in 4 swells. It can be done in 1."]
+  expect tab.is_visible(role(:img, "1 of 3 stars")) and tab.count(css(".ending .earned")) == 1
+}
+
+test "burying coral stops the game until the swell is taken back" {
+  tab = open_tab("/")
+  send(tab, "Small", "west")
+  send(tab, "Large", "north")
+  expect tab.is_visible("The coral is buried") and tab.is_disabled("Small swell from the west")
+  tab.click("Take it back")
+  expect not tab.is_visible("The coral is buried")
+  send(tab, "Small", "west")
+  expect tab.texts(css(".ending p")) == ["Built in 2 swells. It can be done in 1."]
+}

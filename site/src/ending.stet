@@ -1,5 +1,6 @@
 // The card that comes up when the terns have nested, or coral has been buried.
 import icons { Icon }
+import router
 import ./play
 import ./rules/game { Stars, stars_for }
 import ./words { describe_score }
@@ -22,6 +23,9 @@ view Nesting() {
       <p>{describe_score(@swells, @par)}</p>
     </div>
     <button on.click={play.start_over()}>"Play again"</button>
+    <button class="primary" autofocus on.click={router.push("?reef={play.number + 1}")}>
+      "Next reef"
+    </button>
   </section>
 }
 

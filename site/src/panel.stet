@@ -5,7 +5,7 @@ import ./words { describe_danger, describe_prospect, swell_title }
 
 pub view Briefing() {
   <section class="briefing">
-    <h2>{play.chart.name}</h2>
+    <h2><small>"Reef {play.number} "</small>{play.chart.name}</h2>
     <p>{play.chart.note}</p>
     <Tally/>
   </section>

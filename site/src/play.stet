@@ -1,5 +1,7 @@
 // The state of play.
+import router
 import extra/undo
+import ./progress
 import ./roll { Roll }
 import ./rules/charts { charts }
 import ./rules/game { Game }
@@ -7,12 +9,15 @@ import ./rules/island { largest_island }
 import ./rules/prospect { Prospect, prospect_of }
 import ./rules/swell { Swell }
 
+pub var number = 1
 pub var chart = charts[0]
 pub var game = charts[0].new_game()
 pub var history = undo.History<Game>.new()
 
+const first_aim = Swell { side: :west, size: :small }
+
 // The swell whose forecast is on the map.
-pub var aim = Swell { side: :west, size: :small }
+pub var aim = first_aim
 
 // A swell that's still crossing the map. `game` already has its result, and `before` is what the
 // page goes on showing until the wave has passed.
@@ -30,6 +35,28 @@ pub live prospect: Prospect? = if @rolling is none and @outcome == :building {
   none
 }
 
+live number_in_address = router.query("reef")?.to_int()
+
+// The address names the reef, so that it can be shared, and so that Back works.
+task follow_address {
+  restart on @number_in_address
+
+  if @number_in_address is some(wanted) and 1 <= wanted <= charts.size {
+    open(wanted)
+  } else {
+    router.replace("?reef={min(progress.logbook.first_unfinished(), charts.size)}")
+  }
+}
+
+fn open(wanted: Int) {
+  stop_roll()
+  @number = wanted
+  @chart = charts[wanted - 1]
+  @game = @chart.new_game()
+  @history.clear()
+  @aim = first_aim
+}
+
 pub fn aim_at(swell: Swell) { @aim = swell }
 
 // A swell that's sent while another is rolling cuts that one short.
@@ -39,6 +66,7 @@ pub fn send(swell: Swell) {
   if not @game.send(swell) { return }
   @history.record(before)
   @aim = swell
+  if @game.outcome() == :nesting { progress.record(@number, @game.swells.size) }
   ignore_double_click()
   if not prefers_stillness() { show_roll(before, swell) }
 }

@@ -1,7 +1,7 @@
 // The map, on two canvases. The seabed is slow to draw and seldom changes, so it has its own.
 import browser
 import ./picture/map { Scene, draw_map, map_pen }
-import ./picture/seabed { draw_seabed }
+import ./picture/seabed { draw_grid, draw_seabed }
 import ./picture/terns { Colony }
 import ./play
 import ./swell_buttons { SwellButtons }
@@ -37,8 +37,12 @@ fn animate(canvas: HTMLCanvasElement) {
     }
 
     depths = scene.depths()
-    if depths != drawn_depths { draw_seabed(seabed_pen, depths) }
-    drawn_depths = depths
+    if depths != drawn_depths {
+      draw_seabed(seabed_pen, depths)
+      draw_grid(seabed_pen)
+      drawn_depths = depths
+    }
+
     draw_map(pen, scene)
   }
 }

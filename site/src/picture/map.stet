@@ -8,6 +8,7 @@ import ./forecast { draw_lanes, draw_throws }
 import ./geometry { Point, margin, picture_height, picture_width }
 import ./pieces { draw_coral, draw_heap, draw_sounding }
 import ./sea_life { draw_fish, draw_glints }
+import ./seabed { draw_seabed }
 import ./surf { draw_surf }
 import ./terns { Colony, draw_nests, draw_terns }
 
@@ -57,4 +58,13 @@ pub fn draw_map(pen: Pen, scene: Scene) {
 
   if scene.roll is some(roll) { draw_surf(pen, roll, scene.roll_time) }
   draw_terns(pen, scene.colony, scene.clock)
+}
+
+pub fn draw_thumbnail(canvas: HTMLCanvasElement, reef: Reef) {
+  pen = map_pen(canvas) else return
+  draw_seabed(pen, reef.squares.map(square => F64(square.depth())))
+  for place, square in reef.squares {
+    if square.has_coral { draw_coral(pen, place, false, 0.0) }
+    draw_heap(pen, place, square.rubble)
+  }
 }

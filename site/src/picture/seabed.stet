@@ -28,7 +28,6 @@ pub fn draw_seabed(pen: Pen, depths: [F64]) {
   pen.fill_rect(-margin, -margin, picture_width, picture_height)
   for band in Band.all { draw_band(pen, depths, band) }
   draw_grain(pen)
-  draw_grid(pen)
 }
 
 fn draw_band(pen: Pen, depths: [F64], band: Band) {
@@ -48,7 +47,7 @@ fn draw_band(pen: Pen, depths: [F64], band: Band) {
 }
 
 // Makes the outlines the pen's path, roughened so that they look grown and not ruled.
-pub fn trace(pen: Pen, loops: [List<Point>], seed: Int) {
+fn trace(pen: Pen, loops: [List<Point>], seed: Int) {
   pen.begin_path()
   for points in loops {
     rough = points.map(point => roughen(point, F64(seed)))
@@ -78,7 +77,7 @@ fn draw_grain(pen: Pen) {
   }
 }
 
-fn draw_grid(pen: Pen) {
+pub fn draw_grid(pen: Pen) {
   pen.begin_path()
   for column in 0..=columns {
     add_line(pen, Point { x: F64(column) }, Point { x: F64(column), y: F64(rows) })

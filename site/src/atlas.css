@@ -1,0 +1,16 @@
+.atlas {
+  display: grid;
+  grid-template-columns: repeat(auto-fill, minmax(min(9.5rem, 40%), 1fr));
+  gap: 0.9rem;
+  padding: 0;
+  list-style: none;
+}
+
+.atlas li { margin: 0 }
+.atlas a { display: grid; color: inherit; text-decoration: none }
+.atlas strong { margin-top: 0.3rem }
+.atlas small { display: flex; align-items: center; justify-content: space-between; color: var(--faded-ink) }
+
+canvas { width: 100%; aspect-ratio: 11.5 / 8; object-fit: cover; border-radius: 10px; transition: scale 0.15s }
+a:hover canvas { scale: 1.03 }
+[aria-current] canvas { box-shadow: 0 0 0 3px #f0a91c }

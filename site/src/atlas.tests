@@ -1,0 +1,71 @@
+import test_tabs { BrowserTab, css, open_blank_tab, open_tab, wait }
+import ./player { send, tally }
+
+with test_tabs
+
+fn heading(tab: BrowserTab) -> Text { tab.texts(css(".briefing h2"))[0] }
+
+fn results(tab: BrowserTab) -> List<Text> {
+  tab.click("Reefs")
+  texts = tab.texts(css(".atlas small"))
+  tab.click("Close")
+  texts
+}
+
+test "a reef that's chosen starts afresh, even in the middle of a swell, and Back leaves it" {
+  tab = open_tab("/")
+  tab.click("Small swell from the west")
+  tab.click("Reefs")
+  tab.click(css(".atlas strong", text: "5. Ring Reef"))
+  expect heading(tab) == "Reef 5 Ring Reef" and tab.count(css("dialog")) == 0
+  wait(3s)
+  expect tally(tab) == ["0 of 4 squares", "0 par 3", "0 of 12 rubble"] and tab.is_disabled("Undo")
+  tab.back()
+  expect heading(tab) == "Reef 1 First Light"
+}
+
+test "choosing the reef that's open keeps the game" {
+  tab = open_tab("/")
+  send(tab, "Small", "west")
+  tab.click("Reefs")
+  tab.click(css(".atlas strong", text: "1. First Light"))
+  expect tally(tab)[1] == "1 par 1" and tab.count(css("dialog")) == 0
+}
+
+test "the best result is kept, and a later visit opens the first unfinished reef" {
+  tab = open_tab("/")
+  for _ in 0..2 { send(tab, "Small", "west") }
+  expect results(tab)[..2] == ["Best 2, par 1", "Par 2"]
+  tab.click("Play again")
+  send(tab, "Medium", "west")
+  tab.click("Play again")
+  for _ in 0..2 { send(tab, "Small", "west") }
+  tab.visit("/")
+  expect heading(tab) == "Reef 2 Two Winds" and results(tab)[0] == "Best 1, par 1"
+}
+
+test "a game that buried coral isn't recorded" {
+  tab = open_tab("/")
+  send(tab, "Small", "west")
+  send(tab, "Large", "north")
+  expect results(tab)[0] == "Par 1"
+}
+
+test "two tabs that play at once keep each other's results" {
+  (first, second) = (open_tab("/?reef=1"), open_tab("/?reef=2"))
+  send(second, "Small", "south")
+  first.click("Medium swell from the west")
+  send(second, "Medium", "west")
+  expect results(first)[..3] == ["Best 1, par 1", "Best 2, par 2", "Par 2"]
+  second.click("Next reef")
+  expect heading(second) == "Reef 3 Coral Garden"
+}
+
+test "an address or a logbook that makes no sense leads to the first reef" {
+  tab = open_blank_tab()
+  tab.store(:local, "breakers-logbook", `{"fewest_swells":{"1":-4}}`)
+  for reef in ["0", "-3", "tern", "99999999999999999999", "9223372036854775807"] {
+    tab.visit("/?reef={reef}")
+    expect heading(tab) == "Reef 1 First Light"
+  }
+}

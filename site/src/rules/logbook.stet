@@ -1,0 +1,29 @@
+// The player's best result on each reef. This is what the browser saves.
+import json { Json }
+
+// `fewest_swells` is keyed by the reef's number.
+pub data Logbook { fewest_swells: Map<Int, Size> = Map() }
+pub Logbook is Json
+
+pub fn Logbook.record(edit self, reef: Int, swells: Size) {
+  claim @fewest_swells.get(reef) == min(swells, old @fewest_swells.get(reef) else swells)
+
+  // No earlier result is lost or made worse.
+  claim every number, best in old @fewest_swells {
+    @fewest_swells.get(number) is some(now) and now <= best
+  }
+
+  @fewest_swells[reef] = min(swells, @fewest_swells.get(reef) else swells)
+}
+
+pub fn Logbook.first_unfinished(self) -> Int {
+  var number = 1
+  while @fewest_swells.has(number) { number += 1 }
+  number
+}
+
+test "the first unfinished reef is the first gap in the logbook" {
+  var logbook = Logbook {}
+  for reef in [2, 1, 4] { logbook.record(reef, 5) }
+  expect logbook.first_unfinished() == 3
+}

@@ -21,6 +21,7 @@
 .forecast h3 { font-family: var(--font-heading); font-size: 1.15rem }
 .forecast strong { color: var(--warning-ink) }
 .forecast small { color: var(--faded-ink) }
+.advice { padding: 0.3rem 0.6rem; border-radius: 8px; background: #ffe7a8 }
 .for-touch { display: none }
 
 @media (hover: none) {
@@ -29,4 +30,5 @@
 }
 
 .tools { grid-area: tools; display: flex; gap: 0.4rem }
-.tools button { flex: auto; padding-inline: 0.4rem }
+.tools button { flex: auto; gap: 0.3rem; padding-inline: 0.3rem; background: var(--paper-light); box-shadow: inset 0 0 0 1px var(--rule) }
+.tools button:hover:enabled { background: #fff }

@@ -1,7 +1,8 @@
 // The panel beside the map: the goal, the score so far, the forecast, and the ways to go back.
 import icons { Icon }
 import ./play
-import ./words { describe_danger, describe_prospect, swell_title }
+import ./swell_buttons { show_hint }
+import ./words { describe_advice, describe_danger, describe_prospect, swell_title }
 
 pub view Briefing() {
   <section class="briefing">
@@ -39,8 +40,12 @@ pub view Forecast() {
       <h3>{swell_title(rolling.roll.swell)}</h3>
       <p>"Here it comes…"</p>
     }
-    <small class="for-mouse">"Point at a swell to see its forecast. Click to send it."</small>
-    <small class="for-touch">"Tap a swell to see its forecast. Tap it again to send it."</small>
+    if play.advice is some(advice) {
+      <p class="advice">{describe_advice(advice, play.game.swells.size)}</p>
+    } else {
+      <small class="for-mouse">"Point at a swell to see its forecast. Click to send it."</small>
+      <small class="for-touch">"Tap a swell to see its forecast. Tap it again to send it."</small>
+    }
   </section>
 }
 
@@ -54,6 +59,9 @@ pub view Tools() {
     </button>
     <button disabled={not play.history.can_undo()} on.click={play.start_over()}>
       <Icon name={icons.rotate_ccw}/>"Restart"
+    </button>
+    <button disabled={play.prospect is none} on.click={show_hint()}>
+      <Icon name={icons.lightbulb}/>"Hint"
     </button>
   </div>
 }

@@ -6,6 +6,7 @@ import ./roll { Roll }
 import ./rules/charts { charts }
 import ./rules/game { Game }
 import ./rules/island { largest_island }
+import ./rules/pilot { Advice, advise }
 import ./rules/prospect { Prospect, prospect_of }
 import ./rules/swell { Swell }
 
@@ -25,12 +26,22 @@ pub data Rolling { before: Game, roll: Roll, began: MonotonicTime }
 
 pub var rolling: Rolling? = none
 
+// The hint that's showing, and the route of the last one that had a route.
+pub var advice: Advice? = none
+var advised_route = List<Swell>()
+
 pub live shown = @rolling?.before else @game
 pub live outcome = @shown.outcome()
 pub live island = largest_island(@shown.reef)
 
 pub live prospect: Prospect? = if @rolling is none and @outcome == :building {
   prospect_of(@game, @aim)
+} else {
+  none
+}
+
+pub live hinted_swell: Swell? = if @advice is some(:follow(route)) {
+  route.get(@game.swells.size)
 } else {
   none
 }
@@ -49,12 +60,13 @@ task follow_address {
 }
 
 fn open(wanted: Int) {
-  stop_roll()
+  leave_position()
   @number = wanted
   @chart = charts[wanted - 1]
   @game = @chart.new_game()
   @history.clear()
   @aim = first_aim
+  @advised_route = []
 }
 
 pub fn aim_at(swell: Swell) { @aim = swell }
@@ -66,6 +78,7 @@ pub fn send(swell: Swell) {
   if not @game.send(swell) { return }
   @history.record(before)
   @aim = swell
+  @advice = none
   if @game.outcome() == :nesting { progress.record(@number, @game.swells.size) }
   ignore_double_click()
   if not prefers_stillness() { show_roll(before, swell) }
@@ -89,23 +102,31 @@ action show_roll(before: Game, swell: Swell) {
   @rolling = none
 }
 
-fn stop_roll() {
+// Drops whatever belonged to the position that the player is leaving.
+fn leave_position() {
   show_roll.stop()
   ignore_double_click.stop()
   @rolling = none
+  @advice = none
 }
 
 pub fn take_back() {
-  stop_roll()
+  leave_position()
   @history.undo(edit @game)
 }
 
 pub fn redo() {
-  stop_roll()
+  leave_position()
   @history.redo(edit @game)
 }
 
 // Starting over undoes every swell, so Redo can bring them back.
 pub fn start_over() {
   while @history.can_undo() { take_back() }
+}
+
+pub fn ask_for_hint() {
+  if @prospect is none { return }
+  @advice = advise(@game, @chart.route, @advised_route)
+  if @advice is some(:follow(route)) { @advised_route = route }
 }

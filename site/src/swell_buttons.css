@@ -27,6 +27,7 @@ button {
 
 :is(.from-west, .from-east) button { flex-direction: column; width: 7cqw; height: 11cqw; font-size: 1.4cqw }
 button.aimed:enabled { border-color: var(--gold); background: var(--gold); color: var(--deep) }
+button.hinted { box-shadow: 0 0 0 3px #fff, 0 0 18px 6px var(--gold) }
 button:focus-visible { outline: 2px solid #fff; outline-offset: 2px }
 button:disabled { opacity: 0.25 }
 

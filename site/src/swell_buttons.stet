@@ -20,6 +20,11 @@ pub fn aim_and_focus(swell: Swell) {
   Window.focus(id_of(swell))
 }
 
+pub fn show_hint() {
+  play.ask_for_hint()
+  if play.hinted_swell is some(swell) { aim_and_focus(swell) }
+}
+
 view SwellButton(swell: Swell) {
   // A finger can't hover, so its first tap on a swell only shows the forecast.
   var is_first_tap = false
@@ -28,6 +33,7 @@ view SwellButton(swell: Swell) {
     id={id_of(swell)}
     class="plain"
     class.aimed={play.aim == swell}
+    class.hinted={play.hinted_swell == swell}
     aria-label={swell_title(swell)}
     disabled={play.outcome != :building}
     on.pointerenter={if not event.touch { aim_and_focus(swell) }}

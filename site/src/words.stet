@@ -1,5 +1,6 @@
 // What the page says about the game.
 import ./rules/grid { Place, column_of, row_of }
+import ./rules/pilot { Advice }
 import ./rules/prospect { Prospect }
 import ./rules/swell { Strength, Swell }
 
@@ -37,4 +38,17 @@ pub fn describe_score(swells: Int, par: Int) -> Text {
   built = "Built in {swells.with_noun("swell", "swells")}"
   if swells > par { return "{built}. It can be done in {par}." }
   if swells == par { "{built}, which is par." } else { "{built}, which beats par!" }
+}
+
+pub fn describe_advice(advice: Advice, sent: Int) -> Text {
+  match advice {
+    :go_back(swells) =>
+      "No way on is in sight. Undo {swells.with_noun("swell", "swells")}, and ask again."
+    :follow(route) => {
+      Swell { side, size } = route[sent]
+      left = route.size - sent - 1
+      ending = if left == 0 { "That finishes the island." } else { "Then {left} more will do it." }
+      "Try a {size.name} swell from the {side.name}. {ending}"
+    }
+  }
 }

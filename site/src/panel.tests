@@ -1,0 +1,39 @@
+import test_tabs { css, open_tab, wait }
+import ./player { send, tally }
+
+with test_tabs
+
+test "a hint names a swell and aims it, without sending it" {
+  tab = open_tab("/?reef=2")
+  tab.click("Hint")
+  expect tab.texts(css(".advice")) == ["Try a small swell from the south. Then 1 more will do it."]
+  expect tab.is_focused("Small swell from the south") and tally(tab)[1] == "0 par 2"
+  tab.press("enter")
+  expect tab.count(css(".advice")) == 0 and tab.is_disabled("Hint")
+  wait(3s)
+  tab.click("Hint")
+  expect tab.texts(css(".advice"))
+    == ["Try a medium swell from the west. That finishes the island."]
+  tab.click("Undo")
+  expect tab.count(css(".advice, .hinted")) == 0
+}
+
+test "a hint says how far to go back when too much rubble is gone" {
+  tab = open_tab("/")
+  send(tab, "Large", "north")
+  send(tab, "Large", "east")
+  tab.click("Hint")
+  expect tab.texts(css(".advice")) == ["No way on is in sight. Undo 2 swells, and ask again."]
+}
+
+test "the hints finish the last reef in par" {
+  tab = open_tab("/?reef=12")
+  tab.set_frame_rate(2)
+  for _ in 0..6 {
+    tab.click("Hint")
+    tab.click(css(".hinted"))
+    wait(3s)
+  }
+
+  expect tab.texts(css(".ending p")) == ["Built in 6 swells, which is par."]
+}

@@ -14,3 +14,6 @@
 canvas { width: 100%; aspect-ratio: 11.5 / 8; object-fit: cover; border-radius: 10px; transition: scale 0.15s }
 a:hover canvas { scale: 1.03 }
 [aria-current] canvas { box-shadow: 0 0 0 3px #f0a91c }
+
+footer { display: flex; flex-wrap: wrap; align-items: center; justify-content: space-between; gap: 0.5rem }
+footer p { color: var(--faded-ink) }

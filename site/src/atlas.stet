@@ -1,11 +1,14 @@
 // The dialog in which to choose a reef.
 import browser
+import icons { Icon }
+import router
 import ./ending { StarRating }
 import ./picture/map { draw_thumbnail }
 import ./play
 import ./progress
 import ./rules/charts { Chart, charts }
 import ./rules/game { stars_for }
+import ./rules/uncharted { last_reef }
 import ./sheet { Sheet }
 
 pub view Atlas(on.close) {
@@ -15,6 +18,17 @@ pub view Atlas(on.close) {
         <li><ChartLink number={index + 1} chart={chart} on.open={on.close()}/></li>
       }
     </ol>
+    <footer>
+      <p>"There are many more beyond these. To share one, send its address."</p>
+      <button
+        on.click={
+          router.push("?reef={charts.size + 1 + Random.below(last_reef - charts.size)}")
+          on.close()
+        }
+      >
+        <Icon name={icons.compass}/>"Find an uncharted reef"
+      </button>
+    </footer>
   </Sheet>
 }
 

@@ -64,8 +64,26 @@ test "two tabs that play at once keep each other's results" {
 test "an address or a logbook that makes no sense leads to the first reef" {
   tab = open_blank_tab()
   tab.store(:local, "breakers-logbook", `{"fewest_swells":{"1":-4}}`)
-  for reef in ["0", "-3", "tern", "99999999999999999999", "9223372036854775807"] {
+  for reef in ["0", "-3", "tern", "99999999999999999999", "1000000"] {
     tab.visit("/?reef={reef}")
     expect heading(tab) == "Reef 1 First Light"
   }
+}
+
+test "an uncharted reef can be shared by its address, and finished" {
+  tab = open_tab("/")
+  tab.set_frame_rate(2)
+  tab.click("Reefs")
+  tab.click("Find an uncharted reef")
+  expect heading(tab) != "Reef 1 First Light"
+  friend = open_tab(tab.address(), browser: "friend")
+  expect heading(friend) == heading(tab) and tally(friend) == tally(tab)
+  friend.close()
+  while tab.is_enabled("Hint") {
+    tab.click("Hint")
+    tab.click(css(".hinted"))
+    wait(3s)
+  }
+
+  expect tab.has_text(css(".ending p"), "which is par.")
 }

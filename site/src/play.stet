@@ -9,6 +9,7 @@ import ./rules/island { largest_island }
 import ./rules/pilot { Advice, advise }
 import ./rules/prospect { Prospect, prospect_of }
 import ./rules/swell { Swell }
+import ./rules/uncharted { ReefNumber, chart_for }
 
 pub var number = 1
 pub var chart = charts[0]
@@ -52,17 +53,17 @@ live number_in_address = router.query("reef")?.to_int()
 task follow_address {
   restart on @number_in_address
 
-  if @number_in_address is some(wanted) and 1 <= wanted <= charts.size {
+  if ReefNumber.of(@number_in_address else 0) is some(wanted) {
     open(wanted)
   } else {
-    router.replace("?reef={min(progress.logbook.first_unfinished(), charts.size)}")
+    router.replace("?reef={progress.logbook.first_unfinished()}")
   }
 }
 
-fn open(wanted: Int) {
+fn open(wanted: ReefNumber) {
   leave_position()
   @number = wanted
-  @chart = charts[wanted - 1]
+  @chart = chart_for(wanted)
   @game = @chart.new_game()
   @history.clear()
   @aim = first_aim

@@ -4,6 +4,7 @@ import ./atlas { Atlas }
 import ./ending { Ending }
 import ./panel { Briefing, Forecast, Tools }
 import ./play
+import ./side_view { SideView }
 import ./stage { Stage }
 
 view Page() {
@@ -19,7 +20,10 @@ view Page() {
     <main class="game">
       <Briefing/>
       <Stage/>
-      if play.outcome == :building { <Forecast/> }
+      if play.outcome == :building {
+        <Forecast/>
+        <SideView/>
+      }
       <Ending/>
       <Tools/>
     </main>

@@ -1,9 +1,11 @@
 // The map, on two canvases. The seabed is slow to draw and seldom changes, so it has its own.
 import browser
+import ./picture/geometry { Point, margin, picture_width, place_under }
 import ./picture/map { Scene, draw_map, map_pen }
 import ./picture/seabed { draw_grid, draw_seabed }
 import ./picture/terns { Colony }
 import ./play
+import ./side_view
 import ./swell_buttons { SwellButtons }
 
 pub view Stage() {
@@ -16,9 +18,18 @@ pub view Stage() {
       role="img"
       aria-label="Map of the reef"
       on.mount={await animate(element)}
+      on.pointerdown={inspect(event)}
+      on.pointermove={inspect(event)}
     ></canvas>
     <SwellButtons/>
   </div>
+}
+
+// The side view stays on the last square that was pointed at, so the pointer can go over to it.
+fn inspect(event: PointerEvent) {
+  scale = picture_width / event.width
+  point = Point { x: event.x * scale - margin, y: event.y * scale - margin }
+  if place_under(point) is some(place) { side_view.inspect(place) }
 }
 
 fn animate(canvas: HTMLCanvasElement) {
@@ -51,6 +62,7 @@ fn scene_at(clock: F64, nesting_time: F64) -> Scene {
   var colony = Colony { terns: play.shown.goal, time: nesting_time }
   if play.outcome == :nesting { colony.nests = play.island }
   var scene = Scene { reef: play.shown.reef, prospect: play.prospect, colony, clock }
+  if side_view.inspected is not none { scene.framed_lane = side_view.lane }
   if play.rolling is some(rolling) {
     scene.roll = rolling.roll
     scene.roll_time = F64((Clock.monotonic() - rolling.began).ms()) / 1000.0

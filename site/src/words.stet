@@ -1,7 +1,8 @@
 // What the page says about the game.
-import ./rules/grid { Place, column_of, row_of }
+import ./rules/grid { Place, Side, column_of, row_of }
 import ./rules/pilot { Advice }
 import ./rules/prospect { Prospect }
+import ./rules/reef { Reef }
 import ./rules/swell { Strength, Swell }
 
 pub table size_title(size: Strength) -> Str {
@@ -18,7 +19,11 @@ pub fn column_name(column: Int) -> Text { "{Char(u8('A' + column))}" }
 
 pub fn square_name(place: Place) -> Text { "{column_name(column_of(place))}{row_of(place) + 1}" }
 
-pub fn units(count: Int) -> Text { count.with_noun("unit", "units") }
+pub fn lane_name(side: Side, lane: Int) -> Text {
+  if side is :north | :south { "Column {column_name(lane)}" } else { "Row {lane + 1}" }
+}
+
+fn units(count: Int) -> Text { count.with_noun("unit", "units") }
 
 pub fn describe_prospect(prospect: Prospect, island_size: Int) -> Text {
   if prospect.moved == 0 { return "It would move no rubble." }
@@ -32,6 +37,18 @@ pub fn describe_prospect(prospect: Prospect, island_size: Int) -> Text {
 
 pub fn describe_danger(prospect: Prospect) -> Text {
   "It would bury the coral at {prospect.buried.map(square_name).join(" and ")}!"
+}
+
+pub fn describe_lane(reef: Reef, swell: Swell, lane: Int) -> Text {
+  height = swell.size.height
+  breaker = reef.breaker(swell, lane)
+    else return "Nothing here is less than {height} m deep, so the wave rolls right through."
+  square = reef.squares[breaker.place]
+  ground = if square.is_dry() { "dry land" } else { "{square.depth()} m deep" }
+  opening = "The {height} m wave breaks at {square_name(breaker.place)}, which is {ground}"
+  if breaker.units == 0 { return "{opening}. There's no rubble there to throw." }
+  landing = breaker.landing.map(place => "to {square_name(place)}") else "off the map"
+  "{opening}, and throws {units(breaker.units)} {landing}."
 }
 
 pub fn describe_score(swells: Int, par: Int) -> Text {

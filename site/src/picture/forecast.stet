@@ -85,3 +85,12 @@ fn draw_arrow(pen: Pen, swell: Swell, breaker: Breaker, color: Str) {
   disc(pen, badge, 0.128, color)
   label(pen, "{breaker.units}", badge, 0.19, "#12344a")
 }
+
+// Frames the lane that the side view is showing.
+pub fn draw_lane_frame(pen: Pen, side: Side, lane: Int) {
+  (near, far) =
+    (lane_point(side, F64(lane), 0.0), lane_point(side, F64(lane + 1), F64(side.lane_length)))
+  pen.begin_path()
+  pen.rect(near.x, near.y, far.x - near.x, far.y - near.y)
+  stroke(pen, 0.03, "rgb(255 255 255 / 0.7)")
+}

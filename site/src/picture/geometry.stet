@@ -1,5 +1,5 @@
 // Positions in the picture. The unit is one square, and the map's northwest corner is the origin.
-import ../rules/grid { Place, Side, column_of, columns, row_of, rows }
+import ../rules/grid { Place, Side, column_of, columns, place_at, row_of, rows }
 
 // The open sea that shows on each side of the map.
 pub const margin = 1.25
@@ -21,6 +21,11 @@ pub fn Point.toward(self, other: Point, share: F64) -> Point {
 
 pub fn center_of(place: Place) -> Point {
   Point { x: F64(column_of(place)) + 0.5, y: F64(row_of(place)) + 0.5 }
+}
+
+// The square that a point is in, or none if it's out at sea.
+pub fn place_under(point: Point) -> Place? {
+  place_at(try point.x.floor().to_int(0, columns - 1), try point.y.floor().to_int(0, rows - 1))
 }
 
 // A point in a swell's own terms: how far it is across the lanes, and how far along them.

@@ -4,7 +4,7 @@ import ../roll { Roll }
 import ../rules/prospect { Prospect }
 import ../rules/reef { Reef }
 import ./brush { Pen, fit }
-import ./forecast { draw_lanes, draw_throws }
+import ./forecast { draw_lane_frame, draw_lanes, draw_throws }
 import ./geometry { Point, margin, picture_height, picture_width }
 import ./pieces { draw_coral, draw_heap, draw_sounding }
 import ./sea_life { draw_fish, draw_glints }
@@ -18,6 +18,7 @@ pub data Scene {
   prospect: Prospect?,
   colony: Colony,
   clock: F64,
+  framed_lane: Int? = none,
   roll: Roll? = none,
   roll_time: F64 = 0.0,
 }
@@ -38,7 +39,11 @@ pub fn map_pen(canvas: HTMLCanvasElement) -> Pen? {
 
 pub fn draw_map(pen: Pen, scene: Scene) {
   pen.clear_rect(-margin, -margin, picture_width, picture_height)
-  if scene.prospect is some(prospect) { draw_lanes(pen, prospect, scene.clock) }
+  if scene.prospect is some(prospect) {
+    draw_lanes(pen, prospect, scene.clock)
+    if scene.framed_lane is some(lane) { draw_lane_frame(pen, prospect.swell.side, lane) }
+  }
+
   heaps = scene.heaps()
   for place, square in scene.reef.squares {
     if 1 <= square.floor - heaps[place] <= 3 { draw_glints(pen, place, scene.clock) }

@@ -53,15 +53,16 @@ pub fn draw_terns(pen: Pen, colony: Colony, clock: F64) {
       (at.y - earlier.y).atan2(at.x - earlier.x)
     }
 
+    size = 0.7 + 0.3 * landed
     height = 0.04 + 0.35 * (1.0 - landed)
     placed(
       pen,
       at.plus(0.5 * height, height),
       heading,
-      0.9,
+      size,
       () => draw_outline(pen, span, "rgb(5 30 55 / 0.2)"),
     )
-    placed(pen, at, heading, 0.95, () => draw_tern(pen, span))
+    placed(pen, at, heading, size, () => draw_tern(pen, span))
   }
 }
 
@@ -74,7 +75,7 @@ fn landing(colony: Colony, tern: Int, ago: F64) -> F64 {
 fn position(colony: Colony, tern: Int, clock: F64, ago: F64) -> Point {
   angle = (clock - ago) * (0.13 + 0.06 * scatter(tern, 1)) + F64(tern) * 2.4 + pi / 4.0
   wander = 0.35 * (angle * 3.0 + F64(tern)).sin()
-  aloft = Point { x: 4.5 + (4.5 + wander) * angle.cos(), y: 3.5 + (3.5 + wander) * angle.sin() }
+  aloft = Point { x: 4.5 + (4.9 + wander) * angle.cos(), y: 3.5 + (3.9 + wander) * angle.sin() }
   nest = colony.nests.get(tern) else return aloft
   aloft.toward(center_of(nest), landing(colony, tern, ago))
 }

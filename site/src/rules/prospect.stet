@@ -2,7 +2,7 @@
 import ./game { Game }
 import ./grid { Place, square_count }
 import ./island { largest_island }
-import ./reef { Breaker }
+import ./reef { Breaker, Reef }
 import ./swell { Swell }
 
 pub data Prospect {
@@ -32,5 +32,25 @@ pub fn prospect_of(game: Game, swell: Swell) -> Prospect {
     island_size: largest_island(after).size,
     dried: every_place.filter(at => after.squares[at].is_dry() and not before.squares[at].is_dry()),
     buried: every_place.filter(at => after.squares[at].has_buried_coral()),
+  }
+}
+
+// The lane that's most worth a look: one that buries coral, or else moves the most rubble. Among
+// equals, it's the one nearest the middle.
+pub fn busiest_lane(reef: Reef, swell: Swell) -> Int {
+  claim 0 <= result < swell.side.lane_count
+
+  lanes = List.filled_by(swell.side.lane_count, lane => lane)
+  lanes.max_by(
+    lane => (interest_of(reef, reef.breaker(swell, lane)), -(lane - lanes.size / 2).abs())
+  ) else 0
+}
+
+fn interest_of(reef: Reef, found: Breaker?) -> Int {
+  breaker = found else return -1
+  if breaker.units > 0 and breaker.landing is some(place) and reef.squares[place].has_coral {
+    10
+  } else {
+    breaker.units
   }
 }

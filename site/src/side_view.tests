@@ -1,0 +1,59 @@
+import test_tabs { BrowserTab, css, open_tab, wait }
+
+with test_tabs
+
+fn side_view(tab: BrowserTab) -> List<Text> { tab.texts(css(".side-view h3, .side-view p")) }
+
+test "the side view starts at the busiest lane, and steps through the others" {
+  tab = open_tab("/?reef=3")
+  tab.hover("Large swell from the west")
+  expect side_view(tab) == [
+    "Row 4, from the side",
+    "The 4 m wave breaks at C4, which is 1 m deep, and throws 2 units to F4.",
+  ]
+  tab.click("Previous lane")
+  expect side_view(tab) == [
+    "Row 3, from the side",
+    "The 4 m wave breaks at D3, which is 3 m deep. There's no rubble there to throw.",
+  ]
+  for _ in 0..3 { tab.click("Previous lane") }
+  expect side_view(tab) == [
+    "Row 7, from the side",
+    "Nothing here is less than 4 m deep, so the wave rolls right through.",
+  ]
+}
+
+test "a new aim brings up the lane that would bury coral" {
+  tab = open_tab("/?reef=3")
+  for _ in 0..2 { tab.click("Next lane") }
+  tab.hover("Medium swell from the west")
+  expect side_view(tab) == [
+    "Row 5, from the side",
+    "The 3 m wave breaks at C5, which is 2 m deep, and throws 2 units to E5.",
+  ]
+}
+
+test "the last column isn't taken for a row when the aim turns" {
+  tab = open_tab("/")
+  tab.hover("Small swell from the north")
+  for _ in 0..3 { tab.click("Previous lane") }
+  expect side_view(tab)[0] == "Column I, from the side"
+  tab.hover("Small swell from the east")
+  wait(100ms)
+  expect side_view(tab)[0] == "Row 4, from the side"
+}
+
+test "pointing at the map shows that lane, with its rubble stacked to the right depth" {
+  tab = open_tab("/?reef=3")
+  square = tab.bounding_box(css("#map")).width / 11.5
+  tab.point_at(css("#map"), 8.5 * square, 5.4 * square)
+  wait(100ms)
+  expect side_view(tab)[0] == "Row 5, from the side"
+
+  // C5 has a floor of 4 and two units, so the meters are water, water, rubble, rubble and rock.
+  unit = tab.bounding_box(css("#section")).width / 10.0
+  reds = [0.5, 1.5, 2.5, 3.5, 4.5].map(
+    depth => tab.color_at(css("#section"), 3.1 * unit, (1.5 + 0.44 * depth) * unit).r
+  )
+  expect reds == [58, 58, 253, 253, 39]
+}

@@ -34,13 +34,16 @@
 
 .game {
   display: grid;
-  grid-template: "stage briefing" auto "stage tools" auto "stage forecast" auto "stage section" 1fr / 1fr 21.5rem;
+  grid-template: "stage briefing" auto "stage tools" auto "stage forecast" auto "stage section" auto "stage key" 1fr / 1fr 21.5rem;
   align-items: start;
   gap: 0.9rem 1.5rem;
 }
 
 @media (max-width: 56rem) {
   .page { padding: 0 0.6rem 1rem }
+  .masthead { gap: 0; min-height: 3.25rem }
   .masthead h1 { font-size: 1.15rem }
-  .game { grid-template: "briefing" "stage" "forecast" "tools" "section" / minmax(0, 1fr); gap: 0.7rem }
+  .masthead button { padding-inline: 0.7rem }
+  .masthead span { display: none }
+  .game { grid-template: "briefing" "stage" "forecast" "tools" "section" "key" / minmax(0, 1fr); gap: 0.7rem }
 }

@@ -2,6 +2,8 @@
 import icons { Icon }
 import ./atlas { Atlas }
 import ./ending { Ending }
+import ./help { DepthKey, Help }
+import ./keys
 import ./panel { Briefing, Forecast, Tools }
 import ./play
 import ./side_view { SideView }
@@ -9,24 +11,30 @@ import ./stage { Stage }
 
 view Page() {
   var shows_atlas = false
+  var shows_help = false
 
-  <div class="page light">
+  <div class="page light" on.keydown={keys.press(event)}>
     <header class="masthead">
       <h1>"Breakers Build an Island"</h1>
-      <button class="ghost" on.click={@shows_atlas = true}>
+      <button class="ghost" aria-label="Reefs" on.click={@shows_atlas = true}>
         <Icon name={icons.map}/><span>"Reefs"</span>
+      </button>
+      <button class="ghost" aria-label="How to play" on.click={@shows_help = true}>
+        <Icon name={icons.circle_question_mark}/><span>"How to play"</span>
       </button>
     </header>
     <main class="game">
       <Briefing/>
       <Stage/>
+      <Tools/>
       if play.outcome == :building {
         <Forecast/>
         <SideView/>
       }
       <Ending/>
-      <Tools/>
+      <DepthKey/>
     </main>
     if @shows_atlas { <Atlas on.close={@shows_atlas = false}/> }
+    if @shows_help { <Help on.close={@shows_help = false}/> }
   </div>
 }

@@ -17,7 +17,7 @@
 .tally dd { margin: 0; font: 700 1.6rem/1.2 var(--font-heading); white-space: nowrap }
 .tally small { color: var(--faded-ink); font: 0.78rem var(--font-sans) }
 
-.forecast { grid-area: forecast; display: grid; grid-template-rows: auto 1fr; gap: 0.15rem; min-height: 6.8rem }
+.forecast { grid-area: forecast; display: grid; grid-template-rows: auto 1fr; gap: 0.15rem; min-height: 8rem }
 .forecast h3 { font-family: var(--font-heading); font-size: 1.15rem }
 .forecast strong { color: var(--warning-ink) }
 .forecast small { color: var(--faded-ink) }

@@ -1,8 +1,11 @@
 // The panel beside the map: the goal, the score so far, the forecast, and the ways to go back.
 import icons { Icon }
 import ./play
+import ./rules/swell { Swell }
 import ./swell_buttons { show_hint }
-import ./words { describe_advice, describe_danger, describe_prospect, swell_title }
+import ./words {
+  describe_advice, describe_danger, describe_prospect, describe_strength, swell_title,
+}
 
 pub view Briefing() {
   <section class="briefing">
@@ -31,13 +34,13 @@ view Tally() {
 pub view Forecast() {
   <section class="forecast" aria-label="Forecast" aria-live="polite">
     if play.prospect is some(prospect) {
-      <h3>{swell_title(prospect.swell)}</h3>
+      <SwellHeading swell={prospect.swell}/>
       <p>
         "{describe_prospect(prospect, play.island.size)} "
         if not prospect.buried.is_empty() { <strong>{describe_danger(prospect)}</strong> }
       </p>
     } else if play.rolling is some(rolling) {
-      <h3>{swell_title(rolling.roll.swell)}</h3>
+      <SwellHeading swell={rolling.roll.swell}/>
       <p>"Here it comes…"</p>
     }
     if play.advice is some(advice) {
@@ -47,6 +50,13 @@ pub view Forecast() {
       <small class="for-touch">"Tap a swell to see its forecast. Tap it again to send it."</small>
     }
   </section>
+}
+
+view SwellHeading(swell: Swell) {
+  <div>
+    <h3>{swell_title(swell)}</h3>
+    <small>{describe_strength(swell.size)}</small>
+  </div>
 }
 
 pub view Tools() {

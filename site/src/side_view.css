@@ -2,4 +2,4 @@
 header { display: flex; align-items: center }
 h3 { margin-right: auto; font-family: var(--font-heading); font-size: 1.15rem }
 canvas { width: 100%; max-width: 30rem; border-radius: 10px }
-p { min-height: 3lh }
+p { min-height: 2lh }

@@ -5,8 +5,10 @@ import ./picture/map { Scene, draw_map, map_pen }
 import ./picture/seabed { draw_grid, draw_seabed }
 import ./picture/terns { Colony }
 import ./play
+import ./rules/grid { rows }
 import ./side_view
 import ./swell_buttons { SwellButtons }
+import ./words { describe_row }
 
 pub view Stage() {
   <div class="stage">
@@ -21,6 +23,9 @@ pub view Stage() {
       on.pointerdown={inspect(event)}
       on.pointermove={inspect(event)}
     ></canvas>
+    <ol class="sr-only" aria-label="The map, row by row">
+      for row in 0..rows { <li>{describe_row(play.shown.reef, row)}</li> }
+    </ol>
     <SwellButtons/>
   </div>
 }

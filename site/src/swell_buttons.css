@@ -32,8 +32,8 @@ button:focus-visible { outline: 2px solid #fff; outline-offset: 2px }
 button:disabled { opacity: 0.25 }
 
 .crests {
-  width: 3.4cqw;
-  height: 3.4cqw;
+  width: var(--crest-size, 3.4cqw);
+  height: var(--crest-size, 3.4cqw);
   rotate: var(--turn, 0deg);
   fill: none;
   stroke: currentColor;
@@ -45,5 +45,5 @@ button:disabled { opacity: 0.25 }
   span { display: none }
   button { width: 17cqw; height: 7.4cqw }
   :is(.from-west, .from-east) button { width: 7.4cqw; height: 16cqw }
-  .crests { width: 5.6cqw; height: 5.6cqw }
+  .swells { --crest-size: 5.6cqw }
 }

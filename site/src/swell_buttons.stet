@@ -36,6 +36,7 @@ view SwellButton(swell: Swell) {
     class.hinted={play.hinted_swell == swell}
     aria-label={swell_title(swell)}
     disabled={play.outcome != :building}
+    autofocus={play.aim == swell and play.outcome == :building}
     on.pointerenter={if not event.touch { aim_and_focus(swell) }}
     on.focus={play.aim_at(swell)}
     on.pointerdown={@is_first_tap = event.touch and play.aim != swell}

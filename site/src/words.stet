@@ -1,5 +1,5 @@
 // What the page says about the game.
-import ./rules/grid { Place, Side, column_of, row_of }
+import ./rules/grid { Place, Side, column_of, columns, place_at, row_of }
 import ./rules/pilot { Advice }
 import ./rules/prospect { Prospect }
 import ./rules/reef { Reef }
@@ -24,6 +24,24 @@ pub fn lane_name(side: Side, lane: Int) -> Text {
 }
 
 fn units(count: Int) -> Text { count.with_noun("unit", "units") }
+
+pub fn describe_strength(size: Strength) -> Text {
+  most = if size.lift == 1 { "1 unit" } else { "up to {size.lift} units" }
+  "{size.height} m high. Each lane throws {most} by {size.reach.with_noun("square", "squares")}."
+}
+
+// One row of the map, for someone who can't see it.
+pub fn describe_row(reef: Reef, row: Int) -> Text {
+  List.filled_by(columns, column => describe_square(reef, place_at(column, row))).join("; ")
+}
+
+fn describe_square(reef: Reef, place: Place) -> Text {
+  square = reef.squares[place]
+  var text = "{square_name(place)} " + if square.is_dry() { "dry" } else { "{square.depth()} deep" }
+  if square.rubble > 0 { text.add(", {square.rubble} rubble") }
+  if square.has_coral { text.add(", coral") }
+  text
+}
 
 pub fn describe_prospect(prospect: Prospect, island_size: Int) -> Text {
   if prospect.moved == 0 { return "It would move no rubble." }

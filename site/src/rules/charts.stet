@@ -14,7 +14,7 @@ pub fn Chart.new_game(self) -> Game { Game(@reef, @goal) }
 pub const charts: List<Chart> = [
   Chart {
     name: "First Light",
-    note: "Three heaps of rubble lie just west of a shoal. Wash them onto it.",
+    note: "The terns need dry land, and the numbers are depths. Send swells to wash the rubble onto the shoal.",
     goal: 3,
     route: read_route("W2"),
     reef: read_reef("""

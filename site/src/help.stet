@@ -1,0 +1,67 @@
+// How to play, and the key to the map's colors.
+import widgets/shortcuts
+import ./keys
+import ./picture/seabed { band_at, deep_water }
+import ./rules/game { leeway }
+import ./rules/swell { Strength }
+import ./sheet { Sheet }
+import ./swell_buttons { Crests }
+import ./words { describe_strength, size_title }
+
+pub view Help(on.close) {
+  <Sheet title="How to play" on.close={on.close()}>
+    <p>
+      "Build the terns an island of dry squares, joined edge to edge. Your only tool is the sea: "
+      "choose a side and a size, and a swell rolls down every row or column at once."
+    </p>
+    <ul class="rules">
+      <li>
+        <strong>
+          "Each lane breaks at the first square that's shallower than the wave is high."
+        </strong>
+        " The number in a square is its depth in meters."
+      </li>
+      <li>
+        <strong>"A breaker throws that square's rubble onward."</strong>
+        " Everything behind the break is sheltered, apart from what lands on it. Rubble that's thrown off the map is gone."
+      </li>
+      <li>
+        <strong>"Each unit of rubble makes a square one meter shallower."</strong>
+        " At 0 it's dry, and +1 is a meter above the water."
+      </li>
+      <li><strong>"Rubble must never land on living coral,"</strong>" though it may fly over."</li>
+    </ul>
+    <dl class="sizes">
+      for size in Strength.all {
+        <div>
+          <dt><Crests size={size}/>{size_title(size)}</dt><dd>{describe_strength(size)}</dd>
+        </div>
+      }
+    </dl>
+    <p>
+      "Finish in par for three stars, or at most {leeway} over for two. Undo and hints are free."
+    </p>
+    <div class="keys">
+      <h3>"Keys"</h3>
+      <p>"Enter or Space sends the swell that's aimed."</p>
+      <shortcuts.Sheet class="key-list" commands={keys.commands}/>
+    </div>
+  </Sheet>
+}
+
+pub view DepthKey() {
+  <div
+    class="depth-key"
+    role="img"
+    aria-label="The water gets paler as it gets shallower, and dry land is sandy."
+  >
+    for depth in reverse 0..=5 {
+      <span
+        class.on-dark={depth >= 3}
+        style.background-color={band_at(depth)?.color else deep_water}
+      >
+        if depth == 0 { "0, dry" } else if depth == 5 { "5 m deep" } else { "{depth}" }
+      </span>
+    }
+  </div>
+}

@@ -1,0 +1,61 @@
+import test_tabs { css, open_tab, role, wait }
+import ./player { tally }
+
+with test_tabs
+
+test "two reefs can be played by the keyboard alone" {
+  tab = open_tab("/")
+  for key in ["2", "enter"] { tab.press(key) }
+  wait(3s)
+  expect tab.is_focused("Next reef")
+  tab.press("enter")
+  wait(1s)
+  for key in ["down", "space"] { tab.press(key) }
+  wait(3s)
+  for key in ["left", "2", "enter"] { tab.press(key) }
+  wait(3s)
+  expect tab.texts(css(".ending p")) == ["Built in 2 swells, which is par."]
+}
+
+test "each key does what the help says" {
+  tab = open_tab("/?reef=5")
+  for (key, aim) in [
+    ("up", "Small swell from the north"),
+    ("3", "Large swell from the north"),
+    ("right", "Large swell from the east"),
+    ("1", "Small swell from the east"),
+    ("h", "Large swell from the north"),
+  ] {
+    tab.press(key)
+    expect tab.texts(css(".forecast h3")) == [aim] and tab.is_focused(aim)
+  }
+
+  tab.press("enter")
+  wait(3s)
+  for (key, swells) in [("z", "0 par 3"), ("y", "1 par 3"), ("r", "0 par 3")] {
+    tab.press(key)
+    expect tally(tab)[1] == swells
+  }
+}
+
+test "the help gives each size's figures, and the keys rest while it's open" {
+  tab = open_tab("/")
+  tab.click("How to play")
+  expect tab.texts(css(".sizes dd")) == [
+    "2 m high. Each lane throws 1 unit by 1 square.",
+    "3 m high. Each lane throws up to 2 units by 2 squares.",
+    "4 m high. Each lane throws up to 3 units by 3 squares.",
+  ]
+  tab.press("3")
+  tab.press("escape")
+  expect not tab.is_visible(role(:dialog))
+    and tab.texts(css(".forecast h3")) == ["Small swell from the west"]
+}
+
+test "a screen reader is told what's on each square" {
+  tab = open_tab("/")
+  tab.press("enter")
+  wait(3s)
+  expect tab.texts(css(".stage li"))[2]
+    == "A3 5 deep; B3 4 deep; C3 2 deep; D3 1 deep, 1 rubble; E3 1 deep; F3 2 deep; G3 3 deep; H3 3 deep, coral; I3 5 deep"
+}

@@ -31,6 +31,7 @@
 
 .masthead { display: flex; align-items: center; gap: 0.25rem; min-height: 4rem }
 .masthead h1 { margin-right: auto; font-size: 1.6rem }
+.masthead [aria-pressed]:not(:hover) { background: none; color: inherit }
 
 .game {
   display: grid;

@@ -7,6 +7,7 @@ import ./keys
 import ./panel { Briefing, Forecast, Tools }
 import ./play
 import ./side_view { SideView }
+import ./sound
 import ./stage { Stage }
 
 view Page() {
@@ -21,6 +22,9 @@ view Page() {
       </button>
       <button class="ghost" aria-label="How to play" on.click={@shows_help = true}>
         <Icon name={icons.circle_question_mark}/><span>"How to play"</span>
+      </button>
+      <button class="ghost" aria-label="Sound" aria-pressed={sound.is_on} on.click={sound.toggle()}>
+        <Icon name={if sound.is_on { icons.volume_2 } else { icons.volume_x }}/>
       </button>
     </header>
     <main class="game">

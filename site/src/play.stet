@@ -10,6 +10,7 @@ import ./rules/pilot { Advice, advise }
 import ./rules/prospect { Prospect, prospect_of }
 import ./rules/swell { Swell }
 import ./rules/uncharted { ReefNumber, chart_for }
+import ./sound
 
 pub var number = 1
 pub var chart = charts[0]
@@ -80,9 +81,12 @@ pub fn send(swell: Swell) {
   @history.record(before)
   @aim = swell
   @advice = none
-  if @game.outcome() == :nesting { progress.record(@number, @game.swells.size) }
+  is_finished = @game.outcome() == :nesting
+  if is_finished { progress.record(@number, @game.swells.size) }
   ignore_double_click()
-  if not prefers_stillness() { show_roll(before, swell) }
+  roll = Roll(before.reef, swell)
+  sound.play_swell(roll, is_finished)
+  if not prefers_stillness() { show_roll(before, roll) }
 }
 
 action ignore_double_click() {
@@ -93,10 +97,9 @@ action ignore_double_click() {
 
 pub fn prefers_stillness() -> Bool { Window.matches_media("(prefers-reduced-motion: reduce)") }
 
-action show_roll(before: Game, swell: Swell) {
+action show_roll(before: Game, roll: Roll) {
   restart if running
 
-  roll = Roll(before.reef, swell)
   length = Duration.from_ms((roll.length() * 1000.0).to_int_clamped(0, 10_000))
   @rolling = Rolling { before, roll, began: Clock.monotonic() }
   await sleep(length)
@@ -106,6 +109,7 @@ action show_roll(before: Game, swell: Swell) {
 // Drops whatever belonged to the position that the player is leaving.
 fn leave_position() {
   show_roll.stop()
+  sound.stop()
   ignore_double_click.stop()
   @rolling = none
   @advice = none

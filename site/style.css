@@ -14,6 +14,8 @@
   --font-heading: "Iowan Old Style", "Palatino Linotype", Palatino, Georgia, serif;
 }
 
+html { background: var(--paper) }
+
 .page {
   min-height: 100dvh;
   padding: 0 1.25rem 1.25rem;

@@ -9,5 +9,10 @@
   user-select: none;
 }
 
-canvas { display: block; width: 100% }
+canvas { display: block; width: 100%; aspect-ratio: 11.5 / 9.5 }
 #map { position: absolute; inset: 0 }
+
+/* On a phone the map runs from edge to edge. */
+@media (max-width: 36rem) {
+  .stage { margin-inline: -0.6rem; border-radius: 0; box-shadow: none }
+}

@@ -10,19 +10,43 @@ import ./side_view
 import ./swell_buttons { SwellButtons }
 import ./words { describe_row }
 
+// How wide the map is, in the page's pixels and in the screen's own. The style sheet has the last
+// word on the first, so these only need to be close.
+data Fit { width: Int, pixels: Int }
+
+var fit = measure()
+
+fn measure() -> Fit {
+  (across, down) = Window.size()
+  width = min(across, max(down - 84, 448) * 115 / 95)
+  Fit { width, pixels: (F64(width) * window.device_pixel_ratio).to_int_clamped(690, 1840) }
+}
+
+task follow_window {
+  loop {
+    await Window.wait_for(["resize"])
+    @fit = measure()
+  }
+}
+
 pub view Stage() {
+  live height = @fit.pixels * 95 / 115
+
   <div class="stage">
-    <canvas id="seabed" width="1380" height="1140" aria-hidden="true"></canvas>
-    <canvas
-      id="map"
-      width="1380"
-      height="1140"
-      role="img"
-      aria-label="Map of the reef"
-      on.mount={await animate(element)}
-      on.pointerdown={inspect(event)}
-      on.pointermove={inspect(event)}
-    ></canvas>
+    // A canvas is wiped when its size changes, so the key starts the drawing afresh.
+    <div key={@fit.pixels}>
+      <canvas id="seabed" width={@fit.pixels} height={@height} aria-hidden="true"></canvas>
+      <canvas
+        id="map"
+        width={@fit.pixels}
+        height={@height}
+        role="img"
+        aria-label="Map of the reef"
+        on.mount={await animate(element)}
+        on.pointerdown={inspect(event)}
+        on.pointermove={inspect(event)}
+      ></canvas>
+    </div>
     <ol class="sr-only" aria-label="The map, row by row">
       for row in 0..rows { <li>{describe_row(play.shown.reef, row)}</li> }
     </ol>
@@ -67,6 +91,7 @@ fn scene_at(clock: F64, nesting_time: F64) -> Scene {
   var colony = Colony { terns: play.shown.goal, time: nesting_time }
   if play.outcome == :nesting { colony.nests = play.island }
   var scene = Scene { reef: play.shown.reef, prospect: play.prospect, colony, clock }
+  if @fit.width < 560 { scene.print_size = 1.5 }
   if side_view.inspected is not none { scene.framed_lane = side_view.lane }
   if play.rolling is some(rolling) {
     scene.roll = rolling.roll

@@ -31,3 +31,11 @@ test "each square has the color of its depth" {
   expect depths_along(tab, 2) == [5, 4, 1, 2, 1, 2, 3, 3, 5]
   expect depths_along(tab, 3) == [4, 3, 1, 2, 1, 1, 2, 3, 4]
 }
+
+test "the map is drawn again when the window changes size, and fits a phone" {
+  tab = open_tab("/")
+  tab.resize(360, 740)
+  wait(100ms)
+  expect depths_along(tab, 3) == [4, 3, 1, 2, 1, 1, 2, 3, 4]
+  expect not tab.overflows_horizontally(css("html"))
+}

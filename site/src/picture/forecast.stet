@@ -42,7 +42,7 @@ fn draw_crest(pen: Pen, at: Point, side: Side, has_rubble: Bool) {
 }
 
 // An arrow goes from each heap that would move to where it would land.
-pub fn draw_throws(pen: Pen, prospect: Prospect) {
+pub fn draw_throws(pen: Pen, prospect: Prospect, print_size: F64) {
   for found in prospect.breakers {
     breaker = found else continue
     if breaker.units == 0 { continue }
@@ -53,6 +53,10 @@ pub fn draw_throws(pen: Pen, prospect: Prospect) {
     }
 
     draw_arrow(pen, prospect.swell, breaker, color)
+    badge = center_of(breaker.place).moved(heading_of(prospect.swell.side), 0.44)
+    disc(pen, badge, 0.13 * print_size + 0.02, outline)
+    disc(pen, badge, 0.13 * print_size, color)
+    label(pen, "{breaker.units}", badge, 0.19 * print_size, "#12344a")
   }
 }
 
@@ -70,8 +74,7 @@ fn draw_arrow(pen: Pen, swell: Swell, breaker: Breaker, color: Str) {
   // An arrow that leaves the map stops just past its edge.
   to_edge = F64(swell.side.lane_length - swell.side.step_of(breaker.place)) - 0.2
   length = if breaker.landing is none { to_edge } else { F64(swell.size.reach) - 0.08 }
-  start = center_of(breaker.place)
-  placed(pen, start, heading_of(swell.side), 1.0, () => {
+  placed(pen, center_of(breaker.place), heading_of(swell.side), 1.0, () => {
     tip = Point { x: length }
     pen.begin_path()
     add_line(pen, Point { x: 0.42 }, tip)
@@ -79,11 +82,6 @@ fn draw_arrow(pen: Pen, swell: Swell, breaker: Breaker, color: Str) {
     stroke(pen, 0.1, outline)
     stroke(pen, 0.055, color)
   })
-
-  badge = start.moved(heading_of(swell.side), 0.44)
-  disc(pen, badge, 0.15, outline)
-  disc(pen, badge, 0.128, color)
-  label(pen, "{breaker.units}", badge, 0.19, "#12344a")
 }
 
 // Frames the lane that the side view is showing.

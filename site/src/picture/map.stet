@@ -18,6 +18,8 @@ pub data Scene {
   prospect: Prospect?,
   colony: Colony,
   clock: F64,
+  // The numbers are drawn larger on a small screen.
+  print_size: F64 = 1.0,
   framed_lane: Int? = none,
   roll: Roll? = none,
   roll_time: F64 = 0.0,
@@ -52,10 +54,10 @@ pub fn draw_map(pen: Pen, scene: Scene) {
     draw_heap(pen, place, heaps[place])
   }
 
-  if scene.prospect is some(prospect) { draw_throws(pen, prospect) }
+  if scene.prospect is some(prospect) { draw_throws(pen, prospect, scene.print_size) }
   if scene.colony.nests.is_empty() {
     for place, square in scene.reef.squares {
-      draw_sounding(pen, place, square.floor - heaps[place])
+      draw_sounding(pen, place, square.floor - heaps[place], scene.print_size)
     }
   } else {
     draw_nests(pen, scene.colony)

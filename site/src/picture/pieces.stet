@@ -76,7 +76,7 @@ pub fn draw_coral(pen: Pen, place: Place, is_buried: Bool, clock: F64) {
 }
 
 // A square's depth, in its corner. A heap that stands above the water shows its height, as in +1.
-pub fn draw_sounding(pen: Pen, place: Place, depth: Int) {
+pub fn draw_sounding(pen: Pen, place: Place, depth: Int, print_size: F64) {
   text = if depth < 0 { "+{-depth}" } else { "{depth}" }
   color = match depth {
     5.. => "rgb(190 220 240 / 0.4)"
@@ -86,6 +86,6 @@ pub fn draw_sounding(pen: Pen, place: Place, depth: Int) {
 
   // The bands spill over the squares' corners, so each number gets a patch of its own band's color.
   at = center_of(place).plus(-0.29, -0.29)
-  if band_at(depth) is some(band) { disc(pen, at, 0.145, band.color) }
-  label(pen, text, at, 0.22, color)
+  if band_at(depth) is some(band) { disc(pen, at, 0.135 * print_size, band.color) }
+  label(pen, text, at, 0.22 * print_size, color)
 }

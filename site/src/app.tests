@@ -70,3 +70,10 @@ test "with reduced motion, a swell takes effect at once" {
   tab.click("Medium swell from the west")
   expect tally(tab)[0] == "3 of 3 squares"
 }
+
+test "random play never panics" {
+  set_time_limit(120s)
+  tab = open_tab("/?reef={each(1, 9, 500)}")
+  tab.set_frame_rate(1)
+  tab.run_random_steps(60)
+}

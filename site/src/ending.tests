@@ -1,4 +1,4 @@
-import test_tabs { css, open_tab, role }
+import test_tabs { css, open_tab, role, wait }
 import ./player { send, tally }
 
 with test_tabs
@@ -30,4 +30,13 @@ test "burying coral stops the game until the swell is taken back" {
   expect not tab.is_visible("The coral is buried")
   send(tab, "Small", "west")
   expect tab.texts(css(".ending p")) == ["Built in 2 swells. It can be done in 1."]
+}
+
+test "a double click on the card doesn't fall through to the swell under it" {
+  tab = open_tab("/")
+  send(tab, "Medium", "west")
+  tab.click("Play again")
+  tab.click("Small swell from the south")
+  wait(3s)
+  expect tally(tab)[1] == "0 par 1"
 }

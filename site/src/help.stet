@@ -43,7 +43,7 @@ pub view Help(on.close) {
     </p>
     <div class="keys">
       <h3>"Keys"</h3>
-      <p>"Enter or Space sends the swell that's aimed."</p>
+      <p>"Aim with the arrows and the digits, and then press Enter or Space to send the swell."</p>
       <shortcuts.Sheet class="key-list" commands={keys.commands}/>
     </div>
   </Sheet>

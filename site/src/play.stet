@@ -110,7 +110,9 @@ action show_roll(before: Game, roll: Roll) {
 fn leave_position() {
   show_roll.stop()
   sound.stop()
-  ignore_double_click.stop()
+
+  // The ending's card covers some of the swells' buttons, and a second click would land on one.
+  if @outcome == :building { ignore_double_click.stop() } else { ignore_double_click() }
   @rolling = none
   @advice = none
 }
@@ -121,13 +123,15 @@ pub fn take_back() {
 }
 
 pub fn redo() {
+  if not @history.can_redo() { return }
   leave_position()
   @history.redo(edit @game)
 }
 
 // Starting over undoes every swell, so Redo can bring them back.
 pub fn start_over() {
-  while @history.can_undo() { take_back() }
+  leave_position()
+  while @history.can_undo() { @history.undo(edit @game) }
 }
 
 pub fn ask_for_hint() {

@@ -1,8 +1,9 @@
 // Steps that the page's tests share.
 import test_tabs { BrowserTab, css, wait }
 
-// Clicks a swell's button, and lets the wave play out.
+// Pauses as a person would, clicks a swell's button, and lets the wave play out.
 pub fn send(tab: BrowserTab, size: Str, side: Str) {
+  wait(500ms)
   tab.click("{size} swell from the {side}")
   wait(3s)
 }

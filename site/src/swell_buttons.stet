@@ -14,7 +14,7 @@ pub view SwellButtons() {
 
 fn id_of(swell: Swell) -> HtmlName { "swell-{swell.size.name}-{swell.side.name}" }
 
-// The focus follows the aim, so that Enter always sends the swell whose forecast is showing.
+// The focus follows the aim, so that Enter sends the swell whose forecast is showing.
 pub fn aim_and_focus(swell: Swell) {
   play.aim_at(swell)
   Window.focus(id_of(swell))

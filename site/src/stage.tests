@@ -1,5 +1,6 @@
 // These read the canvases' pixels, so they run in Chromium.
 import test_tabs { BrowserTab, css, open_tab, wait }
+import ./player { send }
 
 with test_tabs
 
@@ -38,4 +39,85 @@ test "the map is drawn again when the window changes size, and fits a phone" {
   wait(100ms)
   expect depths_along(tab, 3) == [4, 3, 1, 2, 1, 1, 2, 3, 4]
   expect not tab.overflows_horizontally(css("html"))
+}
+
+// With reduced motion nothing drifts over the points that are read.
+fn open_still(address: Str) -> BrowserTab {
+  tab = open_tab(address)
+  tab.set_frame_rate(10)
+  tab.set_reduced_motion(true)
+  wait(200ms)
+  tab
+}
+
+fn is_near(color: Color, wanted: Color) -> Bool {
+  (color.0 - wanted.0).abs() + (color.1 - wanted.1).abs() + (color.2 - wanted.2).abs() < 40
+}
+
+// The columns of a row where the front canvas has this color, at one point of each square.
+fn columns_with(tab: BrowserTab, wanted: Color, row: Int, x: F64, y: F64) -> List<Int> {
+  [0, 1, 2, 3, 4, 5, 6, 7, 8].filter(
+    column => is_near(color_at(tab, "#map", F64(column) + x, F64(row) + y), wanted)
+  )
+}
+
+const rubble: Color = (253, 245, 225)
+const gold: Color = (255, 201, 77)
+
+test "the seabed and the rubble are redrawn after a swell, and after Undo" {
+  tab = open_still("/")
+  send(tab, "Small", "west")
+  tab.hover("Small swell from the east")
+  wait(200ms)
+  expect depths_along(tab, 3) == [4, 3, 2, 1, 1, 1, 2, 3, 4]
+  expect columns_with(tab, rubble, 3, 0.52, 0.52) == [3]
+  tab.click("Undo")
+  wait(200ms)
+  expect depths_along(tab, 3) == [4, 3, 1, 2, 1, 1, 2, 3, 4]
+  expect columns_with(tab, rubble, 3, 0.52, 0.52) == [2]
+}
+
+test "each depth is printed on a patch of its own color, rubble included" {
+  tab = open_still("/")
+  tab.hover("Small swell from the east")
+  wait(200ms)
+  expect columns_with(tab, (132, 220, 207), 4, 0.32, 0.21) == [2, 4]
+}
+
+test "the forecast marks each break, rings each landing, and turns red over coral" {
+  tab = open_still("/?reef=3")
+  tab.hover("Medium swell from the west")
+  wait(200ms)
+  expect columns_with(tab, (255, 255, 255), 3, 0.09, 0.5) == [2]
+  expect columns_with(tab, gold, 3, 0.5, 0.92) == [4]
+  expect columns_with(tab, gold, 4, 0.5, 0.92) == []
+  expect columns_with(tab, (255, 61, 94), 4, 0.5, 0.92) == [4]
+}
+
+test "buried coral turns gray" {
+  tab = open_still("/")
+  send(tab, "Small", "west")
+  expect gray_points_on_d6(tab) == 0
+  send(tab, "Large", "north")
+  expect gray_points_on_d6(tab) > 0
+}
+
+fn gray_points_on_d6(tab: BrowserTab) -> Int {
+  angles = List.filled_by(24, turn => F64(turn) * 0.26)
+  angles.count(
+    angle => is_near(
+      color_at(tab, "#map", 3.53 + 0.23 * angle.cos(), 5.54 + 0.23 * angle.sin()),
+      (119, 120, 124),
+    )
+  )
+}
+
+test "a finished island is sand, and has a tern on each square" {
+  tab = open_still("/")
+  send(tab, "Medium", "west")
+  expect depths_along(tab, 3) == [4, 3, 2, 2, 0, 1, 2, 3, 4]
+  for row in 1..=5 {
+    terns = columns_with(tab, (255, 255, 255), row, 0.5, 0.5)
+    expect terns == if 2 <= row <= 4 { [4] } else { [] }
+  }
 }

@@ -1,6 +1,7 @@
 // One attempt at a reef: the swells sent so far, and whether the terns have their island.
+import ./grid { square_count }
 import ./island { is_island, largest_island }
-import ./reef { Reef }
+import ./reef { Reef, rubble_after }
 import ./swell { Swell }
 
 pub type Outcome = building | nesting | coral_buried
@@ -34,6 +35,12 @@ pub fn Game.send(edit self, swell: Swell) -> ignorable Bool {
     @swells == old @swells + [swell] and @goal == old @goal
   } else {
     identical(self, old self)
+  }
+
+  claim if result {
+    every place in 0..square_count {
+      @reef.squares[place].rubble == rubble_after(old @reef.squares, swell, place)
+    }
   }
 
   if @outcome() != :building { return false }

@@ -5,7 +5,7 @@ import ./reef { Reef }
 // Whether these are different squares, all dry, and each joined by an edge to an earlier one.
 pub spec fn is_island(reef: Reef, places: [Place]) -> Bool {
   every i in 0..places.size {
-    reef.squares[places[i]].is_dry()
+    reef.squares[places[i]].rubble >= reef.squares[places[i]].floor
       and (every earlier in 0..i { places[earlier] != places[i] })
       and (i == 0 or any earlier in 0..i { share_an_edge(places[earlier], places[i]) })
   }

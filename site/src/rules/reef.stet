@@ -110,10 +110,32 @@ pub spec fn landed(squares: [Square], swell: Swell, place: Place) -> Int {
 }
 
 // How much rubble a square holds once a swell has gone by.
-spec fn rubble_after(squares: [Square], swell: Swell, place: Place) -> Int {
+pub spec fn rubble_after(squares: [Square], swell: Swell, place: Place) -> Int {
   require squares.size == square_count
 
   squares[place].rubble - lifted(squares, swell, place) + landed(squares, swell, place)
+}
+
+// Behind a break, the one square where its rubble lands gains just that, and the rest are
+// untouched.
+pub proof fn breaks_give_shelter(reef: Reef, swell: Swell, broken: Place, behind: Place) {
+  spec distance = swell.side.step_of(behind) - swell.side.step_of(broken)
+
+  require breaks_at(reef.squares, swell, broken)
+  require swell.side.lane_of(behind) == swell.side.lane_of(broken) and distance > 0
+
+  spec gain = rubble_after(reef.squares, swell, behind) - reef.squares[behind].rubble
+  claim gain == if distance == swell.size.reach { lifted(reef.squares, swell, broken) } else { 0 }
+
+  lanes_cover_the_map(swell.side, broken)
+  lane_breaks_once(reef, swell, broken)
+  breaker_keeps_to_its_lane(reef, swell, swell.side.lane_of(broken), behind)
+}
+
+// A square keeps all that it has if the water over it is at least as deep as the wave is high.
+pub proof fn deep_rubble_stays(reef: Reef, swell: Swell, place: Place) {
+  require reef.squares[place].floor - reef.squares[place].rubble >= swell.size.height
+  claim rubble_after(reef.squares, swell, place) >= reef.squares[place].rubble
 }
 
 // How a lane's breaker changes the rubble on a square.

@@ -128,8 +128,6 @@ pub proof fn breaks_give_shelter(reef: Reef, swell: Swell, broken: Place, behind
   claim gain == if distance == swell.size.reach { lifted(reef.squares, swell, broken) } else { 0 }
 
   lanes_cover_the_map(swell.side, broken)
-  lane_breaks_once(reef, swell, broken)
-  breaker_keeps_to_its_lane(reef, swell, swell.side.lane_of(broken), behind)
 }
 
 // A square keeps all that it has if the water over it is at least as deep as the wave is high.
@@ -168,8 +166,6 @@ proof fn breaker_keeps_to_its_lane(reef: Reef, swell: Swell, lane: Int, place: P
   lanes_cover_the_map(swell.side, place)
   lane_breaks_once(reef, swell, place)
   if reef.breaker(swell, lane) is some(breaker) { lanes_cover_the_map(swell.side, breaker.place) }
-  step = swell.side.step_of(place) - swell.size.reach
-  if step >= 0 { lane_breaks_once(reef, swell, swell.side.place(lane, step)) }
 }
 
 pub fn Reef.receive(edit self, swell: Swell) {

@@ -36,6 +36,9 @@ test "the best result is kept, and a later visit opens the first unfinished reef
   tab = open_tab("/")
   for _ in 0..2 { send(tab, "Small", "west") }
   expect results(tab)[..2] == ["Best 2, par 1", "Par 2"]
+  tab.click("Reefs")
+  expect tab.count(css(".atlas .earned")) == 2
+  tab.click("Close")
   tab.click("Play again")
   send(tab, "Medium", "west")
   tab.click("Play again")

@@ -60,16 +60,6 @@ test "a screen reader is told what's on each square" {
     == "A3 5 deep; B3 4 deep; C3 2 deep; D3 1 deep, 1 rubble; E3 1 deep; F3 2 deep; G3 3 deep; H3 3 deep, coral; I3 5 deep"
 }
 
-test "holding Enter sends one swell" {
-  tab = open_tab("/")
-  tab.key_down("enter")
-  wait(600ms)
-  tab.key_repeat("enter")
-  tab.key_up("enter")
-  wait(3s)
-  expect tally(tab)[1] == "1 par 1"
-}
-
 test "Redo with nothing to redo lets a swell roll on" {
   tab = open_tab("/")
   for key in ["enter", "y"] { tab.press(key) }

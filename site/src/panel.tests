@@ -37,3 +37,15 @@ test "the hints finish the last reef in par" {
 
   expect tab.texts(css(".ending p")) == ["Built in 6 swells, which is par."]
 }
+
+test "a hint's route isn't carried over to another reef" {
+  tab = open_tab("/")
+  send(tab, "Small", "west")
+  tab.click("Hint")
+  tab.click("Reefs")
+  tab.click(css(".atlas strong", text: "2. Two Winds"))
+  send(tab, "Small", "west")
+  tab.click("Hint")
+  [advice] = tab.texts(css(".advice")) else panic("there should be one hint")
+  expect advice != "Try a small swell from the west. That finishes the island."
+}

@@ -57,3 +57,15 @@ test "pointing at the map shows that lane, with its rubble stacked to the right 
   )
   expect reds == [58, 58, 253, 253, 39]
 }
+
+test "a swell from the east comes in from the right, with its line as deep as it is high" {
+  tab = open_tab("/?reef=3")
+  tab.hover("Medium swell from the east")
+  wait(100ms)
+  expect side_view(tab)[0] == "Row 4, from the side"
+
+  // The line ends in a white dot, at the eastern edge of G4.
+  unit = tab.bounding_box(css("#section")).width / 10.0
+  dot = tab.color_at(css("#section"), (0.8 + 7.0 * 8.4 / 9.0) * unit, (1.5 + 0.44 * 3.0) * unit)
+  expect (dot.r, dot.g, dot.b) == (255, 255, 255)
+}

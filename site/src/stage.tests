@@ -10,7 +10,9 @@ type Color = (Int, Int, Int)
 fn color_at(tab: BrowserTab, canvas: Str, x: F64, y: F64) -> Color {
   square = tab.bounding_box(css(canvas)).width / 11.5
   color = tab.color_at(css(canvas), (x + 1.25) * square, (y + 1.25) * square)
-  (color.r, color.g, color.b)
+
+  // A faint glint mustn't pass for solid white, so the color is dimmed by its opacity.
+  (color.r * color.a / 255, color.g * color.a / 255, color.b * color.a / 255)
 }
 
 // The seabed is speckled, so a color counts as the one that it's nearest to.
@@ -77,6 +79,24 @@ test "the seabed and the rubble are redrawn after a swell, and after Undo" {
   expect columns_with(tab, rubble, 3, 0.52, 0.52) == [2]
 }
 
+test "a heap shows each of its units" {
+  tab = open_still("/?reef=2")
+  tab.hover("Small swell from the east")
+  wait(200ms)
+
+  // C5 has three units, so a circle round its middle passes from water to rubble three times.
+  // Rubble's sides, top and pores all have more red in them than anything else there.
+  circle = List.filled_by(36, turn => {
+    angle = F64(turn * 10).to_radians()
+    color_at(tab, "#map", 2.53 + 0.27 * angle.cos(), 4.55 + 0.27 * angle.sin()).0 > 170
+  })
+
+  expect List
+      .filled_by(36, turn => circle[turn] and not circle[(turn + 1) % 36])
+      .count(is_end => is_end)
+    == 3
+}
+
 test "each depth is printed on a patch of its own color, rubble included" {
   tab = open_still("/")
   tab.hover("Small swell from the east")
@@ -90,6 +110,7 @@ test "the forecast marks each break, rings each landing, and turns red over cora
   wait(200ms)
   expect columns_with(tab, (255, 255, 255), 3, 0.09, 0.5) == [2]
   expect columns_with(tab, gold, 3, 0.5, 0.92) == [4]
+  expect columns_with(tab, gold, 3, 0.25, 0.5) == [3, 4]
   expect columns_with(tab, gold, 4, 0.5, 0.92) == []
   expect columns_with(tab, (255, 61, 94), 4, 0.5, 0.92) == [4]
 }

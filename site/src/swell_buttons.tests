@@ -37,6 +37,17 @@ test "the forecast warns of lost land" {
   expect forecast(tab)[1] == "It would move 2 units of rubble, and leave no dry land."
 }
 
+test "the forecast says when an island would shrink" {
+  tab = open_tab("/")
+
+  // These dry E4 and E5. A small swell from the south then throws E5's only unit onto E4.
+  send(tab, "Small", "north")
+  send(tab, "Medium", "west")
+  expect tally(tab)[0] == "2 of 3 squares"
+  tab.hover("Small swell from the south")
+  expect forecast(tab)[1] == "It would move 1 unit of rubble, and shrink the island to 1 square."
+}
+
 test "the forecast counts the rubble that would leave the map" {
   tab = open_tab("/")
   send(tab, "Large", "north")

@@ -28,8 +28,8 @@ h3 { font-family: var(--font-heading); font-size: 1.35rem }
 
 @keyframes surface { from { opacity: 0; translate: 0 1rem } }
 
-/* On a phone the card would hide the island, so it goes below the map. */
-@media (max-width: 56rem) {
+/* On a small map the card would hide squares, so it takes the forecast's place. */
+@media (max-width: 76rem), (max-height: 46rem) {
   .ending { grid-area: forecast; place-self: stretch; margin: 0; box-shadow: 0 0 0 1px var(--rule) }
   .ending > div { flex-basis: 100% }
 }

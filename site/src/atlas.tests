@@ -1,5 +1,7 @@
 import test_tabs { BrowserTab, css, open_blank_tab, open_tab, wait }
 import ./player { send, tally }
+import ./rules/uncharted { chart_for }
+import ./words { describe_row }
 
 with test_tabs
 
@@ -89,4 +91,14 @@ test "an uncharted reef can be shared by its address, and finished" {
   }
 
   expect tab.has_text(css(".ending p"), "which is par.")
+}
+
+// published.tests pins the reefs as native code grows them, and the page grows them in JavaScript.
+test "an address opens the reef that's published under its number" {
+  number = each(1, 12, 13, 93, 1252, 1388, 999_999)
+  chart = chart_for(number)
+  tab = open_tab("/?reef={number}")
+  expect heading(tab) == "Reef {number} {chart.name}"
+  expect tally(tab)[..2] == ["0 of {chart.goal} squares", "0 par {chart.par()}"]
+  expect tab.texts(css(".stage li")) == List.filled_by(7, row => describe_row(chart.reef, row))
 }

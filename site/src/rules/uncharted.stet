@@ -1,4 +1,5 @@
 // The reefs beyond the twelve charts. Each grows from its number, so it's the same for everyone.
+// Addresses and saved results rely on that, so published.tests pins what comes out.
 import random { Rng }
 import ./charts { Chart, charts }
 import ./game { Game }

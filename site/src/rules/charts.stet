@@ -9,7 +9,11 @@ pub data Chart { name: Text, note: Text, reef: Reef, goal: Int, route: List<Swel
 
 pub fn Chart.par(self) -> Size { @route.size }
 
-pub fn Chart.new_game(self) -> Game { Game(@reef, @goal) }
+pub fn Chart.new_game(self) -> Game {
+  claim result.reef == @reef and result.goal == @goal and result.swells.is_empty()
+
+  Game(@reef, @goal)
+}
 
 pub const charts: List<Chart> = [
   Chart {

@@ -12,8 +12,28 @@ pub type Game {
   pub readonly goal: Int,
   pub readonly swells: List<Swell>,
 }
+  // However long a game goes on, rubble that has left the map stays counted, and none is added.
+  claim every method {
+    @reef.swept_off >= old @reef.swept_off
+      and @reef.supply == old @reef.supply
+      and rubble_on_map(@reef) + @reef.swept_off == old @reef.supply
+  }
 
-pub fn Game.new(take reef: Reef, goal: Int) -> Game { Game { reef, goal, swells: [] } }
+  // Nor do the goal, the floor or the coral ever change.
+  claim every method {
+    @goal == old @goal and every place in 0..square_count {
+      @reef.squares[place].floor == old @reef.squares[place].floor
+        and @reef.squares[place].has_coral == old @reef.squares[place].has_coral
+    }
+  }
+
+spec fn rubble_on_map(reef: Reef) -> Int { reef.squares.sum(square => square.rubble) }
+
+pub fn Game.new(take reef: Reef, goal: Int) -> Game {
+  claim result.reef == reef and result.goal == goal and result.swells.is_empty()
+
+  Game { reef, goal, swells: [] }
+}
 
 pub fn Game.outcome(self) -> Outcome {
   claim (result == :coral_buried)

@@ -1,4 +1,5 @@
-import ./helpers { reef_with }
+import ./helpers { played, reef_with }
+import ./notation { read_route }
 
 const westerly = Swell { side: :west, size: :small }
 
@@ -19,6 +20,14 @@ test "a swell that finishes the island but buries coral is no win" {
 test "rubble that flies over coral doesn't harm it" {
   game = Game(reef_with("3o 3* 1"), 1).after(Swell { side: :west, size: :medium })
   expect game.outcome() == :nesting
+}
+
+test "rubble that's swept off stays counted through a long game" {
+  var game = played(Game(reef_with("5 5 5 5 5 5 5 5 2o  5 5 9oo"), 1), read_route("W1"))
+  for _ in 0..100 {
+    expect game.send(westerly)
+    expect (game.reef.swept_off, game.reef.supply) == (1, 3)
+  }
 }
 
 expect [3, 4, 5, 6, 7].map(swells => Int(stars_for(swells, 4))) == [3, 3, 2, 2, 1]

@@ -1,5 +1,5 @@
 // One attempt at a reef: the swells sent so far, and whether the terns have their island.
-import ./grid { square_count }
+import ./grid { Place, square_count }
 import ./island { is_island, largest_island }
 import ./reef { Reef, rubble_after }
 import ./swell { Swell }
@@ -43,6 +43,13 @@ pub fn Game.outcome(self) -> Outcome {
   }
 
   claim if result == :building { largest_island(@reef).size < @goal }
+
+  // No win is missed: while the game goes on, no island anywhere on the map is big enough.
+  claim if result == :building {
+    every places: List<Place> {
+      if is_island(@reef, places) { places.size < @goal }
+    }
+  }
 
   if @reef.buried_coral() > 0 { return :coral_buried }
   if largest_island(@reef).size >= @goal { :nesting } else { :building }

@@ -4,7 +4,8 @@ import ./island { largest_island }
 import ./swell { Swell, every_swell }
 
 // How many of the most promising games are followed after each swell. The uncharted reefs get their
-// goals from this search, so a change to it, or to `promise_of`, changes reefs that people have shared.
+// goals from this search, so a change to it, or to `promise_of`, changes reefs that people have
+// shared.
 const beam_width = 80
 
 // How many swells ahead a hint looks.

@@ -13,10 +13,18 @@ pub fn Logbook.record(edit self, reef: Int, swells: Size) {
     @fewest_swells.get(number) is some(now) and now <= best
   }
 
+  // Every other reef keeps the result that it had, or stays unfinished.
+  claim every other: Int {
+    if other != reef { @fewest_swells.get(other) == old @fewest_swells.get(other) }
+  }
+
   @fewest_swells[reef] = min(swells, @fewest_swells.get(reef) else swells)
 }
 
 pub fn Logbook.first_unfinished(self) -> Int {
+  claim result >= 1 and not @fewest_swells.has(result)
+  claim every earlier in 1..result { @fewest_swells.has(earlier) }
+
   var number = 1
   while @fewest_swells.has(number) { number += 1 }
   number

@@ -2,7 +2,7 @@
 import storage
 import ./rules/logbook { Logbook }
 
-live saved = storage.slot("breakers-logbook", Logbook {})
+live saved = storage.slot("breakers-logbook", Logbook())
 
 pub live logbook = @saved.value
 

@@ -2,10 +2,16 @@
 import json { Json }
 
 // `fewest_swells` is keyed by the reef's number.
-pub data Logbook { fewest_swells: Map<Int, Size> = Map() }
+pub type Logbook { pub readonly fewest_swells: Map<Int, Size> = Map() }
+  // No reef starts out finished, and a best of 0 could never be replaced by a real one.
+  claim every _, best in @fewest_swells { best >= 1 }
+
 pub Logbook is Json
 
+pub fn Logbook.new() -> Logbook { Logbook {} }
+
 pub fn Logbook.record(edit self, reef: Int, swells: Size) {
+  require swells >= 1
   claim @fewest_swells.get(reef) == min(swells, old @fewest_swells.get(reef) else swells)
 
   // No earlier result is lost or made worse.

@@ -10,6 +10,10 @@ import ./side_view { SideView }
 import ./sound
 import ./stage { Stage }
 
+// Only these two write to the browser's storage, so no other handler can wipe a result or make one
+// up.
+claim never uses Storage.set except [play.send, sound.toggle]
+
 view Page() {
   var shows_atlas = false
   var shows_help = false

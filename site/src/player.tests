@@ -1,11 +1,17 @@
 // Steps that the page's tests share.
 import test_tabs { BrowserTab, css, wait }
+import ./rules/swell { Swell }
+import ./words { size_title }
 
 // Pauses as a person would, clicks a swell's button, and lets the wave play out.
 pub fn send(tab: BrowserTab, size: Str, side: Str) {
   wait(500ms)
   tab.click("{size} swell from the {side}")
   wait(3s)
+}
+
+pub fn send_all(tab: BrowserTab, route: [Swell]) {
+  for swell in route { send(tab, size_title(swell.size), swell.side.name) }
 }
 
 pub fn tally(tab: BrowserTab) -> List<Text> { tab.texts(css(".tally dd")) }

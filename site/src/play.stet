@@ -15,7 +15,9 @@ import ./sound
 pub var number = 1
 pub var chart = charts[0]
 pub var game = charts[0].new_game()
-pub var history = undo.History<Game>.new()
+
+// Restart works by undoing, so no step may be forgotten.
+pub var history = undo.History<Game>.new(max_steps: Size.largest())
 
 const first_aim = Swell { side: :west, size: :small }
 

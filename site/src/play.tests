@@ -1,0 +1,77 @@
+import random { Rng }
+import test_tabs { BrowserTab, css, open_tab, wait }
+import ./player { send_all, tally }
+import ./rules/helpers { played }
+import ./rules/swell { every_swell }
+import ./words { describe_row }
+
+with test_tabs
+
+type Step = send(Swell) | undo | redo | restart | reload
+
+// Mostly swells, so that some games run long.
+fn pick_step(edit rng: Rng) -> Step {
+  match rng.below(30) {
+    0 => :reload
+    1 | 2 => :restart
+    3..=7 => :undo
+    8..=13 => :redo
+    else => :send(every_swell[rng.below(every_swell.size)])
+  }
+}
+
+// The model is just a list of the swells that were sent, and how many of them still stand.
+test "whatever is pressed, the page shows what the standing swells made of the reef" {
+  set_time_limit(120s)
+  var rng = random.new(each(1..=4))
+  start = charts[4].new_game()
+  tab = open_tab("/?reef=5")
+  tab.set_frame_rate(1)
+  var sent = List<Swell>(), standing = 0
+  for _ in 0..50 {
+    match pick_step(edit rng) {
+      :send(swell) => if played(start, sent[..standing]).outcome() == :building {
+        send_all(tab, [swell])
+        sent = sent[..standing] + [swell]
+        standing += 1
+      }
+      :undo => {
+        tab.press("z")
+        standing = max(standing - 1, 0)
+      }
+      :redo => {
+        tab.press("y")
+        standing = min(standing + 1, sent.size)
+      }
+      :restart => {
+        tab.press("r")
+        standing = 0
+      }
+      :reload => {
+        tab.reload()
+        (sent, standing) = ([], 0)
+      }
+    }
+
+    reef = played(start, sent[..standing]).reef
+    on_map = reef.squares.sum(square => square.rubble)
+    expect tally(tab)[1..] == ["{standing} par 3", "{12 - on_map} of 12 rubble"]
+    expect tab.texts(css(".stage li")) == List.filled_by(7, row => describe_row(reef, row))
+  }
+}
+
+test "Restart goes right back to the start of a game of over a thousand swells" {
+  set_time_limit(120s)
+  tab = open_tab("/")
+  tab.set_frame_rate(1)
+  tab.focus("Small swell from the east")
+  for _ in 0..1001 {
+    tab.press("enter")
+    wait(450ms)
+  }
+
+  wait(3s)
+  expect tally(tab)[1] == "1001 par 1"
+  tab.click("Restart")
+  expect tally(tab)[1] == "0 par 1"
+}

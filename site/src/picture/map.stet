@@ -1,6 +1,7 @@
 // Draws all that lies on the seabed or moves above it, on a clear canvas in front of the seabed's.
 import browser
 import ../roll { Roll }
+import ../rules/grid { square_count }
 import ../rules/prospect { Prospect }
 import ../rules/reef { Reef }
 import ./brush { Pen, fit }
@@ -40,6 +41,18 @@ pub fn map_pen(canvas: HTMLCanvasElement) -> Pen? {
 }
 
 pub fn draw_map(pen: Pen, scene: Scene) {
+  // Between swells, each number is its own square's depth.
+  claim before draw_sounding(_, place, depth, _) {
+    if scene.roll is none {
+      depth == scene.reef.squares[place].floor - scene.reef.squares[place].rubble
+    }
+  }
+
+  // Until the terns nest, no square goes without one.
+  claim if scene.colony.nests.is_empty() {
+    every place in 0..square_count { draw_sounding(_, place) called }
+  }
+
   pen.clear_rect(-margin, -margin, picture_width, picture_height)
   if scene.prospect is some(prospect) {
     draw_lanes(pen, prospect, scene.clock)

@@ -77,6 +77,12 @@ pub fn draw_coral(pen: Pen, place: Place, is_buried: Bool, clock: F64) {
 
 // A square's depth, in its corner. A heap that stands above the water shows its height, as in +1.
 pub fn draw_sounding(pen: Pen, place: Place, depth: Int, print_size: F64) {
+  // It prints one number, which reads as the depth.
+  claim label.calls.size == 1
+  claim before label(_, printed, _, _, _) {
+    printed.to_int() == depth.abs() and printed.starts_with("+") == (depth < 0)
+  }
+
   text = if depth < 0 { "+{-depth}" } else { "{depth}" }
   color = match depth {
     5.. => "rgb(190 220 240 / 0.4)"

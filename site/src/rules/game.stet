@@ -88,6 +88,9 @@ pub type Stars = Int where 1 <= it <= 3
 pub const leeway = 2
 
 pub fn stars_for(swells: Size, par: Size) -> Stars {
+  claim (result == 3) == (swells <= par)
+  claim (result == 1) == (swells - par > 2)
+
   if swells <= par { 3 } else if swells <= par + leeway { 2 } else { 1 }
 }
 

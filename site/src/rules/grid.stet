@@ -70,6 +70,15 @@ pub proof fn lanes_run_straight(side: Side, lane: Int, step: Int) {
   claim row_of(side.place(lane, step)) == row_of(side.place(lane, step - 1)) + side.down
 }
 
+// A swell starts at the edge that it's named for, and crosses the whole map.
+pub proof fn lanes_start_at_their_side(place: Place) {
+  claim (Side.north.step_of(place) == 0) == (place < columns)
+  claim (Side.south.step_of(place) == 0) == (place >= square_count - columns)
+  claim (Side.west.step_of(place) == 0) == (place % columns == 0)
+  claim (Side.east.step_of(place) == 0) == ((place + 1) % columns == 0)
+  claim every side: Side { side.lane_count * side.lane_length == square_count }
+}
+
 // The squares that share an edge with this one.
 pub fn neighbors(place: Place) -> List<Place> {
   claim every other in 0..square_count { result.has(other) == share_an_edge(place, other) }

@@ -10,7 +10,12 @@ pub type Units = Int where it >= 0
 pub data Square { floor: Floor, rubble: Units = 0, has_coral: Bool = false }
 
 // Each unit of rubble takes a meter off the depth, which is negative on a heap above the water.
-pub fn Square.depth(self) -> Int { @floor - @rubble }
+pub fn Square.depth(self) -> Int {
+  // The claims about breaking are worded by this too, so they wouldn't notice a slip in it.
+  claim result + @rubble == @floor
+
+  @floor - @rubble
+}
 
 pub fn Square.is_dry(self) -> Bool { @depth() <= 0 }
 

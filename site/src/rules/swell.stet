@@ -9,6 +9,12 @@ pub table Strength | height: Int | lift: Int | reach: Int {
   large            | 4           | 3         | 3
 }
 
+// The other claims hold for any figures, so this one has those that README.md gives.
+pub proof fn sizes_are_as_stated() {
+  claim Strength.small.height == 2 and Strength.medium.height == 3 and Strength.large.height == 4
+  claim every size: Strength { size.lift == size.height - 1 and size.reach == size.lift }
+}
+
 pub data Swell { side: Side, size: Strength }
 
 pub const every_swell: List<Swell> =

@@ -2,7 +2,7 @@
 import ./game { Game }
 import ./grid { Place, square_count }
 import ./island { largest_island }
-import ./reef { Breaker, Reef }
+import ./reef { Breaker, Reef, rubble_after }
 import ./swell { Swell }
 
 pub data Prospect {
@@ -20,6 +20,27 @@ const every_place: List<Place> = List.filled_by(square_count, place => Place(pla
 
 // The answer comes from trying the swell on a copy of the reef, so it can't differ from the event.
 pub fn prospect_of(game: Game, swell: Swell) -> Prospect {
+  claim if game.outcome() == :building and game.after(swell) returns next {
+    result.swell == swell
+      and result.swept_off == next.reef.swept_off - game.reef.swept_off
+      and result.island_size == largest_island(next.reef).size
+  }
+
+  // It never leaves out a burial, or warns of one that wouldn't happen.
+  claim every place in 0..square_count {
+    result.buried.has(place)
+      == (game.reef.squares[place].has_coral and rubble_after(game.reef.squares, swell, place) > 0)
+  }
+
+  claim every place in 0..square_count {
+    result.dried.has(place)
+      == (game.reef.squares[place].rubble
+        < game.reef.squares[place].floor
+        <= rubble_after(game.reef.squares, swell, place))
+  }
+
+  claim result.breakers == game.reef.forecast(swell)
+
   before = game.reef
   var after = copy game.reef
   after.receive(swell)

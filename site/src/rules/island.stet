@@ -53,6 +53,7 @@ pub fn largest_island(reef: Reef) -> List<Place> {
 
   var largest = List<Place>()
   for place in 0..square_count {
+    // The best so far is whole, and no island that begins on an earlier square is larger.
     invariant is_island(reef, largest) and is_whole(reef, largest)
     invariant every other: List<Place> {
       if is_island(reef, other) and other.size > 0 and other[0] < place {
@@ -60,6 +61,7 @@ pub fn largest_island(reef: Reef) -> List<Place> {
       }
     }
 
+    // So a square of it can be skipped, since an island that begins there fits within it.
     prove every other: List<Place> {
       if is_island(reef, other) and other.size > 0 and largest.has(other[0]) {
         other.size <= largest.size
@@ -96,6 +98,7 @@ fn island_around(reef: Reef, start: Place) -> List<Place> {
     invariant every i in 0..explored { has_dry_neighbors_of(reef, island, island[i]) }
     decreases square_count - explored
 
+    // No square is added twice, so the search ends within the map.
     proof pigeonhole_in_range(island, place => place, 0, square_count)
     for next in neighbors(island[explored]) {
       if reef.squares[next].is_dry() and not island.has(next) { island.push(next) }

@@ -9,7 +9,8 @@ it. On a touch screen, tap once to look and again to send. On a keyboard, the ar
 hints are free.
 
 There are twelve charted reefs. The rest, up to `?reef=999999`, grow from their numbers, so an
-address can be shared. The browser keeps your best result on each, but not a game that's under way.
+address can be shared. The browser keeps your best result on each, though the page lists only those
+for the charted reefs. It doesn't keep a game that's under way.
 
     stet run --watch    # serves it at http://127.0.0.1:8080, and needs Node 22.15 or later
     stet prove          # proves the claims
@@ -36,33 +37,66 @@ The brief left these open.
 - Every swell counts, even one that moves nothing. Par earns three stars, up to two swells more
   earn two, and any other finish earns one.
 
+Shared addresses and saved results rely on these.
+
+- A number always gives the same reef, with the same name, goal and par. An uncharted reef gets its
+  goal and par from the search that also gives hints, so that search can't be tuned freely either.
+- A win on any reef is saved if it's the best yet, and changes no other reef's result.
+- A saved logbook that has the wrong shape, or a best that isn't a whole number of at least 1, is
+  ignored as a whole. The next win begins a new one, and keeps the old text under another key.
+
 ## What's proved
 
-The claims are in site/src/rules/, and hold for every reef and every swell.
+The claims hold for every reef and every swell, in any call that returns. All but the last item's
+are in site/src/rules/.
 
-- The three rules above. After a swell, each square holds exactly what it held, less what a breaker
-  lifted from it, plus what a breaker dropped on it. Its floor and its coral stay where they were.
-- The rubble on the map and the count of what was swept off always add up to what there was at first.
-- A square that's at least as deep as the wave is high loses no rubble.
-- A game counts as lost exactly when there's rubble on coral. It counts as won only if there's none,
-  and there's a joined, dry island of the size asked for. That the *largest* island is found, and so
-  that no win is missed, is only tested.
+- The three rules above, with the heights, lifts and throws that are given there. After a swell, each
+  square holds exactly what it held, less what a breaker lifted from it, plus what a breaker dropped
+  on it. A square that's at least as deep as the wave is high loses no rubble.
+- Through a game of any length, the rubble on the map and the count of what was swept off add up to
+  what there was at first, and that count never falls. The floor, the coral and the goal never change.
+  Undo and Restart go back to an earlier game, which is only tested.
+- A game counts as lost exactly when there's rubble on coral. Otherwise it counts as won exactly when
+  there's a joined, dry island of at least the size asked for, so no win is missed. The island that's
+  found is the largest, and the search for it always ends without a panic.
 - A game that's over takes no more swells, and one that isn't takes any swell and counts it.
-- Fewer swells never earn fewer stars, and recording a result never loses or worsens an earlier one.
+- A forecast has exactly the breaks, the buried coral, the newly dry squares, the rubble swept off
+  and the size of island that the swell would bring. Its total of rubble moved, and putting it into
+  words and arrows, are only tested.
+- Stars follow the rule above, and fewer swells never earn fewer.
+- Recording a result leaves that reef with the better of the old and the new, and every other reef as
+  it was. The first unfinished reef is the lowest number with no result. That the page records each
+  win, under the right number, is only tested.
+- Between swells, and until the terns nest, the map writes a number for every square, which reads as
+  that square's depth. This starts from the reef that's given to `draw_map`, and stops at the text
+  that's given to `label`. Where and how that's painted is only tested.
+
+The compiler also checks that only sending a swell and switching the sound can change what the page
+has saved.
+
+## What's checked as it runs
+
+- A saved logbook is checked each time that it's read.
+- An uncharted reef is offered only once a search has played a winning game on it. That one turns up
+  for every number isn't proved.
 
 ## What's only tested
 
-- The figures for each size of swell, by examples and against a plain model of a swell.
+- That a number keeps its reef. rules/published.txt has all twelve charts and seven uncharted reefs,
+  and a digest covers a hundred more. A change that touched only other numbers would be missed.
 - Each charted reef can be finished in par, and a search of every shorter run finds no finish.
 - Uncharted reefs can be finished in par, on a sample of their numbers. Their par comes from a search
   that isn't exhaustive, so it can sometimes be beaten.
 - Following the hints finishes a charted reef, after a sample of bad openings. Off the charted route,
   a hint may miss a way that exists, or give a longer one than is needed.
-- The page itself: the tally, the forecast, the side view, Undo, saving, keys and touch. Tests read the
-  canvases' pixels for the depths' colors, the rubble, the arrows and the terns.
+- Saving, by reading back what's stored after wins on a sample of charted and uncharted reefs.
+- Undo, Redo and Restart, against a plain list of swells, and Restart after a thousand swells.
+- The rest of the page: the tally, the forecast, the side view, keys and touch. Tests read the
+  canvases' pixels for the depths' colors, the rubble, the arrows and the terns, and for the digits of
+  depths from 1 to 5 and of the arrows' badges.
 
-No test reads the digits that are drawn on the canvas, listens to the sound, or checks that holding
-Enter down presses a button only once.
+No test reads a 0 or a +1 from the pixels, or the letters on the canvases. Nor does one listen to the
+sound, or check that holding Enter down presses a button only once.
 
 ## The code
 

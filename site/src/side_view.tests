@@ -69,3 +69,15 @@ test "a swell from the east comes in from the right, with its line as deep as it
   dot = tab.color_at(css("#section"), (0.8 + 7.0 * 8.4 / 9.0) * unit, (1.5 + 0.44 * 3.0) * unit)
   expect (dot.r, dot.g, dot.b) == (255, 255, 255)
 }
+
+test "the keyboard steps through the lanes of the swell that's aimed, which keeps the focus" {
+  tab = open_tab("/?reef=3")
+  for key in ["up", "2", "n"] { tab.press(key) }
+  expect side_view(tab) == [
+    "Column D, from the side",
+    "The 3 m wave breaks at D4, which is 2 m deep. There's no rubble there to throw.",
+  ]
+  for key in ["p", "p"] { tab.press(key) }
+  expect side_view(tab)[0] == "Column B, from the side"
+  expect tab.is_focused("Medium swell from the north")
+}

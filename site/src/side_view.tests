@@ -1,4 +1,7 @@
 import test_tabs { BrowserTab, css, open_tab, wait }
+import ./keys
+import ./rules/swell { every_swell }
+import ./words { swell_title }
 
 with test_tabs
 
@@ -80,4 +83,27 @@ test "the keyboard steps through the lanes of the swell that's aimed, which keep
   for key in ["p", "p"] { tab.press(key) }
   expect side_view(tab)[0] == "Column B, from the side"
   expect tab.is_focused("Medium swell from the north")
+}
+
+test "every side view that the mouse can bring up, the keys in the help can too" {
+  swell = every_swell[each(0..12)]
+  tab = open_tab("/?reef=3")
+  tab.hover(swell_title(swell))
+  var by_mouse = List<List<Text>>(), by_keys = List<List<Text>>()
+  for _ in 0..swell.side.lane_count {
+    tab.click("Next lane")
+    by_mouse.push(side_view(tab))
+  }
+
+  for command in keys.commands {
+    tab.focus(swell_title(swell))
+    for _ in 0..swell.side.lane_count {
+      tab.press(command.keys)
+      if not tab.is_focused(swell_title(swell)) { break }
+      by_keys.push(side_view(tab))
+    }
+  }
+
+  expect Set.of(by_mouse).size == swell.side.lane_count
+  expect by_mouse.filter(seen => not by_keys.has(seen)) == []
 }

@@ -5,8 +5,8 @@ an island where terns can nest. Use few swells, and don't bury the living coral.
 
 Point at one of the twelve buttons round the map to see what that swell would do, and click to send
 it. On a touch screen, tap once to look and again to send. On a keyboard, the arrows pick a side,
-1 to 3 pick a size, and Enter sends. A side view shows why any lane breaks where it does. Undo and
-hints are free.
+1 to 3 pick a size, and Enter sends. A side view shows why any lane breaks where it does, and P and N
+step through the lanes. Undo and hints are free.
 
 There are twelve charted reefs. The rest, up to `?reef=999999`, grow from their numbers, so an
 address can be shared. The browser keeps your best result on each, though the page lists only those

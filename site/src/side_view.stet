@@ -24,7 +24,7 @@ task follow_aim {
   @inspected = none
 }
 
-fn shift_lane(by: Int) {
+pub fn shift_lane(by: Int) {
   side = play.aim.side
   @inspected = side.place((@lane + by).floor_mod(side.lane_count), 0)
 }

@@ -65,3 +65,14 @@ test "Redo with nothing to redo lets a swell roll on" {
   for key in ["enter", "y"] { tab.press(key) }
   expect tab.is_visible("Here it comes…")
 }
+
+test "a route that's typed quickly loses no swell" {
+  tab = open_tab("/?reef=2")
+  for key in ["down", "enter", "left", "2", "enter"] {
+    tab.press(key)
+    wait(120ms)
+  }
+
+  wait(3s)
+  expect tally(tab)[..2] == ["3 of 3 squares", "2 par 2"]
+}

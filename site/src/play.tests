@@ -3,7 +3,7 @@ import test_tabs { BrowserTab, css, open_tab, wait }
 import ./player { send_all, tally }
 import ./rules/helpers { played }
 import ./rules/swell { every_swell }
-import ./words { describe_row }
+import ./words { describe_row, swell_title }
 
 with test_tabs
 
@@ -58,6 +58,35 @@ test "whatever is pressed, the page shows what the standing swells made of the r
     expect tally(tab)[1..] == ["{standing} par 3", "{12 - on_map} of 12 rubble"]
     expect tab.texts(css(".stage li")) == List.filled_by(7, row => describe_row(reef, row))
   }
+}
+
+// A double click is two clicks in a row on one button. Any other press is meant.
+test "however quickly they come, every press but a double click's second sends its swell" {
+  set_time_limit(120s)
+  var rng = random.new(each(1..=4))
+  tab = open_tab("/?reef=5")
+  tab.set_frame_rate(1)
+  var expected = charts[4].new_game(), clicked: Swell? = none
+  for _ in 0..30 {
+    // There are only a few to choose from, so that the same swell often comes twice.
+    swell = every_swell[3 * rng.below(4)]
+    press = ["click", "enter", "space"][rng.below(3)]
+    is_double_click = press == "click" and clicked == swell
+    if is_double_click or expected.after(swell).outcome() != :building { continue }
+    if press == "click" {
+      tab.click(swell_title(swell))
+      clicked = swell
+    } else {
+      tab.press_in(swell_title(swell), press)
+    }
+
+    expected.send(swell)
+    wait(Duration.from_ms(rng.below(300)))
+  }
+
+  wait(3s)
+  expect expected.swells.size >= 10 and tally(tab)[1] == "{expected.swells.size} par 3"
+  expect tab.texts(css(".stage li")) == List.filled_by(7, row => describe_row(expected.reef, row))
 }
 
 test "Restart goes right back to the start of a game of over a thousand swells" {

@@ -32,11 +32,13 @@ test "burying coral stops the game until the swell is taken back" {
   expect tab.texts(css(".ending p")) == ["Built in 2 swells. It can be done in 1."]
 }
 
+// Stet's runtime drops the second click, since the first put another control in its place.
 test "a double click on the card doesn't fall through to the swell under it" {
   tab = open_tab("/")
+  tab.set_frame_rate(2)
   send(tab, "Medium", "west")
-  tab.click("Play again")
-  tab.click("Small swell from the south")
+  expect tab.bounding_box("Play again").overlaps(tab.bounding_box("Large swell from the south"))
+  tab.double_click("Play again")
   wait(3s)
   expect tally(tab)[1] == "0 par 1"
 }

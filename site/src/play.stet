@@ -77,7 +77,6 @@ pub fn aim_at(swell: Swell) { @aim = swell }
 
 // A swell that's sent while another is rolling cuts that one short.
 pub fn send(swell: Swell) {
-  if ignore_double_click.running { return }
   before = copy @game
   if not @game.send(swell) { return }
   @history.record(before)
@@ -85,16 +84,9 @@ pub fn send(swell: Swell) {
   @advice = none
   is_finished = @game.outcome() == :nesting
   if is_finished { progress.record(@number, @game.swells.size) }
-  ignore_double_click()
   roll = Roll(before.reef, swell)
   sound.play_swell(roll, is_finished)
   if not prefers_stillness() { show_roll(before, roll) }
-}
-
-action ignore_double_click() {
-  restart if running
-
-  await sleep(400ms)
 }
 
 pub fn prefers_stillness() -> Bool { Window.matches_media("(prefers-reduced-motion: reduce)") }
@@ -112,9 +104,6 @@ action show_roll(before: Game, roll: Roll) {
 fn leave_position() {
   show_roll.stop()
   sound.stop()
-
-  // The ending's card covers some of the swells' buttons, and a second click would land on one.
-  if @outcome == :building { ignore_double_click.stop() } else { ignore_double_click() }
   @rolling = none
   @advice = none
 }

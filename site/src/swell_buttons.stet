@@ -25,6 +25,27 @@ pub fn show_hint() {
   if play.hinted_swell is some(swell) { aim_and_focus(swell) }
 }
 
+// The swell that a click has just sent, so that a double click sends only one.
+var just_clicked: Swell? = none
+
+action remember_click(swell: Swell) {
+  restart if running
+
+  @just_clicked = swell
+  await sleep(400ms)
+  @just_clicked = none
+}
+
+fn press(swell: Swell, event: PointerEvent) {
+  // Enter and Space have no count of clicks, and are meant however quickly they come.
+  if event.click_count > 0 {
+    if @just_clicked == swell { return }
+    remember_click(swell)
+  }
+
+  play.send(swell)
+}
+
 view SwellButton(swell: Swell) {
   // A finger can't hover, so its first tap on a swell only shows the forecast.
   var is_first_tap = false
@@ -42,7 +63,7 @@ view SwellButton(swell: Swell) {
     on.pointerdown={@is_first_tap = event.touch and play.aim != swell}
     on.pointercancel={@is_first_tap = false}
     on.click={
-      if @is_first_tap { play.aim_at(swell) } else { play.send(swell) }
+      if @is_first_tap { play.aim_at(swell) } else { press(swell, event) }
       @is_first_tap = false
     }
   >

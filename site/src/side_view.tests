@@ -1,5 +1,7 @@
 import test_tabs { BrowserTab, css, open_tab, wait }
 import ./keys
+import ./player { send_all }
+import ./rules/notation { read_route }
 import ./rules/swell { every_swell }
 import ./words { swell_title }
 
@@ -106,4 +108,27 @@ test "every side view that the mouse can bring up, the keys in the help can too"
 
   expect Set.of(by_mouse).size == swell.side.lane_count
   expect by_mouse.filter(seen => not by_keys.has(seen)) == []
+}
+
+// Counts the blocks of rubble on a line down the side view, which is 10 units wide. The line is a
+// little to one side of a column's middle, where an arrow would start or end.
+fn blocks_at(tab: BrowserTab, column: Int, columns: Int) -> Int {
+  box = tab.bounding_box(css("#section"))
+  x = box.width / 10.0 * (0.8 + 8.4 * (F64(column) + 0.7) / F64(columns))
+  is_block = List.filled_by(box.height.to_int_clamped(0, 400), y => {
+    color = tab.color_at(css("#section"), x, F64(y))
+    color.r > 245 and 215 < color.b < 235
+  })
+
+  List.filled_by(is_block.size - 1, y => is_block[y] and not is_block[y + 1]).count(ends => ends)
+}
+
+test "a heap that stands five meters above the water is shown whole" {
+  tab = open_tab("/?reef=12")
+  tab.set_frame_rate(2)
+  send_all(tab, read_route("W3 N2 S2"))
+  tab.hover("Small swell from the east")
+  while side_view(tab)[0] != "Row 4, from the side" { tab.press("n") }
+  wait(1s)
+  expect tab.has_text(css(".stage li"), "D4 dry, 6 rubble") and blocks_at(tab, 3, 9) == 6
 }

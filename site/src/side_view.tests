@@ -1,8 +1,11 @@
 import test_tabs { BrowserTab, css, open_tab, wait }
 import ./keys
 import ./player { send_all }
+import ./rules/game { Game }
+import ./rules/grid { column_of, row_of }
 import ./rules/notation { read_route }
 import ./rules/swell { every_swell }
+import ./rules/uncharted { chart_for }
 import ./words { swell_title }
 
 with test_tabs
@@ -110,11 +113,11 @@ test "every side view that the mouse can bring up, the keys in the help can too"
   expect by_mouse.filter(seen => not by_keys.has(seen)) == []
 }
 
-// Counts the blocks of rubble on a line down the side view, which is 10 units wide. The line is a
-// little to one side of a column's middle, where an arrow would start or end.
-fn blocks_at(tab: BrowserTab, column: Int, columns: Int) -> Int {
+// Counts the blocks of rubble on a line down a row's side view, which is 10 units wide. The line is
+// a little to one side of a column's middle, where an arrow would start or end.
+fn blocks_at(tab: BrowserTab, column: Int) -> Int {
   box = tab.bounding_box(css("#section"))
-  x = box.width / 10.0 * (0.8 + 8.4 * (F64(column) + 0.7) / F64(columns))
+  x = box.width / 10.0 * (0.8 + 8.4 * (F64(column) + 0.7) / 9.0)
   is_block = List.filled_by(box.height.to_int_clamped(0, 400), y => {
     color = tab.color_at(css("#section"), x, F64(y))
     color.r > 245 and 215 < color.b < 235
@@ -123,12 +126,54 @@ fn blocks_at(tab: BrowserTab, column: Int, columns: Int) -> Int {
   List.filled_by(is_block.size - 1, y => is_block[y] and not is_block[y + 1]).count(ends => ends)
 }
 
+fn show_row(tab: BrowserTab, row: Int) {
+  for _ in 0..7 {
+    if side_view(tab)[0] != "Row {row + 1}, from the side" { tab.press("n") }
+  }
+
+  wait(1s)
+}
+
 test "a heap that stands five meters above the water is shown whole" {
   tab = open_tab("/?reef=12")
   tab.set_frame_rate(2)
   send_all(tab, read_route("W3 N2 S2"))
   tab.hover("Small swell from the east")
-  while side_view(tab)[0] != "Row 4, from the side" { tab.press("n") }
-  wait(1s)
-  expect tab.has_text(css(".stage li"), "D4 dry, 6 rubble") and blocks_at(tab, 3, 9) == 6
+  show_row(tab, 3)
+  expect tab.has_text(css(".stage li"), "D4 dry, 6 rubble") and blocks_at(tab, 3) == 6
+}
+
+fn is_top_edge_clear(tab: BrowserTab) -> Bool {
+  width = tab.bounding_box(css("#section")).width
+  List
+    .filled_by(100, step => tab.color_at(css("#section"), width * F64(step) / 100.0, 0.0))
+    .all(color => (color.r, color.g, color.b) == (201, 231, 242))
+}
+
+fn least_depth(game: Game) -> Int { game.reef.squares.map(square => square.depth()).min() else 0 }
+
+// Each swell is the one that piles the rubble highest.
+test "however high a heap grows, the side view has room for it and for the arrow" {
+  set_time_limit(120s)
+  number = each(5, 12, 13)
+  var game = chart_for(number).new_game()
+  tab = open_tab("/?reef={number}")
+  tab.set_frame_rate(1)
+  for _ in 0..5 {
+    safe = every_swell.filter(swell => game.after(swell).outcome() == :building)
+    piling = safe.min_by(swell => least_depth(game.after(swell))) else panic("no swell is safe")
+    game.send(piling)
+    send_all(tab, [piling])
+    place = game.reef.squares.find_where(square => square.depth() == least_depth(game))
+      else panic("some square is the highest")
+    for aim in ["Large swell from the east", "Small swell from the west"] {
+      tab.hover(aim)
+      show_row(tab, row_of(place))
+      expect is_top_edge_clear(tab)
+    }
+
+    expect blocks_at(tab, column_of(place)) == game.reef.squares[place].rubble
+  }
+
+  expect least_depth(game) <= -4
 }

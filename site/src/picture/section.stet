@@ -11,29 +11,47 @@ import ./geometry { Point, ease }
 // The origin is on the waterline, and y points down.
 const width = 10.0
 const open_sea = 0.8
-const sky = 1.5
-const bottom = 2.9
-const meter = 0.44
+
+// From the top of the picture down to the floor of the open sea, and the rock that shows below it.
+const above_floor = 3.7
+const below_floor = 0.7
+const sea_depth = 5.0
+
+// The sky that's kept clear over the highest heap, for an arrow to pass through.
+const headroom = 0.95
 
 const rock = "#274b63"
 const water = "#3aa5c6"
 
 pub data Section { reef: Reef, swell: Swell, lane: Int }
 
+// How tall a meter is drawn. It shrinks when the lane has a heap that wouldn't fit.
+fn Section.meter(self) -> F64 {
+  var highest = 0
+  for step in 0..@swell.side.lane_length {
+    highest = max(highest, -@reef.squares[@swell.side.place(@lane, step)].depth())
+  }
+
+  min(0.44, (above_floor - headroom) / (sea_depth + F64(highest)))
+}
+
 pub fn draw_section(pen: Pen, section: Section, clock: F64) {
   Section { reef, swell, lane } = section
   breaker = reef.breaker(swell, lane)
+  meter = section.meter()
+  sea_floor = sea_depth * meter
+  sky = above_floor - sea_floor
   fit(pen, width, Point { y: sky })
   fill_box(pen, 0.0, -sky, width, sky, "#c9e7f2")
-  fill_box(pen, 0.0, 0.0, width, bottom, water)
-  fill_box(pen, 0.0, 5.0 * meter, width, bottom, rock)
+  fill_box(pen, 0.0, 0.0, width, sea_floor + below_floor, water)
+  fill_box(pen, 0.0, sea_floor, width, below_floor, rock)
   draw_hump(pen, swell, breaker, clock)
   for step in 0..swell.side.lane_length {
     place = swell.side.place(lane, step)
-    draw_column(pen, swell.side, place, reef.squares[place])
+    draw_column(pen, swell.side, place, reef.squares[place], meter)
   }
 
-  draw_trip_line(pen, swell, breaker)
+  draw_trip_line(pen, swell, breaker, meter)
   if breaker is some(found) and found.units > 0 { draw_throw(pen, section, found) }
 }
 
@@ -57,17 +75,19 @@ fn run_of(side: Side, breaker: Breaker?) -> F64 {
   F64(breaker.map(found => side.step_of(found.place)) else side.lane_length)
 }
 
-fn draw_column(pen: Pen, side: Side, place: Place, square: Square) {
+fn draw_column(pen: Pen, side: Side, place: Place, square: Square, meter: F64) {
   x = middle_of(side, place)
   half = column_width(side) / 2.0
   floor = F64(square.floor) * meter
+  bottom = sea_depth * meter + below_floor
   fill_box(pen, x - half - 0.01, floor, 2.0 * half + 0.02, bottom, rock)
+  gap = meter / 7.0
   for unit in 1..=square.rubble {
     pen.begin_path()
-    pen.rect(x - half + 0.1, floor - F64(unit) * meter + 0.03, 2.0 * half - 0.2, meter - 0.06)
+    pen.rect(x - half + 0.1, floor - F64(unit) * meter + gap / 2.0, 2.0 * half - 0.2, meter - gap)
     pen.fill_style = "#fdf5e1"
     pen.fill()
-    stroke(pen, 0.06, "#b69c74")
+    stroke(pen, gap, "#b69c74")
   }
 
   if square.has_coral {
@@ -84,7 +104,7 @@ fn draw_column(pen: Pen, side: Side, place: Place, square: Square) {
 }
 
 // The wave trips on the first thing that rises above this line.
-fn draw_trip_line(pen: Pen, swell: Swell, breaker: Breaker?) {
+fn draw_trip_line(pen: Pen, swell: Swell, breaker: Breaker?, meter: F64) {
   y = F64(swell.size.height) * meter
   end = Point { x: x_at(swell.side, run_of(swell.side, breaker)), y }
   pen.begin_path()
@@ -138,6 +158,6 @@ fn draw_throw(pen: Pen, section: Section, breaker: Breaker) {
 fn top_of(section: Section, place: Place) -> Point {
   Point {
     x: middle_of(section.swell.side, place),
-    y: F64(section.reef.squares[place].depth()) * meter - 0.12,
+    y: F64(section.reef.squares[place].depth()) * section.meter() - 0.12,
   }
 }

@@ -1,5 +1,7 @@
 import test_tabs { css, open_tab, role, wait }
-import ./player { send, tally }
+import ./player { send, send_all, tally }
+import ./rules/notation { read_route }
+import ./rules/uncharted { ReefNumber, chart_for }
 
 with test_tabs
 
@@ -41,4 +43,22 @@ test "a double click on the card doesn't fall through to the swell under it" {
   tab.double_click("Play again")
   wait(3s)
   expect tally(tab)[1] == "0 par 1"
+}
+
+test "an uncharted reef's par can be beaten" {
+  tab = open_tab("/?reef=1455")
+  tab.set_frame_rate(1)
+  send_all(tab, read_route("S1 S3 N2 E2"))
+  expect tab.texts(css(".ending p")) == ["Built in 4 swells, which beats par!"]
+  expect tab.is_visible(role(:img, "3 of 3 stars"))
+}
+
+test "Next reef goes on past the charts, and from the last reef to the first unfinished one" {
+  (number, next) = each((12, 13), (13, 14), (999_999, 1))
+  tab = open_tab("/?reef={number}")
+  tab.set_frame_rate(1)
+  send_all(tab, chart_for(ReefNumber(number)).route)
+  tab.click("Next reef")
+  expect tab.address() == "/?reef={next}"
+    and tab.texts(css(".briefing h2 small")) == ["Reef {next}"]
 }

@@ -1,5 +1,5 @@
 import test_tabs { BrowserTab, open_tab }
-import ./player { send_all }
+import ./player { send_all, tally }
 import ./rules/notation { read_route }
 import ./rules/uncharted { ReefNumber, chart_for }
 
@@ -34,4 +34,22 @@ test "an uncharted reef's best is improved by a shorter game, and outlasts a lon
     expect saved_text(tab) == "\{\"fewest_swells\":[[13,{best}]]}"
     tab.click("Play again")
   }
+}
+
+test "a swell that finishes the island but buries coral saves no result" {
+  tab = open_tab("/?reef=3")
+  send_all(tab, read_route("W3 E1"))
+  expect tab.is_visible("The coral is buried") and tally(tab)[0] == "3 of 3 squares"
+  expect saved_text(tab) is none
+}
+
+test "a win that can't be saved is reported, and is saved with the next one" {
+  tab = open_tab("/")
+  tab.set_storage_full(true)
+  send_all(tab, read_route("W2"))
+  expect tab.is_visible("Your changes couldn't be saved on this device.")
+  tab.set_storage_full(false)
+  tab.click("Next reef")
+  send_all(tab, read_route("S1 W2"))
+  expect saved_text(tab) == `{"fewest_swells":[[1,1],[2,2]]}`
 }

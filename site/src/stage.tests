@@ -1,6 +1,7 @@
 // These read the canvases' pixels, so they run in Chromium.
 import test_tabs { BrowserTab, css, open_tab, wait }
-import ./player { send }
+import ./player { send, send_all }
+import ./rules/notation { read_route }
 
 with test_tabs
 
@@ -113,6 +114,29 @@ test "the forecast marks each break, rings each landing, and turns red over cora
   expect columns_with(tab, gold, 3, 0.25, 0.5) == [3, 4]
   expect columns_with(tab, gold, 4, 0.5, 0.92) == []
   expect columns_with(tab, (255, 61, 94), 4, 0.5, 0.92) == [4]
+}
+
+test "the forecast tints only the landings that would dry" {
+  tab = open_still("/")
+  for (size, tinted) in [("Small", List<Int>()), ("Medium", [4])] {
+    tab.hover("{size} swell from the west")
+    wait(200ms)
+    expect columns_with(tab, (153, 139, 102), 3, 0.5, 0.8) == tinted
+  }
+}
+
+test "a dry square's number is written in its own corner" {
+  tab = open_still("/?reef=12")
+  send_all(tab, read_route("N3 E2 N2 W1"))
+
+  // D4 reads 0 and E4 reads +1. Only the numbers for 2 m or less are in dark ink.
+  inked = [1, 2, 3, 4, 5, 6].filter(column => has_dark_ink(tab, column, 3))
+  expect inked == [3, 4, 5]
+}
+
+fn has_dark_ink(tab: BrowserTab, column: Int, row: Int) -> Bool {
+  across = List.filled_by(20, step => F64(column) + 0.11 + 0.01 * F64(step))
+  across.any(x => is_near(color_at(tab, "#map", x, F64(row) + 0.21), (8, 58, 82)))
 }
 
 test "buried coral turns gray" {

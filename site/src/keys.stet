@@ -29,8 +29,6 @@ pub const commands: List<Command<Order>> = [
 var listener = shortcuts.Listener()
 
 pub fn press(event: KeyEvent) {
-  // A held Enter would go on pressing whichever button has the focus.
-  if event.repeat and event.key == "Enter" { event.prevent_default() }
   order = @listener.press(event, commands) else return
   match order {
     :aim(side) => aim_and_focus(Swell { ..play.aim, side })

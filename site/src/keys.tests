@@ -76,3 +76,19 @@ test "a route that's typed quickly loses no swell" {
   wait(3s)
   expect tally(tab)[..2] == ["3 of 3 squares", "2 par 2"]
 }
+
+// Stet's runtime sees to this.
+test "holding Enter down sends one swell, and doesn't go on to press the ending's button" {
+  (size, island) = each(("1", "0 of 3 squares"), ("2", "3 of 3 squares"))
+  tab = open_tab("/?reef=1")
+  tab.set_frame_rate(1)
+  tab.press(size)
+  tab.key_down("enter")
+  for _ in 0..8 {
+    wait(500ms)
+    tab.key_repeat("enter")
+  }
+
+  tab.key_up("enter")
+  expect tab.address() == "/?reef=1" and tally(tab)[..2] == [island, "1 par 1"]
+}

@@ -18,6 +18,20 @@ for the charted reefs. It doesn't keep a game that's under way.
 
 It's written in Stet, whose pages are experimental. It has been tried only in Chromium.
 
+## Open questions
+
+SPEC.md doesn't settle these.
+
+- Should a game that's under way be kept? A reload, Back or another reef loses it without a warning.
+  Its swells could be saved, and replayed when its reef is next opened.
+- Should an uncharted reef's best be shown? It's saved, but appears nowhere. It could go beside par.
+- Should one bad entry set the whole logbook aside? The good entries could be kept instead.
+- Should an uncharted reef's par be the true shortest? One swell fewer will do on 27 of reefs 13 to
+  2012, such as 79. A change would alter the stars for results that are already saved.
+- Should a hint search harder? After 1,000 random openings it said to go back 35 times, and in 12 of
+  those five more swells could have won. It would first need a search of its own, as is said below.
+- Should the map shrink to fit a phone on its side? It's taller than that screen, so you scroll.
+
 ## The rules
 
 These come from SPEC.md.
@@ -36,6 +50,9 @@ The brief left these open.
   holds even if the same swell finishes the island.
 - Every swell counts, even one that moves nothing. Par earns three stars, up to two swells more
   earn two, and any other finish earns one.
+- A second click or tap on a swell, within 400 ms of the one that sent it, is ignored. Keys always
+  send, however quickly they come, but a key that's held down sends once.
+- An address that names no reef opens the first unfinished one, and so does Next reef on the last.
 
 Shared addresses and saved results rely on these.
 
@@ -72,13 +89,15 @@ are in site/src/rules/.
   that's given to `label`. Where and how that's painted is only tested.
 
 The compiler also checks that only sending a swell and switching the sound can change what the page
-has saved.
+has saved. What those two write is only tested. So is that the page makes each move by these rules,
+with the swell that was pressed, since no claim covers play.stet.
 
 ## What's checked as it runs
 
 - A saved logbook is checked each time that it's read.
 - An uncharted reef is offered only once a search has played a winning game on it. That one turns up
-  for every number isn't proved.
+  for every number isn't proved. A run over all 999,987 numbers, which the tests don't repeat, found
+  one for each within four tries.
 
 ## What's only tested
 
@@ -89,14 +108,16 @@ has saved.
   that isn't exhaustive, so it can sometimes be beaten.
 - Following the hints finishes a charted reef, after a sample of bad openings. Off the charted route,
   a hint may miss a way that exists, or give a longer one than is needed.
-- Saving, by reading back what's stored after wins on a sample of charted and uncharted reefs.
+- Saving, by reading back what's stored after wins on a sample of charted and uncharted reefs,
+  after a burial, and after the storage was full.
 - Undo, Redo and Restart, against a plain list of swells, and Restart after a thousand swells.
+- That quick presses all count, and that the keys reach every side view that the mouse does.
 - The rest of the page: the tally, the forecast, the side view, keys and touch. Tests read the
   canvases' pixels for the depths' colors, the rubble, the arrows and the terns, and for the digits of
-  depths from 1 to 5 and of the arrows' badges.
+  depths from 1 to 5 and of the arrows' badges. They count the side view's blocks as heaps grow.
 
-No test reads a 0 or a +1 from the pixels, or the letters on the canvases. Nor does one listen to the
-sound, or check that holding Enter down presses a button only once.
+A test finds ink where a 0 and a +1 should be, but doesn't read them. None reads the letters on the
+canvases, or listens to the sound, even to check that it's silent when it's off.
 
 ## The code
 

@@ -9,28 +9,13 @@ it. On a touch screen, tap once to look and again to send. On a keyboard, the ar
 step through the lanes. Undo and hints are free.
 
 There are twelve charted reefs. The rest, up to `?reef=999999`, grow from their numbers, so an
-address can be shared. The browser keeps your best result on each, though the page lists only those
-for the charted reefs. It doesn't keep a game that's under way.
+address can be shared. The browser keeps your best result on each, and any game that's under way.
 
     stet run --watch    # serves it at http://127.0.0.1:8080, and needs Node 22.15 or later
     stet prove          # proves the claims
     stet test           # runs the tests, some of them in Chromium
 
 It's written in Stet, whose pages are experimental. It has been tried only in Chromium.
-
-## Open questions
-
-SPEC.md doesn't settle these.
-
-- Should a game that's under way be kept? A reload, Back or another reef loses it without a warning.
-  Its swells could be saved, and replayed when its reef is next opened.
-- Should an uncharted reef's best be shown? It's saved, but appears nowhere. It could go beside par.
-- Should one bad entry set the whole logbook aside? The good entries could be kept instead.
-- Should an uncharted reef's par be the true shortest? One swell fewer will do on 27 of reefs 13 to
-  2012, such as 79. A change would alter the stars for results that are already saved.
-- Should a hint search harder? After 1,000 random openings it said to go back 35 times, and in 12 of
-  those five more swells could have won. It would first need a search of its own, as is said below.
-- Should the map shrink to fit a phone on its side? It's taller than that screen, so you scroll.
 
 ## The rules
 
@@ -53,12 +38,32 @@ The brief left these open.
 - A second click or tap on a swell, within 400 ms of the one that sent it, is ignored. Keys always
   send, however quickly they come, but a key that's held down sends once.
 - An address that names no reef opens the first unfinished one, and so does Next reef on the last.
+- On a finished reef the tally gives the best beside par. A win is saved as its swell is sent, but
+  the tally waits for the ending. So a win that's undone while it rolls still counts, and shows then.
+- On a phone on its side, the whole map, its twelve buttons, Undo and the forecast or the ending's
+  card are in view together. The rest scrolls beside the map.
+
+Every reef keeps its own game.
+
+- What's kept is the swells that were sent and not taken back, even one that's still rolling. What
+  Redo could bring back isn't kept.
+- Opening the reef shows at once, with no animation or sound, exactly the game that those swells give
+  from its start. Undo steps back through them. A game that buried coral comes back with its card.
+- A won game isn't kept. Undoing the win makes it a game under way again.
+- A kept game that can't be read, ends in a win, or goes on after it's over is ignored. That reef
+  opens fresh, and other reefs keep theirs.
+- Each tab plays on by itself, and a reef keeps the game of its latest move. A move is a swell, or an
+  Undo, Redo or Restart that changes the game. Opening a reef isn't one.
+- With full storage, play goes on, and a message says that it couldn't be saved. The reef next opens
+  with the last game that could be.
 
 Shared addresses and saved results rely on these.
 
 - A number always gives the same reef, with the same name, goal and par. An uncharted reef gets its
   goal and par from the search that also gives hints, so that search can't be tuned freely either.
 - A win on any reef is saved if it's the best yet, and changes no other reef's result.
+- Only a win that's played changes the logbook. Undo, Redo and Restart can't, and nor can opening a
+  reef, whatever is kept.
 - A saved logbook that has the wrong shape, or a best that isn't a whole number of at least 1, is
   ignored as a whole. The next win begins a new one, and keeps the old text under another key.
 
@@ -105,7 +110,7 @@ with the swell that was pressed, since no claim covers play.stet.
   and a digest covers a hundred more. A change that touched only other numbers would be missed.
 - Each charted reef can be finished in par, and a search of every shorter run finds no finish.
 - Uncharted reefs can be finished in par, on a sample of their numbers. Their par comes from a search
-  that isn't exhaustive, so it can sometimes be beaten.
+  that isn't exhaustive, so it can sometimes be beaten, as on 27 of reefs 13 to 2012.
 - Following the hints finishes a charted reef, after a sample of bad openings. Off the charted route,
   a hint may miss a way that exists, or give a longer one than is needed.
 - Saving, by reading back what's stored after wins on a sample of charted and uncharted reefs,

@@ -1,5 +1,11 @@
 // These measure the page, so they run in Chromium.
 import test_tabs { BoundingBox, BrowserTab, css, open_blank_tab, wait }
+import ./rules/game { Game }
+import ./rules/island { largest_island }
+import ./rules/prospect { prospect_of }
+import ./rules/swell { Swell, every_swell }
+import ./rules/uncharted { chart_for }
+import ./words { describe_danger, describe_prospect, swell_title }
 
 with test_tabs
 
@@ -48,4 +54,70 @@ test "a phone on its side shows the map, its buttons, a warning and Undo, and th
   wait(4s)
   phone.expect_in_view([css(".ending"), "Undo"])
   phone.expect_in_view(["Take it back"])
+}
+
+fn wordiest_swell(game: Game) -> Swell {
+  island = largest_island(game.reef).size
+  every_swell.max_by(swell => {
+    prospect = prospect_of(game, swell)
+    danger = if prospect.buried.is_empty() { "" } else { describe_danger(prospect) }
+    describe_prospect(prospect, island).size + danger.size
+  }) else panic("there are twelve swells")
+}
+
+fn Phone.expect_play_in_view(self) {
+  @expect_in_view([css(".forecast h3, .forecast p, .ending"), css(".tally"), css(".tools button")])
+  expect not @tab.overflows_horizontally(css("html, .tally, .tools, .forecast, .ending"))
+
+  // Nor may the map be shrunk to nothing to make room.
+  expect @tab.bounding_box(css("#map")).height >= 0.75 * F64(@height)
+}
+
+// At each step of a game, it brings up a hint and the longest forecast, and any burial's card.
+test "on any phone on its side, all that's needed to play stays in view through a game" {
+  set_time_limit(120s)
+  (width, height, number) = each(
+    (568, 320, 3),
+    (640, 360, 10),
+    (667, 375, 12),
+    (667, 375, 1),
+    (740, 360, 13),
+    (844, 390, 11),
+    (956, 440, 8),
+  )
+  phone = open_phone(width, height, "/?reef={number}")
+  tab = phone.tab
+  tab.set_reduced_motion(true)
+  var game = chart_for(number).new_game()
+  for swell in chart_for(number).route {
+    tab.press("h")
+    tab.focus(swell_title(wordiest_swell(game)))
+    phone.expect_play_in_view()
+    if every_swell.first_where(it => game.after(it).outcome() == :coral_buried) is some(harmful) {
+      tab.press_in(swell_title(harmful), "enter")
+      expect tab.is_visible("The coral is buried")
+      phone.expect_play_in_view()
+      tab.press("z")
+    }
+
+    tab.press_in(swell_title(swell), "enter")
+    game.send(swell)
+  }
+
+  expect tab.is_visible("Next reef")
+  phone.expect_play_in_view()
+}
+
+// These were measured before there was a layout for a phone on its side.
+test "upright phones, tablets and laptops keep their layout" {
+  (width, height, map) = each(
+    (390, 844, (0, 390)),
+    (320, 568, (0, 320)),
+    (768, 1024, (10, 749)),
+    (1024, 600, (20, 616)),
+    (1280, 720, (71, 770)),
+  )
+  tab = open_phone(width, height, "/?reef=12").tab
+  box = tab.bounding_box(css("#map"))
+  expect (box.x.round(), box.width.round()) == (F64(map.0), F64(map.1))
 }

@@ -50,3 +50,17 @@ html { background: var(--paper) }
   .masthead span { display: none }
   .game { grid-template: "briefing" "stage" "forecast" "tools" "section" "key" / minmax(0, 1fr); gap: 0.7rem }
 }
+
+/* On a phone on its side, the map stays put at the left, and all the rest scrolls beside it. */
+@media (orientation: landscape) and (max-height: 30rem) {
+  .page {
+    --map-width: min((100svh - 0.5rem) * 11.5 / 9.5, 100vw - 17rem);
+    padding: 0 0.6rem 1rem calc(var(--map-width) + 0.85rem);
+  }
+
+  .masthead { gap: 0; min-height: 0 }
+  .masthead h1 { font-size: 0.85rem; line-height: 1.1 }
+  .masthead button { padding-inline: 0.55rem }
+  .masthead span { display: none }
+  .game { grid-template: "tally" "tools" "forecast" "title" "note" "section" "key" / minmax(0, 1fr); gap: 0.4rem }
+}

@@ -33,3 +33,10 @@ h3 { font-family: var(--font-heading); font-size: 1.35rem }
   .ending { grid-area: forecast; place-self: stretch; margin: 0; box-shadow: 0 0 0 1px var(--rule) }
   .ending > div { flex-basis: 100% }
 }
+
+/* A phone on its side has little height to spare. */
+@media (orientation: landscape) and (max-height: 30rem) {
+  .ending { padding: 0.5rem 0.7rem; font-size: 0.875rem }
+  .ending > div { margin-right: 0 }
+  h3 { font-size: 1.1rem }
+}

@@ -16,3 +16,8 @@ canvas { display: block; width: 100%; aspect-ratio: 11.5 / 9.5 }
 @media (max-width: 36rem) {
   .stage { margin-inline: -0.6rem; border-radius: 0; box-shadow: none }
 }
+
+/* On a phone on its side, it stands in the room that style.css leaves for it. */
+@media (orientation: landscape) and (max-height: 30rem) {
+  .stage { position: fixed; inset: 50% auto auto 0.25rem; translate: 0 -50%; width: var(--map-width); margin: 0; border-radius: 12px }
+}

@@ -1,4 +1,5 @@
 // The twelve swells that a player can send.
+import json { Json }
 import ./grid { Side }
 
 // Heights are in meters, as depths are. A breaker lifts up to `lift` units of rubble, and throws
@@ -16,6 +17,8 @@ pub proof fn sizes_are_as_stated() {
 }
 
 pub data Swell { side: Side, size: Strength }
+
+pub Swell is Json
 
 pub const every_swell: List<Swell> =
   Side.all.flat_map(side => Strength.all.map(size => Swell { side, size }))

@@ -3,16 +3,21 @@ import icons { Icon }
 import ./atlas { Atlas }
 import ./ending { Ending }
 import ./help { DepthKey, Help }
+import ./kept { Keeper }
 import ./keys
 import ./panel { Briefing, Forecast, Tools }
 import ./play
+import ./progress
 import ./side_view { SideView }
 import ./sound
 import ./stage { Stage }
+import ./swell_buttons
 
-// Only these two write to the browser's storage, so no other handler can wipe a result or make one
-// up.
-claim never uses Storage.set except [play.send, sound.toggle]
+// Only these three write to the browser's storage, each by a slot of its own. Only a press on a swell
+// reaches the logbook's, so nothing else can wipe a result or make one up.
+claim never uses Storage.set except [progress.record, kept.Keeper, sound.toggle]
+claim never uses progress.record except [play.send]
+claim never uses play.send except [swell_buttons.press]
 
 view Page() {
   var shows_atlas = false
@@ -42,6 +47,7 @@ view Page() {
       <Ending/>
       <DepthKey/>
     </main>
+    <Keeper/>
     if @shows_atlas { <Atlas on.close={@shows_atlas = false}/> }
     if @shows_help { <Help on.close={@shows_help = false}/> }
   </div>

@@ -1,6 +1,7 @@
 // The state of play.
 import router
 import extra/undo
+import ./kept
 import ./progress
 import ./roll { Roll }
 import ./rules/charts { charts }
@@ -69,6 +70,11 @@ fn open(wanted: ReefNumber) {
   @chart = chart_for(wanted)
   @game = @chart.new_game()
   @history.clear()
+  if kept.game_on(wanted)?.resume(@game) is some(resumed) {
+    for earlier in resumed.earlier { @history.record(earlier) }
+    @game = resumed.game
+  }
+
   @aim = first_aim
   @advised_route = []
 }
@@ -80,6 +86,7 @@ pub fn send(swell: Swell) {
   before = copy @game
   if not @game.send(swell) { return }
   @history.record(before)
+  kept.keep(@number, @game)
   @aim = swell
   @advice = none
   is_finished = @game.outcome() == :nesting
@@ -110,19 +117,22 @@ fn leave_position() {
 
 pub fn take_back() {
   leave_position()
-  @history.undo(edit @game)
+  if @history.undo(edit @game) { kept.keep(@number, @game) }
 }
 
 pub fn redo() {
   if not @history.can_redo() { return }
   leave_position()
   @history.redo(edit @game)
+  kept.keep(@number, @game)
 }
 
 // Starting over undoes every swell, so Redo can bring them back.
 pub fn start_over() {
   leave_position()
+  if not @history.can_undo() { return }
   while @history.can_undo() { @history.undo(edit @game) }
+  kept.keep(@number, @game)
 }
 
 pub fn ask_for_hint() {

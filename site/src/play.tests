@@ -49,7 +49,8 @@ test "whatever is pressed, the page shows what the standing swells made of the r
       }
       :reload => {
         tab.reload()
-        (sent, standing) = ([], 0)
+        if played(start, sent[..standing]).outcome() == :nesting { standing = 0 }
+        sent.truncate(standing)
       }
     }
 
@@ -89,7 +90,7 @@ test "however quickly they come, every press but a double click's second sends i
   expect tab.texts(css(".stage li")) == List.filled_by(7, row => describe_row(expected.reef, row))
 }
 
-test "Restart goes right back to the start of a game of over a thousand swells" {
+test "a game of over a thousand swells is kept whole, and Restart goes right back to its start" {
   set_time_limit(120s)
   tab = open_tab("/")
   tab.set_frame_rate(1)
@@ -100,6 +101,11 @@ test "Restart goes right back to the start of a game of over a thousand swells" 
   }
 
   wait(3s)
+  expect tally(tab)[1] == "1001 par 1"
+  tab.click("Restart")
+  expect tally(tab)[1] == "0 par 1"
+  for _ in 0..1001 { tab.press("y") }
+  tab.reload()
   expect tally(tab)[1] == "1001 par 1"
   tab.click("Restart")
   expect tally(tab)[1] == "0 par 1"

@@ -1,0 +1,157 @@
+import test_tabs { BrowserTab, css, open_tab, role, wait }
+import ./player { send_all, tally }
+import ./rules/notation { read_route }
+
+with test_tabs
+
+fn open_reef(number: Int) -> BrowserTab {
+  tab = open_tab("/?reef={number}")
+  tab.set_frame_rate(1)
+  tab
+}
+
+fn play(tab: BrowserTab, route: Str) { send_all(tab, read_route(route)) }
+
+fn choose(tab: BrowserTab, title: Str) {
+  tab.click("Reefs")
+  tab.click(css(".atlas strong", text: title))
+}
+
+fn logbook(tab: BrowserTab) -> Text? { tab.stored(:local, "breakers-logbook") }
+
+fn keep_by_hand(tab: BrowserTab, reef: Int, route: Str) {
+  tab.store(:local, key_of(reef), json.encode(KeptGame { swells: read_route(route) }))
+}
+
+test "a reload keeps even a swell that's rolling, and Undo steps back, but Redo isn't kept" {
+  tab = open_reef(12)
+  play(tab, "N3 E2")
+  tab.click("Medium swell from the north")
+  wait(500ms)
+  expect tab.is_visible("Here it comes…")
+  tab.reload()
+  expect not tab.is_visible("Here it comes…") and tab.is_disabled("Redo")
+  expect tally(tab) == ["2 of 7 squares", "3 par 6", "2 of 24 rubble"]
+  tab.click("Undo")
+  expect tally(tab) == ["1 of 7 squares", "2 par 6", "0 of 24 rubble"]
+  tab.reload()
+  expect tally(tab) == ["1 of 7 squares", "2 par 6", "0 of 24 rubble"] and tab.is_disabled("Redo")
+  play(tab, "N2 W1 W3 S3")
+  expect tab.texts(css(".ending p")) == ["Built in 6 swells, which is par."]
+  expect tab.is_visible(role(:img, "3 of 3 stars"))
+}
+
+test "each reef keeps its own game, in one tab or in two" {
+  first = open_reef(6)
+  play(first, "E2 E1")
+  first.visit("/?reef=13")
+  play(first, "N2")
+  first.back()
+  expect tally(first) == ["2 of 4 squares", "2 par 4", "1 of 13 rubble"]
+  first.click("Restart")
+  first.reload()
+  expect tally(first)[1] == "0 par 4"
+
+  second = open_reef(13)
+  expect tally(second)[..2] == ["1 of 6 squares", "1 par 3"]
+  for tab in [first, second] { tab.click("Medium swell from the east") }
+  for tab in [first, second] { tab.reload() }
+  expect tally(first)[..2] == ["1 of 4 squares", "1 par 4"]
+  expect tally(second)[..2] == ["5 of 6 squares", "2 par 3"]
+}
+
+test "a look at another reef keeps the game, and Undo stops at its start" {
+  tab = open_reef(6)
+  play(tab, "E2")
+  tab.click("Small swell from the east")
+  choose(tab, "4. The Lee")
+  play(tab, "N2")
+  tab.back()
+  expect tally(tab)[..2] == ["2 of 4 squares", "2 par 4"]
+  for _ in 0..2 { tab.click("Undo") }
+  expect tally(tab)[..2] == ["0 of 4 squares", "0 par 4"] and tab.is_disabled("Undo")
+  tab.forward()
+  expect tally(tab)[..2] == ["1 of 3 squares", "1 par 3"] and tab.is_disabled("Redo")
+}
+
+test "a game that buried coral comes back buried, and is still no win" {
+  tab = open_reef(3)
+  play(tab, "W3 E1")
+  tab.reload()
+  expect tab.is_visible("The coral is buried") and logbook(tab) is none
+  expect tally(tab)[..2] == ["3 of 3 squares", "2 par 2"]
+  tab.click("Undo")
+  expect tally(tab)[..2] == ["2 of 3 squares", "1 par 2"]
+}
+
+test "a won game isn't kept unless it's undone, and no key changes the logbook" {
+  (keys, swells) = each(("", "0"), ("z", "1"), ("z y", "0"), ("r", "0"), ("r y", "1"))
+  tab = open_reef(2)
+  play(tab, "S1 W2")
+  expect logbook(tab) == `{"fewest_swells":[[2,2]]}`
+
+  // With the result gone, a win that was recorded again would show.
+  tab.store(:local, "breakers-logbook", none)
+  for key in keys.words() { tab.press(key) }
+  tab.reload()
+  expect tally(tab)[1] == "{swells} par 2" and logbook(tab) is none
+}
+
+test "a kept game that wins, goes on too long or can't be read is ignored, and harms no other" {
+  tab = open_reef(4)
+  play(tab, "N2")
+  keep_by_hand(tab, 1, "W2")
+  keep_by_hand(tab, 12, "W1 N3")
+  tab.store(
+    :local,
+    key_of(2),
+    each("nonsense", "", "null", `{"swells":[{"side":"south","size":"small"},{"side":"up"}]}`),
+  )
+  for (reef, par) in [(1, 1), (12, 6), (2, 2)] {
+    tab.visit("/?reef={reef}")
+    expect tally(tab)[1] == "0 par {par}" and tab.is_disabled("Undo")
+    expect tab.count(css(".ending")) == 0 and logbook(tab) is none
+  }
+
+  play(tab, "S1")
+  tab.reload()
+  expect tally(tab)[1] == "1 par 2"
+  tab.visit("/?reef=4")
+  expect tally(tab)[..2] == ["1 of 3 squares", "1 par 3"]
+}
+
+test "a game that an earlier visit saved is read" {
+  tab = open_reef(1)
+  tab.store(:local, "breakers-game-4", `{"swells":[{"side":"north","size":"medium"}]}`)
+  choose(tab, "4. The Lee")
+  expect tally(tab)[..2] == ["1 of 3 squares", "1 par 3"]
+}
+
+test "with one reef in two tabs, each plays on by itself, and the latest move's game is kept" {
+  (first, second) = (open_reef(12), open_reef(12))
+  play(first, "N3 E2")
+
+  // None of these is a move, since the second tab has nothing to undo or redo.
+  for key in ["z", "y", "r"] { second.press(key) }
+  expect tally(second)[1] == "0 par 6" and tally(open_reef(12))[1] == "2 par 6"
+  play(second, "N3")
+  expect tally(first)[1] == "2 par 6" and tally(open_reef(12))[1] == "1 par 6"
+  play(first, "N2")
+  expect tally(second)[1] == "1 par 6" and tally(open_reef(12))[1] == "3 par 6"
+  second.click("Undo")
+  expect tally(first)[1] == "3 par 6" and tally(open_reef(12))[1] == "0 par 6"
+}
+
+test "with full storage play goes on, and the game is kept whole once there's room" {
+  tab = open_reef(12)
+  play(tab, "N3")
+  expect not tab.is_visible("Your changes couldn't be saved on this device.")
+  tab.set_storage_full(true)
+  play(tab, "E2")
+  expect tab.is_visible("Your changes couldn't be saved on this device.")
+  expect tally(tab)[1] == "2 par 6" and tally(open_reef(12))[1] == "1 par 6"
+  tab.set_storage_full(false)
+  play(tab, "N2")
+  tab.reload()
+  expect tally(tab)[1] == "3 par 6"
+}

@@ -90,7 +90,7 @@ pub fn send(swell: Swell) {
   @aim = swell
   @advice = none
   is_finished = @game.outcome() == :nesting
-  if is_finished { progress.record(@number, @game.swells.size) }
+  if is_finished { progress.record(@number, @game) }
   roll = Roll(before.reef, swell)
   sound.play_swell(roll, is_finished)
   if not prefers_stillness() { show_roll(before, roll) }

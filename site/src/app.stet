@@ -13,8 +13,8 @@ import ./sound
 import ./stage { Stage }
 import ./swell_buttons
 
-// Only these three write to the browser's storage, each by a slot of its own. Only a press on a swell
-// reaches the logbook's, so nothing else can wipe a result or make one up.
+// Only these three write to the browser's storage, each by a slot of its own. Only a press on a
+// swell reaches the logbook's, so nothing else can wipe a result or make one up.
 claim never uses Storage.set except [progress.record, kept.Keeper, sound.toggle]
 claim never uses progress.record except [play.send]
 claim never uses play.send except [swell_buttons.press]

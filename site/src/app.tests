@@ -9,7 +9,7 @@ test "two small swells wash the first reef's rubble onto its shoal" {
   send(tab, "Small", "west")
   expect tally(tab) == ["0 of 3 squares", "1 par 1", "0 of 3 rubble"]
   send(tab, "Small", "west")
-  expect tally(tab) == ["3 of 3 squares", "2 par 1", "0 of 3 rubble"]
+  expect tally(tab) == ["3 of 3 squares", "2 par 1, best 2", "0 of 3 rubble"]
 }
 
 test "rubble that's swept off the map is counted, and Undo brings it back" {
@@ -51,7 +51,7 @@ test "a double click sends one swell, but a later click needn't wait for the wav
   tab.double_click("Small swell from the west")
   wait(600ms)
   send(tab, "Small", "west")
-  expect tally(tab)[..2] == ["3 of 3 squares", "2 par 1"]
+  expect tally(tab)[..2] == ["3 of 3 squares", "2 par 1, best 2"]
 }
 
 test "Undo calls back a swell that's still rolling" {
@@ -61,7 +61,9 @@ test "Undo calls back a swell that's still rolling" {
   tab.click("Undo")
   expect not tab.is_visible("Here it comes…")
   wait(3s)
-  expect tally(tab)[..2] == ["0 of 3 squares", "0 par 1"]
+
+  // That swell would have won, and a win is saved as it's sent.
+  expect tally(tab)[..2] == ["0 of 3 squares", "0 par 1, best 1"]
 }
 
 test "with reduced motion, a swell takes effect at once" {

@@ -12,7 +12,7 @@ test "an island built in par earns three stars, and ends the game" {
   expect tab.is_visible(role(:img, "3 of 3 stars")) and tab.count(css(".ending .earned")) == 3
   expect tab.is_disabled("Small swell from the north")
   tab.click("Play again")
-  expect tab.count(css(".ending")) == 0 and tally(tab)[..2] == ["0 of 3 squares", "0 par 1"]
+  expect tab.count(css(".ending")) == 0 and tally(tab)[..2] == ["0 of 3 squares", "0 par 1, best 1"]
 }
 
 test "a swell that moves nothing still counts against the score" {
@@ -42,7 +42,7 @@ test "a double click on the card doesn't fall through to the swell under it" {
   expect tab.bounding_box("Play again").overlaps(tab.bounding_box("Large swell from the south"))
   tab.double_click("Play again")
   wait(3s)
-  expect tally(tab)[1] == "0 par 1"
+  expect tally(tab)[1] == "0 par 1, best 1"
 }
 
 test "an uncharted reef's par can be beaten" {

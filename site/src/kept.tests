@@ -19,7 +19,7 @@ fn choose(tab: BrowserTab, title: Str) {
 
 fn logbook(tab: BrowserTab) -> Text? { tab.stored(:local, "breakers-logbook") }
 
-fn keep_by_hand(tab: BrowserTab, reef: Int, route: Str) {
+pub fn keep_by_hand(tab: BrowserTab, reef: Int, route: Str) {
   tab.store(:local, key_of(reef), json.encode(KeptGame { swells: read_route(route) }))
 }
 

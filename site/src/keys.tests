@@ -74,12 +74,13 @@ test "a route that's typed quickly loses no swell" {
   }
 
   wait(3s)
-  expect tally(tab)[..2] == ["3 of 3 squares", "2 par 2"]
+  expect tally(tab)[..2] == ["3 of 3 squares", "2 par 2, best 2"]
 }
 
 // Stet's runtime sees to this.
 test "holding Enter down sends one swell, and doesn't go on to press the ending's button" {
-  (size, island) = each(("1", "0 of 3 squares"), ("2", "3 of 3 squares"))
+  (size, island, swells) =
+    each(("1", "0 of 3 squares", "1 par 1"), ("2", "3 of 3 squares", "1 par 1, best 1"))
   tab = open_tab("/?reef=1")
   tab.set_frame_rate(1)
   tab.press(size)
@@ -90,5 +91,5 @@ test "holding Enter down sends one swell, and doesn't go on to press the ending'
   }
 
   tab.key_up("enter")
-  expect tab.address() == "/?reef=1" and tally(tab)[..2] == [island, "1 par 1"]
+  expect tab.address() == "/?reef=1" and tally(tab)[..2] == [island, swells]
 }

@@ -1,5 +1,7 @@
 // These measure the page, so they run in Chromium.
 import test_tabs { BoundingBox, BrowserTab, css, open_blank_tab, wait }
+import ./kept { keep_by_hand }
+import ./player { tally }
 import ./rules/game { Game }
 import ./rules/island { largest_island }
 import ./rules/prospect { prospect_of }
@@ -120,4 +122,17 @@ test "upright phones, tablets and laptops keep their layout" {
   tab = open_phone(width, height, "/?reef=12").tab
   box = tab.bounding_box(css("#map"))
   expect (box.x.round(), box.width.round()) == (F64(map.0), F64(map.1))
+}
+
+test "the tally has room for a best, however narrow the screen" {
+  (width, height) = each((320, 568), (568, 320), (667, 375), (1280, 720))
+  phone = open_phone(width, height, "/?reef=12")
+  phone.tab.store(:local, "breakers-logbook", `{"fewest_swells":[[12,104]]}`)
+  keep_by_hand(phone.tab, 12, "N3 ".repeat(200))
+  phone.tab.reload()
+  expect tally(phone.tab)[1] == "200 par 6, best 104"
+  expect not phone.tab.overflows_horizontally(css("html, .tally, .tally dd"))
+  if width > height {
+    phone.expect_in_view([css(".forecast p"), css(".tally"), "Undo"])
+  }
 }

@@ -4,15 +4,15 @@
 .briefing p { color: var(--faded-ink) }
 
 .tally {
-  display: grid;
-  grid-template-columns: repeat(3, 1fr);
+  display: flex;
+  flex-wrap: wrap;
   gap: 0.5rem;
   margin: 0.4rem 0 0;
   padding-block: 0.55rem;
   border-block: 1px solid var(--rule);
 }
 
-.tally > div { display: block }
+.tally > div { display: block; flex: 1 }
 .tally dt { color: var(--faded-ink); font-size: 0.7rem; font-weight: 700; letter-spacing: 0.08em; text-transform: uppercase }
 .tally dd { margin: 0; font: 700 1.6rem/1.2 var(--font-heading); white-space: nowrap }
 .tally small { color: var(--faded-ink); font: 0.78rem var(--font-sans) }

@@ -4,7 +4,7 @@ import ./play
 import ./rules/swell { Swell }
 import ./swell_buttons { show_hint }
 import ./words {
-  describe_advice, describe_danger, describe_prospect, describe_strength, swell_title,
+  describe_advice, describe_danger, describe_par, describe_prospect, describe_strength, swell_title,
 }
 
 pub view Briefing() {
@@ -17,13 +17,14 @@ pub view Briefing() {
 
 view Tally() {
   live reef = play.shown.reef
+  live par = describe_par(play.chart.par(), play.shown_best)
 
   <dl class="tally">
     <div>
       <dt>"Island"</dt><dd>"{play.island.size} " <small>"of {play.shown.goal} squares"</small></dd>
     </div>
     <div>
-      <dt>"Swells"</dt><dd>"{play.shown.swells.size} " <small>"par {play.chart.par()}"</small></dd>
+      <dt>"Swells"</dt><dd>"{play.shown.swells.size} " <small>{@par}</small></dd>
     </div>
     <div>
       <dt>"Swept off"</dt><dd>"{@reef.swept_off} " <small>"of {@reef.supply} rubble"</small></dd>

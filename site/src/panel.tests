@@ -1,5 +1,6 @@
 import test_tabs { css, open_tab, wait }
-import ./player { send, tally }
+import ./player { send, send_all, tally }
+import ./rules/notation { read_route }
 
 with test_tabs
 
@@ -48,4 +49,42 @@ test "a hint's route isn't carried over to another reef" {
   tab.click("Hint")
   [advice] = tab.texts(css(".advice")) else panic("there should be one hint")
   expect advice != "Try a small swell from the west. That finishes the island."
+}
+
+test "the tally gives the best beside par, from when the ending appears" {
+  tab = open_tab("/?reef=13")
+  tab.set_frame_rate(1)
+  for (opening, before, after) in [
+    ("N1 N2 E2", "3 par 3", "4 par 3, best 4"),
+    ("N2 E2", "2 par 3, best 4", "3 par 3, best 3"),
+  ] {
+    tab.reload()
+    send_all(tab, read_route(opening))
+    tab.click("Small swell from the south")
+    while tab.count(css(".ending")) == 0 {
+      expect tally(tab)[1] == before
+      wait(50ms)
+    }
+
+    expect tally(tab)[1] == after
+  }
+
+  tab.click("Undo")
+  tab.reload()
+  expect tally(tab)[..2] == ["5 of 6 squares", "2 par 3, best 3"]
+}
+
+test "a finished reef opens fresh with its own best, which a longer game doesn't change" {
+  (number, route, par) = each((1, "W1 W1", 1), (13, "N1 N2 E2 S1", 3))
+  swells = read_route(route)
+  tab = open_tab("/?reef={number}")
+  tab.set_frame_rate(1)
+  send_all(tab, swells)
+  tab.reload()
+  expect tally(tab)[1] == "0 par {par}, best {swells.size}"
+  send_all(tab, read_route("E1") + swells)
+  expect tab.is_visible("Next reef")
+    and tally(tab)[1] == "{swells.size + 1} par {par}, best {swells.size}"
+  tab.click("Next reef")
+  expect not tab.has_text(css(".tally"), "best")
 }

@@ -25,9 +25,9 @@ const first_aim = Swell { side: :west, size: :small }
 // The swell whose forecast is on the map.
 pub var aim = first_aim
 
-// A swell that's still crossing the map. `game` already has its result, and `before` is what the
-// page goes on showing until the wave has passed.
-pub data Rolling { before: Game, roll: Roll, began: MonotonicTime }
+// A swell that's still crossing the map. `game` and the logbook already have its result, and
+// `before` and `best_before` are what the page goes on showing until the wave has passed.
+pub data Rolling { before: Game, best_before: Size?, roll: Roll, began: MonotonicTime }
 
 pub var rolling: Rolling? = none
 
@@ -38,6 +38,9 @@ var advised_route = List<Swell>()
 pub live shown = @rolling?.before else @game
 pub live outcome = @shown.outcome()
 pub live island = largest_island(@shown.reef)
+
+live best: Size? = progress.logbook.fewest_swells.get(@number)
+pub live shown_best = if @rolling is some(rolling) { rolling.best_before } else { @best }
 
 pub live prospect: Prospect? = if @rolling is none and @outcome == :building {
   prospect_of(@game, @aim)
@@ -84,6 +87,7 @@ pub fn aim_at(swell: Swell) { @aim = swell }
 // A swell that's sent while another is rolling cuts that one short.
 pub fn send(swell: Swell) {
   before = copy @game
+  best_before = @best
   if not @game.send(swell) { return }
   @history.record(before)
   kept.keep(@number, @game)
@@ -93,16 +97,16 @@ pub fn send(swell: Swell) {
   if is_finished { progress.record(@number, @game) }
   roll = Roll(before.reef, swell)
   sound.play_swell(roll, is_finished)
-  if not prefers_stillness() { show_roll(before, roll) }
+  if not prefers_stillness() { show_roll(before, best_before, roll) }
 }
 
 pub fn prefers_stillness() -> Bool { Window.matches_media("(prefers-reduced-motion: reduce)") }
 
-action show_roll(before: Game, roll: Roll) {
+action show_roll(before: Game, best_before: Size?, roll: Roll) {
   restart if running
 
   length = Duration.from_ms((roll.length() * 1000.0).to_int_clamped(0, 10_000))
-  @rolling = Rolling { before, roll, began: Clock.monotonic() }
+  @rolling = Rolling { before, best_before, roll, began: Clock.monotonic() }
   await sleep(length)
   @rolling = none
 }

@@ -20,20 +20,23 @@ fn pick_step(edit rng: Rng) -> Step {
   }
 }
 
-// The model is just a list of the swells that were sent, and how many of them still stand.
+// The model is just a list of the swells that were sent, how many of them still stand, and the
+// length of each win. Reef 1 is easily won by chance.
 test "whatever is pressed, the page shows what the standing swells made of the reef" {
   set_time_limit(120s)
+  (reef_number, par, supply) = each((5, 3, 12), (1, 1, 3))
   var rng = random.new(each(1..=4))
-  start = charts[4].new_game()
-  tab = open_tab("/?reef=5")
+  start = charts[reef_number - 1].new_game()
+  tab = open_tab("/?reef={reef_number}")
   tab.set_frame_rate(1)
-  var sent = List<Swell>(), standing = 0
+  var sent = List<Swell>(), standing = 0, wins = List<Int>()
   for _ in 0..50 {
     match pick_step(edit rng) {
       :send(swell) => if played(start, sent[..standing]).outcome() == :building {
         send_all(tab, [swell])
         sent = sent[..standing] + [swell]
         standing += 1
+        if played(start, sent).outcome() == :nesting { wins.push(standing) }
       }
       :undo => {
         tab.press("z")
@@ -56,7 +59,9 @@ test "whatever is pressed, the page shows what the standing swells made of the r
 
     reef = played(start, sent[..standing]).reef
     on_map = reef.squares.sum(square => square.rubble)
-    expect tally(tab)[1..] == ["{standing} par 3", "{12 - on_map} of 12 rubble"]
+    fewest = wins.min().map(swells => ", best {swells}") else ""
+    expect tally(tab)[1..]
+      == ["{standing} par {par}{fewest}", "{supply - on_map} of {supply} rubble"]
     expect tab.texts(css(".stage li")) == List.filled_by(7, row => describe_row(reef, row))
   }
 }

@@ -13,5 +13,5 @@ test "sound is off until it's asked for, and then stays on through a game and a 
   tab.click("Small swell from the west")
   tab.click("Undo")
   send(tab, "Medium", "west")
-  expect tally(tab)[..2] == ["3 of 3 squares", "1 par 1"]
+  expect tally(tab)[..2] == ["3 of 3 squares", "1 par 1, best 1"]
 }

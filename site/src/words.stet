@@ -69,6 +69,10 @@ pub fn describe_lane(reef: Reef, swell: Swell, lane: Int) -> Text {
   "{opening}, and throws {units(breaker.units)} {landing}."
 }
 
+pub fn describe_par(par: Int, best: Size?) -> Text {
+  if best is some(swells) { "par {par}, best {swells}" } else { "par {par}" }
+}
+
 pub fn describe_score(swells: Int, par: Int) -> Text {
   built = "Built in {swells.with_noun("swell", "swells")}"
   if swells > par { return "{built}. It can be done in {par}." }

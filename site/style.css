@@ -64,3 +64,8 @@ html { background: var(--paper) }
   .masthead span { display: none }
   .game { grid-template: "tally" "tools" "forecast" "title" "note" "section" "key" / minmax(0, 1fr); gap: 0.4rem }
 }
+
+/* With full storage a message comes with every move, so it's kept to the panel, clear of the swells. */
+@media (min-width: 56rem), (orientation: landscape) and (max-height: 30rem) {
+  #notices { inset: auto 0.5rem 0.25rem auto; width: 16rem; margin: 0; translate: none; transform: none; font-size: 0.8rem }
+}

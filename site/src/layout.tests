@@ -136,3 +136,17 @@ test "the tally has room for a best, however narrow the screen" {
     phone.expect_in_view([css(".forecast p"), css(".tally"), "Undo"])
   }
 }
+
+// It comes back with every move, so dismissing it wouldn't do.
+test "the message about full storage covers nothing that's needed to play" {
+  (width, height) = each((844, 390), (667, 375), (390, 844), (1024, 600), (1280, 800), (1920, 1080))
+  tab = open_phone(width, height, "/?reef=12").tab
+  tab.set_reduced_motion(true)
+  tab.set_storage_full(true)
+  for key in ["enter", "z"] {
+    tab.press(key)
+    notice = tab.bounding_box(css("#notices"))
+    needed = tab.bounding_boxes(css(".stage, .tools, .forecast p, .ending"))
+    expect needed.filter(box => box.overlaps(notice)) == []
+  }
+}

@@ -22,8 +22,9 @@ h3 { font-family: var(--font-heading); font-size: 1.35rem }
 .earned { color: #d98e04 }
 .earned :global(svg) { fill: #ffc233 }
 
+/* The card of a game that has come back is there at once. */
 @media (prefers-reduced-motion: no-preference) {
-  .ending { animation: surface 0.4s ease-out }
+  .ending:not(.still) { animation: surface 0.4s ease-out }
 }
 
 @keyframes surface { from { opacity: 0; translate: 0 1rem } }

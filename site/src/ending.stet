@@ -30,7 +30,7 @@ view Nesting() {
 }
 
 view CoralBuried() {
-  <section class="ending lost" role="status">
+  <section class="ending lost" class.still={not play.has_moved} role="status">
     <div>
       <h3>"The coral is buried"</h3>
       <p>"Rubble landed on living coral. Try another way."</p>

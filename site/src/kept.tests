@@ -77,7 +77,13 @@ test "a look at another reef keeps the game, and Undo stops at its start" {
 test "a game that buried coral comes back buried, and is still no win" {
   tab = open_reef(3)
   play(tab, "W3 E1")
+  expect tab.count(css(".ending")) == 1 and tab.count(css(".ending.still")) == 0
+  tab.visit("/?reef=1")
+  play(tab, "W1")
+  choose(tab, "3. Coral Garden")
+  expect tab.count(css(".ending.still")) == 1
   tab.reload()
+  expect tab.count(css(".ending.still")) == 1
   expect tab.is_visible("The coral is buried") and logbook(tab) is none
   expect tally(tab)[..2] == ["3 of 3 squares", "2 par 2"]
   tab.click("Undo")

@@ -20,6 +20,9 @@ pub var game = charts[0].new_game()
 // Restart works by undoing, so no step may be forgotten.
 pub var history = undo.History<Game>.new(max_steps: Size.largest())
 
+// Whether a move has been made since the reef was opened.
+pub var has_moved = false
+
 const first_aim = Swell { side: :west, size: :small }
 
 // The swell whose forecast is on the map.
@@ -78,8 +81,15 @@ fn open(wanted: ReefNumber) {
     @game = resumed.game
   }
 
+  @has_moved = false
   @aim = first_aim
   @advised_route = []
+}
+
+// Only a move is kept, so a key that changes nothing leaves another tab's game alone.
+fn keep_move() {
+  @has_moved = true
+  kept.keep(@number, @game)
 }
 
 pub fn aim_at(swell: Swell) { @aim = swell }
@@ -90,7 +100,7 @@ pub fn send(swell: Swell) {
   best_before = @best
   if not @game.send(swell) { return }
   @history.record(before)
-  kept.keep(@number, @game)
+  keep_move()
   @aim = swell
   @advice = none
   is_finished = @game.outcome() == :nesting
@@ -121,14 +131,14 @@ fn leave_position() {
 
 pub fn take_back() {
   leave_position()
-  if @history.undo(edit @game) { kept.keep(@number, @game) }
+  if @history.undo(edit @game) { keep_move() }
 }
 
 pub fn redo() {
   if not @history.can_redo() { return }
   leave_position()
   @history.redo(edit @game)
-  kept.keep(@number, @game)
+  keep_move()
 }
 
 // Starting over undoes every swell, so Redo can bring them back.
@@ -136,7 +146,7 @@ pub fn start_over() {
   leave_position()
   if not @history.can_undo() { return }
   while @history.can_undo() { @history.undo(edit @game) }
-  kept.keep(@number, @game)
+  keep_move()
 }
 
 pub fn ask_for_hint() {

@@ -9,7 +9,7 @@ import ./panel { Briefing, Forecast, Tools }
 import ./play
 import ./progress
 import ./side_view { SideView }
-import ./sound
+import ./sound { Speaker, WebAudio }
 import ./stage { Stage }
 import ./swell_buttons
 
@@ -18,6 +18,12 @@ import ./swell_buttons
 claim never uses Storage.set except [progress.record, kept.Keeper, sound.toggle]
 claim never uses progress.record except [play.send]
 claim never uses play.send except [swell_buttons.press]
+
+// Nothing starts a sound but a swell that's sent, by way of the one function that minds the switch.
+claim never uses Speaker.play except [sound.play_swell]
+claim never uses sound.play_swell except [play.send]
+
+with Speaker = WebAudio {}
 
 view Page() {
   var shows_atlas = false

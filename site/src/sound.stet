@@ -21,31 +21,18 @@ pub fn toggle() {
   stop()
 }
 
-pub fn stop() {
-  if @output is some(node) { node.disconnect() }
-  @output = none
-}
+pub fn stop() { Speaker.stop() }
 
 pub fn play_swell(roll: Roll, brings_terns: Bool) {
   stop()
   if not @is_on or not window.supports("AudioContext") { return }
-  current = @studio else open_studio()
-  @studio = current
-  out = GainNode(current.context, gain: 0.5 + 0.15 * F64(roll.swell.size.lift))
-  out.connect(current.context.destination)
-  @output = out
-
-  play_noise(current, out, Burst {
-    start: 0.0,
-    rise: 0.6,
-    fall: roll.length(),
-    pitch: 420.0,
-    volume: 0.5,
-  })
+  var surf: List<Burst> = [
+    Burst { start: 0.0, rise: 0.6, fall: roll.length(), pitch: 420.0, volume: 0.5 },
+  ]
 
   for found in roll.breakers {
     breaker = found else continue
-    play_noise(current, out, Burst {
+    surf.push(Burst {
       start: roll.break_time(breaker),
       rise: 0.08,
       fall: 1.3,
@@ -55,14 +42,40 @@ pub fn play_swell(roll: Roll, brings_terns: Bool) {
 
     for unit in 0..breaker.units {
       start = roll.landing_time(breaker) + 0.05 * F64(unit)
-      play_noise(current, out, Burst { start, rise: 0.004, fall: 0.1, pitch: 900.0, volume: 0.5 })
+      surf.push(Burst { start, rise: 0.004, fall: 0.1, pitch: 900.0, volume: 0.5 })
     }
   }
 
+  var cries = List<F64>()
   if brings_terns {
-    for delay in [0.0, 0.22, 0.7, 0.86, 1.02, 1.6] {
-      play_cry(current.context, out, roll.length() + delay)
-    }
+    cries = [0.0, 0.22, 0.7, 0.86, 1.02, 1.6].map(delay => roll.length() + delay)
+  }
+
+  Speaker.play(0.5 + 0.15 * F64(roll.swell.size.lift), surf, cries)
+}
+
+// All sound goes through this port, so that a test can listen. `cries` says when each tern calls.
+pub port Speaker {
+  play(gain: F64, surf: [Burst], cries: [F64])
+  stop()
+}
+
+pub data WebAudio {}
+
+pub WebAudio is Speaker {
+  fn play(self, gain: F64, surf: [Burst], cries: [F64]) {
+    current = sound.studio else open_studio()
+    sound.studio = current
+    out = GainNode(current.context, gain: gain)
+    out.connect(current.context.destination)
+    sound.output = out
+    for burst in surf { play_noise(current, out, burst) }
+    for delay in cries { play_cry(current.context, out, delay) }
+  }
+
+  fn stop(self) {
+    if sound.output is some(node) { node.disconnect() }
+    sound.output = none
   }
 }
 
@@ -76,7 +89,7 @@ fn open_studio() -> Studio {
 }
 
 // The times are in seconds, and `start` is counted from now.
-data Burst { start: F64, rise: F64, fall: F64, pitch: F64, volume: F64 }
+pub data Burst { start: F64, rise: F64, fall: F64, pitch: F64, volume: F64 }
 
 fn play_noise(from: Studio, out: GainNode, burst: Burst) {
   start = from.context.current_time + burst.start

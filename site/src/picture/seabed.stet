@@ -1,10 +1,10 @@
 // The sea and the land, as bands of color that get paler as the water gets shallower.
 import browser
-import ../rules/grid { columns, rows }
-import ../words { column_name }
+import ../rules/grid { columns, rows, square_count }
+import ../words { column_name, square_name }
 import ./brush { Pen, add_line, disc, label, stroke }
 import ./contour { outlines }
-import ./geometry { Point, margin, picture_height, picture_width, scatter }
+import ./geometry { Point, center_of, margin, picture_height, picture_width, scatter }
 
 pub const deep_water = "#0b3a63"
 
@@ -78,6 +78,20 @@ fn draw_grain(pen: Pen) {
 }
 
 pub fn draw_grid(pen: Pen) {
+  // Each column and each row is named once, at its middle, as the words name its squares.
+  claim label.calls.size == columns + rows
+  claim every place in 0..square_count {
+    any label(_, letter, over, _, _) returned _ {
+      over.x == center_of(place).x
+        and over.y < 0.0
+        and any label(_, number, beside, _, _) returned _ {
+          beside.y == center_of(place).y
+            and beside.x < 0.0
+            and letter + number == square_name(place)
+        }
+    }
+  }
+
   pen.begin_path()
   for column in 0..=columns {
     add_line(pen, Point { x: F64(column) }, Point { x: F64(column), y: F64(rows) })

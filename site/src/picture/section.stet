@@ -36,6 +36,17 @@ fn Section.meter(self) -> F64 {
 }
 
 pub fn draw_section(pen: Pen, section: Section, clock: F64) {
+  // It draws every square of the lane and no other, each with what that square holds.
+  claim every step in 0..section.swell.side.lane_length {
+    draw_column(_, _, section.swell.side.place(section.lane, step)) called
+  }
+
+  claim before draw_column(_, side, place, square, _) {
+    side == section.swell.side
+      and side.lane_of(place) == section.lane
+      and square == section.reef.squares[place]
+  }
+
   Section { reef, swell, lane } = section
   breaker = reef.breaker(swell, lane)
   meter = section.meter()
@@ -76,6 +87,12 @@ fn run_of(side: Side, breaker: Breaker?) -> F64 {
 }
 
 fn draw_column(pen: Pen, side: Side, place: Place, square: Square, meter: F64) {
+  // It prints one name, which is its own square's, under its middle.
+  claim label.calls.size == 1
+  claim before label(_, printed, at, _, _) {
+    printed == square_name(place) and identical(at.x, middle_of(side, place))
+  }
+
   x = middle_of(side, place)
   half = column_width(side) / 2.0
   floor = F64(square.floor) * meter

@@ -69,8 +69,8 @@ Shared addresses and saved results rely on these.
 
 ## What's proved
 
-The claims hold for every reef and every swell, in any call that returns. All but the last item's
-are in site/src/rules/.
+The claims hold for every reef and every swell, in any call that returns. All but the last three
+items' are in site/src/rules/.
 
 - The three rules above, with the heights, lifts and throws that are given there. After a swell, each
   square holds exactly what it held, less what a breaker lifted from it, plus what a breaker dropped
@@ -89,17 +89,28 @@ are in site/src/rules/.
 - Recording a result leaves that reef with the better of the old and the new, and every other reef as
   it was. The first unfinished reef is the lowest number with no result. That the page records each
   win, under the right number, is only tested.
+- What's kept of a game is all its swells, or none if it's won. Replaying them gives exactly the game
+  that they make from the start, with every swell counted, and each position before it. They're
+  ignored exactly when they end in a win or go on after the game is over. Storing them, reading them
+  back and handing the positions to Undo are only tested.
+- Only a game in which the terns nest is given to the logbook. No two reefs' games have the same key,
+  and none has the logbook's. That the page saves a game under that key is only tested.
 - Between swells, and until the terns nest, the map writes a number for every square, which reads as
   that square's depth. This starts from the reef that's given to `draw_map`, and stops at the text
   that's given to `label`. Where and how that's painted is only tested.
+- The letter over each square's column and the number beside its row make the name that the words
+  give it. The side view draws every square of the lane that it's given and no other, each with its
+  own name under it. These too stop at what's given to `label`, and the order in which the side view
+  lays its squares out is only tested.
 
-The compiler also checks that only sending a swell and switching the sound can change what the page
-has saved. What those two write is only tested. So is that the page makes each move by these rules,
-with the swell that was pressed, since no claim covers play.stet.
+The compiler also checks that the page writes to storage in just three places, for the logbook, the
+kept games and the sound's switch. Only a press on a swell's button reaches the logbook's, so Undo,
+Redo, Restart and opening a reef can't. Nor can anything else start a sound. What the three write is
+only tested. So is that the page makes each move by these rules, with the swell that was pressed.
 
 ## What's checked as it runs
 
-- A saved logbook is checked each time that it's read.
+- A saved logbook or a kept game is checked each time that it's read.
 - An uncharted reef is offered only once a search has played a winning game on it. That one turns up
   for every number isn't proved. A run over all 999,987 numbers, which the tests don't repeat, found
   one for each within four tries.
@@ -115,14 +126,20 @@ with the swell that was pressed, since no claim covers play.stet.
   a hint may miss a way that exists, or give a longer one than is needed.
 - Saving, by reading back what's stored after wins on a sample of charted and uncharted reefs,
   after a burial, and after the storage was full.
-- Undo, Redo and Restart, against a plain list of swells, and Restart after a thousand swells.
+- Undo, Redo, Restart, reloads and the tally's best, against a plain list of swells, and a reload and
+  Restart after a thousand swells. Undo holds a copy of each position, so a game of ten thousand
+  takes about 240 MB, and a third of a second to open.
+- Kept games: on several reefs, in two tabs, damaged by hand, and with the storage full.
+- That sound starts for a swell while it's on, and not while it's off. The test listens at the
+  `Speaker` port, so it doesn't hear what Web Audio makes of that.
+- The layout on a phone on its side, through a game at each of six sizes from 568 by 320 to 956 by 440.
 - That quick presses all count, and that the keys reach every side view that the mouse does.
 - The rest of the page: the tally, the forecast, the side view, keys and touch. Tests read the
   canvases' pixels for the depths' colors, the rubble, the arrows and the terns, and for the digits of
-  depths from 1 to 5 and of the arrows' badges. They count the side view's blocks as heaps grow.
+  depths from 1 to 5 and of the arrows' badges. They count the side view's blocks as heaps grow,
+  and read the letters over the map and the names under the side view.
 
-A test finds ink where a 0 and a +1 should be, but doesn't read them. None reads the letters on the
-canvases, or listens to the sound, even to check that it's silent when it's off.
+A test finds ink where a 0 and a +1 should be, but doesn't read them.
 
 ## The code
 
@@ -133,6 +150,7 @@ All of it is in site/src/.
 | rules/ | The rules, the reefs and the search for hints, with no vars or views. Begin with reef.stet. |
 | picture/ | The drawing on the canvases. |
 | play.stet, roll.stet | The state of play, and the timing of a swell as it's shown. |
+| progress.stet, kept.stet | What the browser saves: the logbook, and each reef's game. |
 | app.stet and the rest | The views, each with its own style sheet and tests where it needs them. |
 
 It uses Stet's look, icons, dialog, shortcuts and extra/undo. It leaves extra/data_table, since the

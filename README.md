@@ -105,8 +105,9 @@ items' are in site/src/rules/.
 
 The compiler also checks that the page writes to storage in just three places, for the logbook, the
 kept games and the sound's switch. Only a press on a swell's button reaches the logbook's, so Undo,
-Redo, Restart and opening a reef can't. Nor can anything else start a sound. What the three write is
-only tested. So is that the page makes each move by these rules, with the swell that was pressed.
+Redo, Restart and opening a reef can't. The same goes for starting a sound by the `Speaker` port. What
+the three write is only tested. So is that the page makes each move by these rules, with the swell
+that was pressed.
 
 ## What's checked as it runs
 

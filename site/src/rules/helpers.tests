@@ -1,5 +1,7 @@
+import ./design { Design }
+import ./draft { Draft, Name }
 import ./game { Game }
-import ./grid { Place, square_count }
+import ./grid { Place, place_at, square_count }
 import ./notation { read_reef }
 import ./reef { Reef, Square }
 import ./swell { Swell }
@@ -27,4 +29,24 @@ pub fn played(start: Game, route: [Swell]) -> Game {
   var game = start
   for swell in route { expect game.send(swell) }
   game
+}
+
+// The square with a name such as C3.
+pub fn at(name: Str) -> Place { place_at(Int(name[0]) - 'A', Int(name[1]) - '1') }
+
+pub fn draft_of(name: Str, goal: Int, top_rows: Str) -> Draft {
+  Draft {
+    name: Name.of(name) else panic("the name breaks a limit"),
+    design: Design.checked(reef_with(top_rows).squares, goal) else panic("the map breaks a limit"),
+  }
+}
+
+// W2 or W1 W1 wins it, W3 buries its coral, and E1 moves nothing.
+pub fn steps(name: Str = "Steps") -> Draft {
+  draft_of(name, 2, """
+    5  5  5   5  5  5   5  5  5
+    5  5  5   5  5  5   5  5  5
+    5  5  2o  2  1  5   5  5  5
+    5  5  2o  2  1  5*  5  5  5
+    """)
 }

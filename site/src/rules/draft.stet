@@ -3,6 +3,8 @@ import json { Json }
 import unicode
 import ./charts { Chart }
 import ./design { Design }
+import ./reef { Reef }
+import ./swell { Swell }
 
 pub const longest_name = 30
 
@@ -28,4 +30,8 @@ pub fn Draft.copy_of(chart: Chart) -> Draft {
     name: Name.of(chart.name) else panic("a reef's name breaks a limit"),
     design: Design.checked(chart.reef.squares, chart.goal) else panic("a reef breaks a limit"),
   }
+}
+
+pub fn Draft.chart(self, note: Str, route: [Swell]) -> Chart {
+  Chart { name: @name, note, reef: Reef(@design.squares), goal: @design.goal, route }
 }

@@ -2,8 +2,9 @@ import ./design { Design }
 import ./draft { Draft, Name }
 import ./game { Game }
 import ./grid { Place, place_at, square_count }
-import ./notation { read_reef }
+import ./notation { read_reef, read_route }
 import ./reef { Reef, Square }
+import ./shared_reef { SharedReef }
 import ./swell { Swell }
 
 // A reef in deep water, of which only the top rows are given.
@@ -49,4 +50,8 @@ pub fn steps(name: Str = "Steps") -> Draft {
     5  5  2o  2  1  5   5  5  5
     5  5  2o  2  1  5*  5  5  5
     """)
+}
+
+pub fn shared(draft: Draft, route: Str) -> SharedReef {
+  SharedReef.checked(draft, read_route(route)) else panic("that isn't a win")
 }

@@ -19,7 +19,7 @@ pub fn KeptGame.new(game: Game) -> KeptGame {
 }
 
 // The game that the first `count` swells give.
-spec fn game_after(start: Game, swells: [Swell], count: Int) -> Game {
+pub spec fn game_after(start: Game, swells: [Swell], count: Int) -> Game {
   require 0 <= count <= swells.size
 
   if count == 0 {

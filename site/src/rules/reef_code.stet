@@ -1,0 +1,67 @@
+// The text that stands for a shared reef in an address. People keep addresses, so a test pins it.
+import bytes { Bytes }
+import codec
+import crc
+import ./design { Design }
+import ./draft { Draft, Name }
+import ./grid { Side }
+import ./reef { Floor, Square }
+import ./shared_reef { SharedReef }
+import ./swell { Strength, Swell }
+
+// What a code holds, before any of it is trusted. Each square and each swell takes a byte.
+data Parcel { name: Text, goal: Int, squares: List<u8>, swells: List<u8> }
+
+Parcel is Bytes
+
+pub fn code_of(shared: SharedReef) -> Text {
+  seal(Parcel {
+    name: shared.draft.name,
+    goal: shared.draft.design.goal,
+    squares: shared.draft.design.squares.map(pack_square),
+    swells: shared.route.map(pack_swell),
+  })
+}
+
+// It's none if the code is damaged.
+pub fn read_code(code: Str) -> SharedReef? {
+  parcel = try unseal(code)
+  squares = parcel.squares.filter_map(unpack_square)
+  route = parcel.swells.filter_map(unpack_swell)
+  if squares.size != parcel.squares.size or route.size != parcel.swells.size { return none }
+  design = try Design.checked(squares, parcel.goal)
+  SharedReef.checked(Draft { name: try Name.of(parcel.name), design }, route)
+}
+
+pub proof fn a_code_gives_just_what_was_shared(shared: SharedReef) {
+  claim read_code(code_of(shared)) == shared
+}
+
+// The checksum keeps a slip in copying from giving some other reef. It doesn't stop a forger.
+fn seal(parcel: Parcel) -> Text {
+  packed = bytes.encode(parcel)
+  "{codec.base64_url(packed)}.{crc.crc32(0, packed)}"
+}
+
+fn unseal(code: Str) -> Parcel? {
+  (body, checksum) = code.cut('.')
+  packed = try codec.from_base64_exact(body, codec.base64_url_safe)
+  if checksum != "{crc.crc32(0, packed)}" { return none }
+  bytes.try_decode<Parcel>(packed)
+}
+
+// The byte's three decimal digits are the coral, the rubble and the floor.
+fn pack_square(square: Square) -> u8 {
+  u8((if square.has_coral { 100 } else { 0 }) + 10 * square.rubble + square.floor)
+}
+
+fn unpack_square(byte: u8) -> Square? {
+  if byte >= 200 { return none }
+  Square { floor: try Floor.of(byte % 10), rubble: byte / 10 % 10, has_coral: byte >= 100 }
+}
+
+fn pack_swell(swell: Swell) -> u8 { u8(3 * Int(swell.side) + Int(swell.size)) }
+
+fn unpack_swell(byte: u8) -> Swell? {
+  Swell { side: try Side.all.get(byte / 3), size: Strength.all[byte % 3] }
+}

@@ -1,0 +1,49 @@
+// A drawn reef that's fit to share, since it comes with a win.
+import ./charts { Chart }
+import ./draft { Draft }
+import ./game { Game }
+import ./kept_game { game_after }
+import ./swell { Swell }
+
+pub const longest_win = 30
+
+// No swell comes after the game is over, and the last one brings the terns.
+pub spec fn is_win(start: Game, swells: [Swell]) -> Bool {
+  game_after(start, swells, swells.size).outcome() == :nesting
+    and every count in 0..swells.size { game_after(start, swells, count).outcome() == :building }
+}
+
+// `route` is its maker's win, and sets the par.
+pub type SharedReef { pub readonly draft: Draft, pub readonly route: List<Swell> }
+  claim @route.size <= 30 and is_win(@draft.design.new_game(), @route)
+
+pub fn SharedReef.checked(draft: Draft, route: [Swell]) -> SharedReef? {
+  claim (result is not none) == (route.size <= 30 and is_win(draft.design.new_game(), route))
+  claim if result is some(shared) { shared.draft == draft and shared.route == route }
+
+  if route.size > longest_win { return none }
+  var game = draft.design.new_game()
+  for swell in route {
+    if not game.send(swell) { return none }
+  }
+
+  if game.outcome() == :nesting { SharedReef { draft, route } } else { none }
+}
+
+pub fn SharedReef.chart(self) -> Chart {
+  claim result.name == @draft.name and result.route == @route
+  claim result.reef.squares == @draft.design.squares and result.goal == @draft.design.goal
+
+  @draft.chart("Par is its maker's shortest win, so you might beat it.", @route)
+}
+
+// Whoever made it, the reef that's played can be won in its par, with no coral buried on the way.
+pub proof fn a_shared_reef_can_be_won_in_par(shared: SharedReef) {
+  spec chart = shared.chart()
+  claim game_after(chart.new_game(), chart.route, chart.par()).outcome() == :nesting
+  claim every count in 0..=chart.par() {
+    every square in game_after(chart.new_game(), chart.route, count).reef.squares {
+      not (square.has_coral and square.rubble > 0)
+    }
+  }
+}

@@ -68,4 +68,5 @@ html { background: var(--paper) }
 /* With full storage a message comes with every move, so it's kept to the panel, clear of the swells. */
 @media (min-width: 56rem), (orientation: landscape) and (max-height: 30rem) {
   #notices { inset: auto 0.5rem 0.25rem auto; width: 16rem; margin: 0; translate: none; transform: none; font-size: 0.8rem }
+  .toasts { --toasts-inset: auto 0.5rem 0.25rem auto; width: 16rem }
 }

@@ -1,5 +1,6 @@
 // A puzzle in which breaking waves heap a reef's rubble into an island.
 import icons { Icon }
+import widgets/toasts
 import ./atlas { Atlas }
 import ./ending { Ending }
 import ./help { DepthKey, Help }
@@ -54,6 +55,7 @@ view Page() {
       <DepthKey/>
     </main>
     <Keeper/>
+    <toasts.ToastList/>
     if @shows_atlas { <Atlas on.close={@shows_atlas = false}/> }
     if @shows_help { <Help on.close={@shows_help = false}/> }
   </div>

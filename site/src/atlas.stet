@@ -33,7 +33,11 @@ pub view Atlas(on.close) {
 }
 
 view ChartLink(number: Int, chart: Chart, on.open) {
-  <a href="?reef={number}" aria-current={if number == play.number { "page" }} on.click={on.open()}>
+  <a
+    href="?reef={number}"
+    aria-current={if play.venue is :numbered(open) and open == number { "page" }}
+    on.click={on.open()}
+  >
     <canvas
       width="345"
       height="285"

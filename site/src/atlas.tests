@@ -1,11 +1,9 @@
 import test_tabs { BrowserTab, css, open_blank_tab, open_tab, wait }
-import ./player { send, tally }
+import ./player { heading, send, tally }
 import ./rules/uncharted { chart_for }
 import ./words { describe_row }
 
 with test_tabs
-
-fn heading(tab: BrowserTab) -> Text { tab.texts(css(".briefing h2"))[0] }
 
 fn results(tab: BrowserTab) -> List<Text> {
   tab.click("Reefs")

@@ -2,6 +2,7 @@
 import icons { Icon }
 import router
 import ./play
+import ./progress
 import ./rules/game { Stars, stars_for }
 import ./words { describe_score }
 
@@ -23,10 +24,14 @@ view Nesting() {
       <p>{describe_score(@swells, @par)}</p>
     </div>
     <button on.click={play.start_over()}>"Play again"</button>
-    <button class="primary" autofocus on.click={router.push("?reef={play.number + 1}")}>
+    <button class="primary" autofocus on.click={router.push("?reef={next_reef()}")}>
       "Next reef"
     </button>
   </section>
+}
+
+fn next_reef() -> Int {
+  if play.venue is :numbered(number) { number + 1 } else { progress.logbook.first_unfinished() }
 }
 
 view CoralBuried() {

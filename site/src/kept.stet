@@ -4,37 +4,51 @@ import json
 import storage
 import ./rules/game { Game }
 import ./rules/kept_game { KeptGame }
+import ./rules/venue { Venue }
 
-fn key_of(reef: Int) -> Text {
+fn key_of(venue: Venue) -> Text {
   // So it's never the logbook's key.
   claim result.starts_with("breakers-game-")
 
-  "breakers-game-{reef}"
+  match venue {
+    :numbered(number) => "breakers-game-{number}"
+    :drawn(shared) => "breakers-game-drawn-{shared.draft.design.id()}"
+  }
 }
 
-pub proof fn no_two_reefs_share_a_key(reef: Int, other: Int) {
-  claim if reef != other { key_of(reef) != key_of(other) }
+spec fn is_same_reef(venue: Venue, other: Venue) -> Bool {
+  match (venue, other) {
+    (:numbered(a), :numbered(b)) => a == b
+    (:drawn(a), :drawn(b)) => a.draft.design == b.draft.design
+    else => false
+  }
+}
+
+pub proof fn no_two_reefs_share_a_key(venue: Venue, other: Venue) {
+  claim (key_of(venue) == key_of(other)) == is_same_reef(venue, other)
 }
 
 // It's none if nothing is kept, or what's there can't be read.
-pub fn game_on(reef: Int) -> KeptGame? {
-  json.try_decode<KeptGame>(try Storage.get(:local, key_of(reef)))
+pub fn game_on(venue: Venue) -> KeptGame? {
+  json.try_decode<KeptGame>(try Storage.get(:local, key_of(venue)))
 }
 
-data Move { reef: Int, game: KeptGame }
+data Move { storage_key: Text, game: KeptGame }
 
 var unsaved: Move? = none
 
-pub fn keep(reef: Int, game: Game) { @unsaved = Move { reef, game: KeptGame(game) } }
+pub fn keep(venue: Venue, game: Game) {
+  @unsaved = Move { storage_key: key_of(venue), game: KeptGame(game) }
+}
 
 // A slot tells the player when a save fails, but can't change its key. So each move is saved by a
 // slot of its own, in a view that draws nothing.
 pub view Keeper() {
-  if @unsaved is some(move) { <SaveMove key={move.reef} move={move}/> }
+  if @unsaved is some(move) { <SaveMove key={move.storage_key} move={move}/> }
 }
 
 view SaveMove(move: Move) {
-  live slot = storage.slot(key_of(move.reef), KeptGame {})
+  live slot = storage.slot(move.storage_key, KeptGame {})
 
   task save {
     @slot.set(move.game)

@@ -1,6 +1,7 @@
 .briefing { grid-area: briefing; display: grid; gap: 0.35rem }
 .briefing h2 { font-family: var(--font-heading); font-size: 1.75rem; line-height: 1.1 }
 .briefing h2 small { float: right; margin-top: 0.7rem; color: var(--faded-ink); font: 0.85rem var(--font-sans) }
+.briefing bdi { overflow-wrap: anywhere; white-space: pre-wrap }
 .briefing p { color: var(--faded-ink) }
 
 .tally {

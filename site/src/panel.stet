@@ -4,12 +4,12 @@ import ./play
 import ./rules/swell { Swell }
 import ./swell_buttons { show_hint }
 import ./words {
-  describe_advice, describe_danger, describe_par, describe_prospect, describe_strength, swell_title,
+  describe_advice, describe_danger, describe_par, describe_prospect, describe_strength, swell_title, venue_title,
 }
 
 pub view Briefing() {
   <section class="briefing">
-    <h2><small>"Reef {play.number} "</small>{play.chart.name}</h2>
+    <h2><small>"{venue_title(play.venue)} "</small><bdi>{play.chart.name}</bdi></h2>
     <p>{play.chart.note}</p>
     <Tally/>
   </section>

@@ -1,6 +1,8 @@
 // The state of play.
 import router
+import widgets/toasts
 import extra/undo
+import ./address
 import ./kept
 import ./progress
 import ./roll { Roll }
@@ -10,10 +12,10 @@ import ./rules/island { largest_island }
 import ./rules/pilot { Advice, advise }
 import ./rules/prospect { Prospect, prospect_of }
 import ./rules/swell { Swell }
-import ./rules/uncharted { ReefNumber, chart_for }
+import ./rules/venue { Venue }
 import ./sound
 
-pub var number = 1
+pub var venue = Venue.numbered(1)
 pub var chart = charts[0]
 pub var game = charts[0].new_game()
 
@@ -42,7 +44,7 @@ pub live shown = @rolling?.before else @game
 pub live outcome = @shown.outcome()
 pub live island = largest_island(@shown.reef)
 
-live best: Size? = progress.logbook.fewest_swells.get(@number)
+live best: Size? = progress.best_at(@venue)
 pub live shown_best = if @rolling is some(rolling) { rolling.best_before } else { @best }
 
 pub live prospect: Prospect? = if @rolling is none and @outcome == :building {
@@ -57,23 +59,21 @@ pub live hinted_swell: Swell? = if @advice is some(:follow(route)) {
   none
 }
 
-live number_in_address = router.query("reef")?.to_int()
-
-// The address names the reef, so that it can be shared, and so that Back works.
 task follow_address {
-  restart on @number_in_address
+  restart on address.reef
 
-  if ReefNumber.of(@number_in_address else 0) is some(wanted) {
-    open(wanted)
-  } else {
-    router.replace("?reef={progress.logbook.first_unfinished()}")
+  if address.reef is some(wanted) { return open(wanted) }
+  if address.is_damaged {
+    toasts.show("That address is damaged, so its reef can't be opened.", kind: :error, duration: 0s)
   }
+
+  router.replace("?reef={progress.logbook.first_unfinished()}")
 }
 
-fn open(wanted: ReefNumber) {
+fn open(wanted: Venue) {
   leave_position()
-  @number = wanted
-  @chart = chart_for(wanted)
+  @venue = wanted
+  @chart = wanted.chart()
   @game = @chart.new_game()
   @history.clear()
   if kept.game_on(wanted)?.resume(@game) is some(resumed) {
@@ -89,7 +89,7 @@ fn open(wanted: ReefNumber) {
 // Only a move is kept, so a key that changes nothing leaves another tab's game alone.
 fn keep_move() {
   @has_moved = true
-  kept.keep(@number, @game)
+  kept.keep(@venue, @game)
 }
 
 pub fn aim_at(swell: Swell) { @aim = swell }
@@ -104,7 +104,7 @@ pub fn send(swell: Swell) {
   @aim = swell
   @advice = none
   is_finished = @game.outcome() == :nesting
-  if is_finished { progress.record(@number, @game) }
+  if is_finished { progress.record(@venue, @game) }
   roll = Roll(before.reef, swell)
   sound.play_swell(roll, is_finished)
   if not prefers_stillness() { show_roll(before, best_before, roll) }

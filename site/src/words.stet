@@ -4,6 +4,14 @@ import ./rules/pilot { Advice }
 import ./rules/prospect { Prospect }
 import ./rules/reef { Reef }
 import ./rules/swell { Strength, Swell }
+import ./rules/venue { Venue }
+
+pub fn venue_title(venue: Venue) -> Text {
+  match venue {
+    :numbered(number) => "Reef {number}"
+    :drawn(_) => "Drawn reef"
+  }
+}
 
 pub table size_title(size: Strength) -> Str {
   :small  => "Small"

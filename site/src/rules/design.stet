@@ -1,8 +1,9 @@
 // The map and the goal of a drawn reef, which are what make it the reef that it is.
+import codec
 import json { Json }
 import ./game { Game }
 import ./grid { Place, square_count }
-import ./reef { Reef, Square }
+import ./reef { Floor, Reef, Square }
 
 pub const deepest_floor = 5
 
@@ -32,6 +33,24 @@ pub fn Design.checked(squares: [Square], goal: Int) -> Design? {
 }
 
 pub fn Design.new_game(self) -> Game { Game(Reef(@squares), @goal) }
+
+// What's saved about a drawn reef is filed under this. It spells the design out, since two designs
+// could be made to share a short hash.
+pub fn Design.id(self) -> Text { codec.hex(@squares.map(pack_square) + [u8(@goal)]) }
+
+pub proof fn no_two_designs_share_an_id(design: Design, other: Design) {
+  claim (design.id() == other.id()) == (design == other)
+}
+
+// The byte's three decimal digits are the coral, the rubble and the floor.
+pub fn pack_square(square: Square) -> u8 {
+  u8((if square.has_coral { 100 } else { 0 }) + 10 * square.rubble + square.floor)
+}
+
+pub fn unpack_square(byte: u8) -> Square? {
+  if byte >= 200 { return none }
+  Square { floor: try Floor.of(byte % 10), rubble: byte / 10 % 10, has_coral: byte >= 100 }
+}
 
 // Why a reef can't start with a square.
 pub type Flaw = dry | rubble_on_coral

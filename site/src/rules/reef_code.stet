@@ -2,10 +2,9 @@
 import bytes { Bytes }
 import codec
 import crc
-import ./design { Design }
+import ./design { Design, pack_square, unpack_square }
 import ./draft { Draft, Name }
 import ./grid { Side }
-import ./reef { Floor, Square }
 import ./shared_reef { SharedReef }
 import ./swell { Strength, Swell }
 
@@ -48,16 +47,6 @@ fn unseal(code: Str) -> Parcel? {
   packed = try codec.from_base64_exact(body, codec.base64_url_safe)
   if checksum != "{crc.crc32(0, packed)}" { return none }
   bytes.try_decode<Parcel>(packed)
-}
-
-// The byte's three decimal digits are the coral, the rubble and the floor.
-fn pack_square(square: Square) -> u8 {
-  u8((if square.has_coral { 100 } else { 0 }) + 10 * square.rubble + square.floor)
-}
-
-fn unpack_square(byte: u8) -> Square? {
-  if byte >= 200 { return none }
-  Square { floor: try Floor.of(byte % 10), rubble: byte / 10 % 10, has_coral: byte >= 100 }
 }
 
 fn pack_swell(swell: Swell) -> u8 { u8(3 * Int(swell.side) + Int(swell.size)) }

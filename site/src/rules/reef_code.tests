@@ -1,5 +1,6 @@
 import ./helpers { draft_of, shared, steps }
 import ./notation { read_route }
+import ./reef { Square }
 
 fn parcel_of_steps(route: Str = "W1 W1", first_square: u8 = 5) -> Parcel {
   var squares = steps().design.squares.map(pack_square)

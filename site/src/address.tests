@@ -1,0 +1,90 @@
+import test_tabs { BrowserTab, css, role }
+import ./player { heading, open_page, send_route, tally }
+import ./rules/charts { charts }
+import ./rules/draft { Draft }
+import ./rules/helpers { at, shared, steps }
+import ./rules/reef_code { forged_codes }
+
+with test_tabs
+
+pub fn address_of(draft: Draft, route: Str) -> Text { "{of_shared(shared(draft, route))}" }
+
+const damaged = "That address is damaged, so its reef can't be opened."
+
+test "a drawn reef opens from its address, saves nothing until it's played, and par can be beaten" {
+  tab = open_page(address_of(steps(), "W1 W1"))
+  expect heading(tab) == "Drawn reef Steps" and not tab.is_visible(damaged)
+  expect tally(tab) == ["0 of 2 squares", "0 par 2", "0 of 2 rubble"]
+  tab.click("Hint")
+  expect tab.texts(css(".advice")) == ["Try a small swell from the west. Then 1 more will do it."]
+  expect tab.stored_keys(:local) == []
+  send_route(tab, "W2")
+  expect tab.texts(css(".ending p")) == ["Built in 1 swell, which beats par!"]
+  expect tab.is_visible(role(:img, "3 of 3 stars"))
+  tab.reload()
+  expect tally(tab)[1] == "0 par 2, best 1"
+}
+
+test "the same map and goal are one reef, and any other difference makes another" {
+  tab = open_page(address_of(steps(), "W1 W1"))
+  send_route(tab, "E1 E1 W1 W1")
+  expect tab.is_visible(role(:img, "2 of 3 stars"))
+  tab.visit(address_of(steps(name: "Stairs"), "W2"))
+  expect heading(tab) == "Drawn reef Stairs" and tally(tab)[1] == "0 par 1, best 4"
+  send_route(tab, "W1")
+
+  var with_coral = steps(), easier = steps()
+  expect with_coral.design.apply(:add_coral, at("D4")) is none
+  easier.design.goal = 1
+  for other in [with_coral, easier] {
+    tab.visit(address_of(other, "W2"))
+    expect tally(tab)[1] == "0 par 1"
+    send_route(tab, "W2")
+  }
+
+  tab.visit(address_of(steps(), "W1 W1"))
+  expect heading(tab) == "Drawn reef Steps" and tally(tab)[1] == "1 par 2, best 4"
+}
+
+test "an exact copy of a numbered reef doesn't count as it, and leads to the first unfinished" {
+  tab = open_page(address_of(Draft.copy_of(charts[0]), "W2"))
+  send_route(tab, "W2")
+  tab.click("Next reef")
+  expect tab.address() == "/?reef=1" and tally(tab)[1] == "0 par 1"
+  send_route(tab, "W1 W1")
+  tab.back()
+  expect heading(tab) == "Drawn reef First Light" and tally(tab)[1] == "0 par 1, best 1"
+  send_route(tab, "W1 W1")
+  expect tally(tab)[1] == "2 par 1, best 1"
+  tab.click("Next reef")
+  expect heading(tab) == "Reef 2 Two Winds"
+}
+
+test "an address that's cut short or forged is called damaged, and nothing is saved" {
+  whole = address_of(steps(), "W1 W1")
+  cut = [1, 5, 20].map(count => "{whole[..whole.size - count]}")
+  for address in cut + forged_codes().map(forged => "/#drawn={forged}") {
+    tab = open_page(address)
+    expect tab.is_visible(damaged) and heading(tab) == "Reef 1 First Light"
+    expect tab.address() == "/?reef=1" and tab.stored_keys(:local) == []
+    tab.close()
+  }
+}
+
+test "a damaged address that's pasted over a good one opens the first unfinished reef" {
+  tab = open_page(address_of(steps(), "W2"))
+  tab.store(:local, "breakers-logbook", `{"fewest_swells":[[1,4]]}`)
+  tab.visit("/#drawn={each("", "%ff%", "🐢.🐢")}")
+  expect tab.is_visible(damaged) and heading(tab) == "Reef 2 Two Winds"
+  tab.click("Dismiss")
+  expect not tab.is_visible(damaged)
+}
+
+test "a drawn reef's best and game that an earlier visit saved are read" {
+  id = "05".repeat(20) + "0c0201" + "05".repeat(6) + "0c020169" + "05".repeat(30) + "02"
+  tab = open_page("/")
+  tab.store(:local, "breakers-drawn-bests", `{"fewest_swells":{"` + id + `":5}}`)
+  tab.store(:local, "breakers-game-drawn-{id}", `{"swells":[{"side":"west","size":"small"}]}`)
+  tab.visit(address_of(steps(), "W2"))
+  expect tally(tab)[1] == "1 par 1, best 5"
+}

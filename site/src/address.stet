@@ -1,12 +1,16 @@
 // The address names the reef, so that it can be shared, and so that Back works.
 import router
 import ./rules/reef_code { code_of, read_code }
-import ./rules/shared_reef { SharedReef }
 import ./rules/uncharted { ReefNumber }
 import ./rules/venue { Venue }
 
 // A drawn reef is in the fragment, which a browser doesn't send to the server.
-pub fn of_shared(shared: SharedReef) -> Href { "/#drawn={code_of(shared)}" }
+pub fn of(venue: Venue) -> Href {
+  match venue {
+    :numbered(number) => "?reef={number}"
+    :drawn(shared) => "/#drawn={code_of(shared)}"
+  }
+}
 
 live code: Text? = router.fragment().strip_prefix("drawn=")
 

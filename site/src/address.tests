@@ -7,7 +7,7 @@ import ./rules/reef_code { forged_codes }
 
 with test_tabs
 
-pub fn address_of(draft: Draft, route: Str) -> Text { "{of_shared(shared(draft, route))}" }
+pub fn address_of(draft: Draft, route: Str) -> Text { "{of(:drawn(shared(draft, route)))}" }
 
 const damaged = "That address is damaged, so its reef can't be opened."
 

@@ -2,6 +2,7 @@
 import icons { Icon }
 import widgets/toasts
 import ./atlas { Atlas }
+import ./collection
 import ./ending { Ending }
 import ./help { DepthKey, Help }
 import ./kept { Keeper }
@@ -14,9 +15,9 @@ import ./sound { Speaker, WebAudio }
 import ./stage { Stage }
 import ./swell_buttons
 
-// Only these three write to the browser's storage, each by a slot of its own. Only a press on a
-// swell reaches the logbook's, so nothing else can wipe a result or make one up.
-claim never uses Storage.set except [progress.record, kept.Keeper, sound.toggle]
+// Only these write to the browser's storage, each by its own file's slots. Only a press on a swell
+// reaches those that hold the bests, so nothing else can wipe a result or make one up.
+claim never uses Storage.set except [progress.record, kept.Keeper, sound.toggle, collection.put_first, collection.remove]
 claim never uses progress.record except [play.send]
 claim never uses play.send except [swell_buttons.press]
 

@@ -2,20 +2,24 @@
 import browser
 import icons { Icon }
 import router
+import ./address
+import ./collection
 import ./ending { StarRating }
 import ./picture/map { draw_thumbnail }
 import ./play
 import ./progress
-import ./rules/charts { Chart, charts }
+import ./rules/charts { charts }
 import ./rules/game { stars_for }
+import ./rules/reef_code { read_code }
 import ./rules/uncharted { last_reef }
+import ./rules/venue { Venue }
 import ./sheet { Sheet }
 
 pub view Atlas(on.close) {
   <Sheet title="Choose a reef" on.close={on.close()}>
     <ol class="atlas">
-      for index, chart in charts key index {
-        <li><ChartLink number={index + 1} chart={chart} on.open={on.close()}/></li>
+      for number in 1..=charts.size {
+        <li><ChartLink venue={:numbered(number)} on.open={on.close()}/></li>
       }
     </ol>
     <footer>
@@ -29,28 +33,59 @@ pub view Atlas(on.close) {
         <Icon name={icons.compass}/>"Find an uncharted reef"
       </button>
     </footer>
+    <DrawnReefs on.open={on.close()}/>
   </Sheet>
 }
 
-view ChartLink(number: Int, chart: Chart, on.open) {
+view DrawnReefs(on.open) {
+  // A button that removes its own reef leaves the focus here.
+  <section class="drawn" tabindex="-1" aria-label="Drawn reefs">
+    <h3>"Drawn reefs"</h3>
+    if collection.listings.is_empty() {
+      <p>"The drawn reefs that you share or play will be listed here."</p>
+    } else {
+      <ol class="atlas">
+        for listing in collection.listings {
+          shared = read_code(listing.code) else continue
+          <li>
+            <ChartLink venue={:drawn(shared)} on.open={on.open()}/>
+            <button
+              class="remove icon small"
+              aria-label="Remove {shared.draft.name}"
+              on.click={collection.remove(listing.id)}
+            >
+              <Icon name={icons.x}/>
+            </button>
+          </li>
+        }
+      </ol>
+    }
+  </section>
+}
+
+view ChartLink(venue: Venue, on.open) {
+  live chart = venue.chart()
+
   <a
-    href="?reef={number}"
-    aria-current={if play.venue is :numbered(open) and open == number { "page" }}
+    href={address.of(venue)}
+    aria-current={if venue.is_same_reef(play.venue) { "page" }}
     on.click={on.open()}
   >
     <canvas
       width="345"
       height="285"
       aria-hidden="true"
-      on.mount={draw_thumbnail(element, chart.reef)}
+      on.mount={draw_thumbnail(element, @chart.reef)}
     ></canvas>
-    <strong>"{number}. {chart.name}"</strong>
+    <strong>
+      if venue is :numbered(number) { "{number}. {@chart.name}" } else { <bdi>{@chart.name}</bdi> }
+    </strong>
     <small>
-      if progress.logbook.fewest_swells.get(number) is some(best) {
-        "Best {best}, par {chart.par()}"
-        <StarRating stars={stars_for(best, chart.par())}/>
+      if progress.best_at(venue) is some(best) {
+        "Best {best}, par {@chart.par()}"
+        <StarRating stars={stars_for(best, @chart.par())}/>
       } else {
-        "Par {chart.par()}"
+        "Par {@chart.par()}"
       }
     </small>
   </a>

@@ -16,16 +16,8 @@ fn key_of(venue: Venue) -> Text {
   }
 }
 
-spec fn is_same_reef(venue: Venue, other: Venue) -> Bool {
-  match (venue, other) {
-    (:numbered(a), :numbered(b)) => a == b
-    (:drawn(a), :drawn(b)) => a.draft.design == b.draft.design
-    else => false
-  }
-}
-
 pub proof fn no_two_reefs_share_a_key(venue: Venue, other: Venue) {
-  claim (key_of(venue) == key_of(other)) == is_same_reef(venue, other)
+  claim (key_of(venue) == key_of(other)) == venue.is_same_reef(other)
 }
 
 // It's none if nothing is kept, or what's there can't be read.

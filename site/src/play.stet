@@ -3,6 +3,7 @@ import router
 import widgets/toasts
 import extra/undo
 import ./address
+import ./collection
 import ./kept
 import ./progress
 import ./roll { Roll }
@@ -101,6 +102,7 @@ pub fn send(swell: Swell) {
   if not @game.send(swell) { return }
   @history.record(before)
   keep_move()
+  if @venue is :drawn(shared) { collection.put_first(shared) }
   @aim = swell
   @advice = none
   is_finished = @game.outcome() == :nesting

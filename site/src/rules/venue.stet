@@ -11,3 +11,12 @@ pub fn Venue.chart(self) -> Chart {
     :drawn(shared) => shared.chart()
   }
 }
+
+// A drawn reef's name and par don't make it another reef.
+pub fn Venue.is_same_reef(self, other: Venue) -> Bool {
+  match (self, other) {
+    (:numbered(a), :numbered(b)) => a == b
+    (:drawn(a), :drawn(b)) => a.draft.design == b.draft.design
+    else => false
+  }
+}

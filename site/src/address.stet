@@ -4,12 +4,23 @@ import ./rules/reef_code { code_of, read_code }
 import ./rules/uncharted { ReefNumber }
 import ./rules/venue { Venue }
 
+// The draft's screens keep the reef in the address, so that it can still be copied after a reload.
+pub type Screen = playing | drawing
+
+pub live screen = Screen.from_name(router.query("draft") else "") else :playing
+
 // A drawn reef is in the fragment, which a browser doesn't send to the server.
-pub fn of(venue: Venue) -> Href {
-  match venue {
-    :numbered(number) => "?reef={number}"
-    :drawn(shared) => "/#drawn={code_of(shared)}"
+pub fn of(venue: Venue, screen: Screen = :playing) -> Href {
+  match (venue, screen) {
+    (:numbered(number), :playing) => "?reef={number}"
+    (:numbered(number), _) => "?reef={number}&draft={screen.name}"
+    (:drawn(shared), :playing) => "/#drawn={code_of(shared)}"
+    (:drawn(shared), _) => "?draft={screen.name}#drawn={code_of(shared)}"
   }
+}
+
+pub fn go_to(screen: Screen) {
+  if @reef is some(reef) and screen != @screen { router.push(of(reef, screen: screen)) }
 }
 
 live code: Text? = router.fragment().strip_prefix("drawn=")

@@ -1,8 +1,11 @@
 // A puzzle in which breaking waves heap a reef's rubble into an island.
 import icons { Icon }
 import widgets/toasts
+import ./address
 import ./atlas { Atlas }
 import ./collection
+import ./drafting
+import ./drawing { Drawing }
 import ./ending { Ending }
 import ./help { DepthKey, Help }
 import ./kept { Keeper }
@@ -13,11 +16,11 @@ import ./progress
 import ./side_view { SideView }
 import ./sound { Speaker, WebAudio }
 import ./stage { Stage }
-import ./swell_buttons
+import ./swell_buttons { SwellButtons }
 
 // Only these write to the browser's storage, each by its own file's slots. Only a press on a swell
 // reaches those that hold the bests, so nothing else can wipe a result or make one up.
-claim never uses Storage.set except [progress.record, kept.Keeper, sound.toggle, collection.put_first, collection.remove]
+claim never uses Storage.set except [progress.record, kept.Keeper, sound.toggle, collection.put_first, collection.remove, drafting.save]
 claim never uses progress.record except [play.send]
 claim never uses play.send except [swell_buttons.press]
 
@@ -44,20 +47,24 @@ view Page() {
         <Icon name={if sound.is_on { icons.volume_2 } else { icons.volume_x }}/>
       </button>
     </header>
-    <main class="game">
-      <Briefing/>
-      <Stage/>
-      <Tools/>
-      if play.outcome == :building {
-        <Forecast/>
-        <SideView/>
-      }
-      <Ending/>
-      <DepthKey/>
-    </main>
+    if address.screen == :drawing { <Drawing/> } else { <Playing/> }
     <Keeper/>
     <toasts.ToastList/>
     if @shows_atlas { <Atlas on.close={@shows_atlas = false}/> }
     if @shows_help { <Help on.close={@shows_help = false}/> }
   </div>
+}
+
+view Playing() {
+  <main class="game">
+    <Briefing/>
+    <Stage><SwellButtons/></Stage>
+    <Tools/>
+    if play.outcome == :building {
+      <Forecast/>
+      <SideView/>
+    }
+    <Ending/>
+    <DepthKey/>
+  </main>
 }

@@ -15,7 +15,7 @@ canvas { width: 100%; aspect-ratio: 11.5 / 8; object-fit: cover; border-radius: 
 a:hover canvas { scale: 1.03 }
 [aria-current] canvas { box-shadow: 0 0 0 3px #f0a91c }
 
-footer { display: flex; flex-wrap: wrap; align-items: center; justify-content: space-between; gap: 0.5rem }
+header, footer { display: flex; flex-wrap: wrap; align-items: center; justify-content: space-between; gap: 0.5rem }
 p { color: var(--faded-ink) }
 
 .drawn { display: grid; gap: 0.5rem; padding-top: 0.8rem; border-top: 1px solid var(--rule); outline: none }

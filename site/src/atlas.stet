@@ -40,7 +40,17 @@ pub view Atlas(on.close) {
 view DrawnReefs(on.open) {
   // A button that removes its own reef leaves the focus here.
   <section class="drawn" tabindex="-1" aria-label="Drawn reefs">
-    <h3>"Drawn reefs"</h3>
+    <header>
+      <h3>"Drawn reefs"</h3>
+      <button
+        on.click={
+          address.go_to(:drawing)
+          on.open()
+        }
+      >
+        <Icon name={icons.pencil}/>"Draw a reef"
+      </button>
+    </header>
     if collection.listings.is_empty() {
       <p>"The drawn reefs that you share or play will be listed here."</p>
     } else {
@@ -68,7 +78,7 @@ view ChartLink(venue: Venue, on.open) {
 
   <a
     href={address.of(venue)}
-    aria-current={if venue.is_same_reef(play.venue) { "page" }}
+    aria-current={if address.screen == :playing and venue.is_same_reef(play.venue) { "page" }}
     on.click={on.open()}
   >
     <canvas

@@ -31,8 +31,8 @@
 }
 
 .tools { grid-area: tools; display: flex; gap: 0.4rem }
-.tools button { flex: auto; gap: 0.3rem; padding-inline: 0.3rem; background: var(--paper-light); box-shadow: inset 0 0 0 1px var(--rule) }
-.tools button:hover:enabled { background: #fff }
+.tools :global(button) { flex: auto; gap: 0.3rem; padding-inline: 0.3rem; background: var(--paper-light); box-shadow: inset 0 0 0 1px var(--rule) }
+.tools :global(button:hover:enabled) { background: #fff }
 
 /* On a phone on its side, the reef's name and note give way to what's needed for the next swell. */
 @media (orientation: landscape) and (max-height: 30rem) {
@@ -45,7 +45,7 @@
   .tally dd { font-size: 1.1rem }
   .tally small { font-size: 0.7rem }
   .tools { gap: 0.25rem }
-  .tools button { font-size: 0.8rem }
+  .tools :global(button) { font-size: 0.8rem }
   .tools :global(svg) { display: none }
   .forecast { font-size: 0.875rem; line-height: 1.3 }
   .forecast small { font-size: 0.75rem }

@@ -4,7 +4,8 @@ import ./play
 import ./rules/swell { Swell }
 import ./swell_buttons { show_hint }
 import ./words {
-  describe_advice, describe_danger, describe_par, describe_prospect, describe_strength, swell_title, venue_title,
+  describe_advice, describe_danger, describe_par, describe_prospect, describe_strength, swell_title,
+  venue_title,
 }
 
 pub view Briefing() {
@@ -61,7 +62,7 @@ view SwellHeading(swell: Swell) {
 }
 
 pub view Tools() {
-  <div class="tools">
+  <ToolRow>
     <button disabled={not play.history.can_undo()} on.click={play.take_back()}>
       <Icon name={icons.undo_2}/>"Undo"
     </button>
@@ -74,5 +75,7 @@ pub view Tools() {
     <button disabled={play.prospect is none} on.click={show_hint()}>
       <Icon name={icons.lightbulb}/>"Hint"
     </button>
-  </div>
+  </ToolRow>
 }
+
+pub view ToolRow(children: view()) { <div class="tools">children()</div> }

@@ -61,7 +61,7 @@ pub live hinted_swell: Swell? = if @advice is some(:follow(route)) {
 }
 
 task follow_address {
-  restart on address.reef
+  restart on address.reef, address.screen
 
   if address.reef is some(wanted) { return open(wanted) }
   if address.is_damaged {

@@ -1,5 +1,7 @@
 // The map, on two canvases. The seabed is slow to draw and seldom changes, so it has its own.
 import browser
+import ./address
+import ./drafting
 import ./picture/geometry { Point, margin, picture_width, place_under }
 import ./picture/map { Scene, draw_map, map_pen }
 import ./picture/seabed { draw_grid, draw_seabed }
@@ -7,7 +9,6 @@ import ./picture/terns { Colony }
 import ./play
 import ./rules/grid { rows }
 import ./side_view
-import ./swell_buttons { SwellButtons }
 import ./words { describe_row }
 
 // How wide the map is, in the page's pixels and in the screen's own. The style sheet has the last
@@ -29,7 +30,11 @@ task follow_window {
   }
 }
 
-pub view Stage() {
+live is_drawing = address.screen == :drawing
+live shown = if @is_drawing { drafting.draft.design.new_game() } else { play.shown }
+
+// Its children are the buttons that lie over the map.
+pub view Stage(children: view()) {
   live height = @fit.pixels * 95 / 115
 
   <div class="stage">
@@ -48,9 +53,9 @@ pub view Stage() {
       ></canvas>
     </div>
     <ol class="sr-only" aria-label="The map, row by row">
-      for row in 0..rows { <li>{describe_row(play.shown.reef, row)}</li> }
+      for row in 0..rows { <li>{describe_row(@shown.reef, row)}</li> }
     </ol>
-    <SwellButtons/>
+    children()
   </div>
 }
 
@@ -88,10 +93,13 @@ fn animate(canvas: HTMLCanvasElement) {
 }
 
 fn scene_at(clock: F64, nesting_time: F64) -> Scene {
-  var colony = Colony { terns: play.shown.goal, time: nesting_time }
-  if play.outcome == :nesting { colony.nests = play.island }
-  var scene = Scene { reef: play.shown.reef, prospect: play.prospect, colony, clock }
+  colony = Colony { terns: @shown.goal, time: nesting_time }
+  var scene = Scene { reef: @shown.reef, prospect: none, colony, clock }
   if @fit.width < 560 { scene.print_size = 1.5 }
+  if @is_drawing { return scene }
+
+  scene.prospect = play.prospect
+  if play.outcome == :nesting { scene.colony.nests = play.island }
   if side_view.inspected is not none { scene.framed_lane = side_view.lane }
   if play.rolling is some(rolling) {
     scene.roll = rolling.roll

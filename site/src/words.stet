@@ -1,8 +1,9 @@
 // What the page says about the game.
+import ./rules/design { Flaw, Refusal, Tool }
 import ./rules/grid { Place, Side, column_of, columns, place_at, row_of }
 import ./rules/pilot { Advice }
 import ./rules/prospect { Prospect }
-import ./rules/reef { Reef }
+import ./rules/reef { Reef, Square }
 import ./rules/swell { Strength, Swell }
 import ./rules/venue { Venue }
 
@@ -98,4 +99,35 @@ pub fn describe_advice(advice: Advice, sent: Int) -> Text {
       "Try a {size.name} swell from the {side.name}. {ending}"
     }
   }
+}
+
+pub fn tool_title(tool: Tool) -> Text {
+  match tool {
+    :floor(floor) => "Floor {floor}"
+    :add_rubble => "Add rubble"
+    :remove_rubble => "Remove rubble"
+    :add_coral => "Add coral"
+    :remove_coral => "Remove coral"
+  }
+}
+
+// The map gives only the depth, and whoever draws it needs the floor too.
+pub fn describe_ground(place: Place, square: Square) -> Text {
+  var text = "{square_name(place)} has floor {square.floor}"
+  if square.rubble > 0 { text.add(" and {units(square.rubble)} of rubble") }
+  if square.has_coral { text.add(" and coral") }
+  text + "."
+}
+
+pub fn describe_refusals(refusals: [Refusal]) -> Text {
+  var sentences = List<Text>()
+  for flaw in Flaw.all {
+    names = refusals.filter(it => it.flaw == flaw).map(it => square_name(it.place))
+    if names.is_empty() { continue }
+    verb = if names.size == 1 { "is" } else { "are" }
+    reason = if flaw == :dry { "dry" } else { "with rubble on coral" }
+    sentences.push("{names.join(", ")} {verb} unchanged, since no square can start {reason}.")
+  }
+
+  sentences.join(" ")
 }

@@ -55,6 +55,8 @@ pub fn unpack_square(byte: u8) -> Square? {
 // Why a reef can't start with a square.
 pub type Flaw = dry | rubble_on_coral
 
+pub data Refusal { place: Place, flaw: Flaw }
+
 fn flaw_in(square: Square) -> Flaw? {
   if square.has_buried_coral() { return :rubble_on_coral }
   if square.is_dry() { :dry } else { none }

@@ -1,0 +1,72 @@
+// The state of drawing: the one draft, the tool in hand, and the steps that can be undone.
+import storage
+import extra/undo
+import ./rules/design { Refusal, Tool }
+import ./rules/draft { Draft }
+import ./rules/grid { Place }
+
+live saved = storage.slot("breakers-draft", Draft(), on.outside_change: forget_steps())
+
+pub live draft = @saved.value
+
+pub var tool = Tool.floor(2)
+
+// The squares that the last edit left unchanged.
+pub var refusals = List<Refusal>()
+
+var history = undo.History<Draft>.new(max_steps: Size.largest())
+
+// The draft as it was before the latest step. A step can take many edits, as a drag does, so it
+// joins the history only when the next one begins.
+var step_start: Draft? = none
+
+live has_open_step = @step_start is some(start) and start != @draft
+
+pub live can_undo = @has_open_step or @history.can_undo()
+pub live can_redo = not @has_open_step and @history.can_redo()
+
+fn save(draft: Draft) {
+  if draft != @draft { @saved.set(draft) }
+}
+
+fn end_step() {
+  if @has_open_step and @step_start is some(start) { @history.record(start) }
+  @step_start = none
+  @refusals = []
+}
+
+fn begin_step() {
+  end_step()
+  @step_start = @draft
+}
+
+// Otherwise Undo would erase another tab's work.
+fn forget_steps() {
+  end_step()
+  @history.clear()
+}
+
+pub fn take_back() {
+  end_step()
+  var earlier = copy @draft
+  if @history.undo(edit earlier) { save(earlier) }
+}
+
+pub fn redo() {
+  end_step()
+  var later = copy @draft
+  if @history.redo(edit later) { save(later) }
+}
+
+pub fn pick(tool: Tool) { @tool = tool }
+
+fn use_tool(place: Place) {
+  var edited = copy @draft
+  if edited.design.apply(@tool, place) is some(flaw) { @refusals.push(Refusal { place, flaw }) }
+  save(edited)
+}
+
+pub fn edit_square(place: Place) {
+  begin_step()
+  use_tool(place)
+}

@@ -1,0 +1,73 @@
+import test_tabs
+import ./drawer { map_of, open_draft, open_drawing, refusal, shown_map, use_on }
+import ./rules/draft { Draft }
+import ./rules/helpers { draft_of, steps }
+
+with test_tabs
+
+test "the first draft is bare, what's clicked is drawn, and a reload keeps it" {
+  tab = open_drawing()
+  expect shown_map(tab) == map_of(draft_of("My Reef", 3, "5")) and tab.stored_keys(:local) == []
+  use_on(tab, "Floor 2", "C3 C4 D3 D4")
+  use_on(tab, "Floor 1", "E3 E4")
+  use_on(tab, "Add rubble", "C3 C4 A1 A1")
+  use_on(tab, "Add coral", "F4 I7")
+  expect shown_map(tab)[0].starts_with("A1 3 deep, 2 rubble;")
+  use_on(tab, "Remove rubble", "A1 A1")
+  use_on(tab, "Remove coral", "I7")
+  tab.reload()
+  expect shown_map(tab) == map_of(steps()) and tab.stored_keys(:local) == ["breakers-draft"]
+}
+
+test "a refused edit names its square, says why, and isn't a step" {
+  tab = open_draft(steps())
+  for (tool, square, reason) in [
+    ("Add rubble", "C3", "dry"),
+    ("Add rubble", "E3", "dry"),
+    ("Floor 1", "C4", "dry"),
+    ("Add coral", "C4", "with rubble on coral"),
+    ("Add rubble", "F4", "with rubble on coral"),
+  ] {
+    use_on(tab, tool, square)
+    expect refusal(tab) == "{square} is unchanged, since no square can start {reason}."
+    expect shown_map(tab) == map_of(steps()) and tab.is_disabled("Undo")
+  }
+
+  tab.click("A1")
+  expect refusal(tab) == ""
+}
+
+test "Undo and Redo step through the edits, and one that changes nothing leaves Redo" {
+  tab = open_drawing()
+  use_on(tab, "Floor 3", "A1 B1")
+  tab.click("Undo")
+  expect shown_map(tab) == map_of(draft_of("x", 3, "3"))
+  tab.click("A1")
+  tab.click("Redo")
+  expect shown_map(tab) == map_of(draft_of("x", 3, "3 3"))
+  for _ in 0..2 { tab.press("z") }
+  expect shown_map(tab) == map_of(Draft()) and tab.is_disabled("Undo")
+  tab.click("C1")
+  tab.press("y")
+  expect shown_map(tab) == map_of(draft_of("x", 3, "5 5 3")) and tab.is_disabled("Redo")
+}
+
+test "two tabs draw on the one draft, and neither can undo the other's work" {
+  (first, second) = (open_drawing(), open_drawing())
+  use_on(first, "Floor 1", "A1")
+  use_on(second, "Floor 4", "B1")
+  expect first.is_disabled("Undo")
+  first.press("z")
+  first.click("C1")
+  for tab in [first, second] { expect shown_map(tab) == map_of(draft_of("x", 3, "1 4 1")) }
+}
+
+test "Steps can be drawn by keys alone" {
+  tab = open_drawing()
+  keys = "1 enter up space 2 left enter down enter left enter up enter r enter down enter "
+    + "right enter shift+r enter c right enter shift+c enter c right enter"
+  for key in keys.words() { tab.press(key) }
+  expect shown_map(tab) == map_of(steps())
+  for key in "up left ".repeat(9).words() { tab.press(key) }
+  expect tab.is_focused("A1")
+}

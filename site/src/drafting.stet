@@ -11,7 +11,8 @@ pub live draft = @saved.value
 
 pub var tool = Tool.floor(2)
 
-// The squares that the last edit left unchanged.
+// The squares that the latest press or drag has reached, and those of them that were refused.
+var stroke = List<Place>()
 pub var refusals = List<Refusal>()
 
 var history = undo.History<Draft>.new(max_steps: Size.largest())
@@ -32,6 +33,7 @@ fn save(draft: Draft) {
 fn end_step() {
   if @has_open_step and @step_start is some(start) { @history.record(start) }
   @step_start = none
+  @stroke = []
   @refusals = []
 }
 
@@ -60,13 +62,19 @@ pub fn redo() {
 
 pub fn pick(tool: Tool) { @tool = tool }
 
+pub fn begin_stroke(place: Place) {
+  begin_step()
+  use_tool(place)
+}
+
+// It does nothing if the stroke's step has ended, as by Undo in the middle of a drag.
+pub fn extend_stroke(place: Place) {
+  if not @stroke.is_empty() and not @stroke.has(place) { use_tool(place) }
+}
+
 fn use_tool(place: Place) {
+  @stroke.push(place)
   var edited = copy @draft
   if edited.design.apply(@tool, place) is some(flaw) { @refusals.push(Refusal { place, flaw }) }
   save(edited)
-}
-
-pub fn edit_square(place: Place) {
-  begin_step()
-  use_tool(place)
 }

@@ -34,6 +34,7 @@ i { flex: none; width: 1em; height: 1em; border-radius: 50%; box-shadow: 0 0 0 1
   inset: calc(100cqw * 1.25 / 11.5);
   display: grid;
   grid-template: repeat(7, 1fr) / repeat(9, 1fr);
+  touch-action: none;
 }
 
 .squares button { width: auto; height: auto; border-radius: 1cqw; background: none; cursor: crosshair }

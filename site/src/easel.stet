@@ -1,6 +1,8 @@
-// What lies over the map while it's drawn: the tools in the sea round it, and a button on each square.
+// What lies over the map while it's drawn: the tools in the sea round it, and a button on each
+// square.
 import icons { Icon }
 import ./drafting
+import ./picture/geometry { Point, center_of, places_between }
 import ./picture/seabed { band_at, deep_water }
 import ./rules/design { Tool, deepest_floor }
 import ./rules/grid { Place, Side, column_of, columns, place_at, row_of, rows, square_count }
@@ -25,7 +27,32 @@ pub fn pick_and_focus(tool: Tool) {
   Window.focus(id_of(@cursor))
 }
 
+// The pointer that's being dragged, and where it last was.
+data Drag { pointer: Int, at: Point }
+
 pub view Easel() {
+  var drag: Drag? = none
+
+  fn begin_drag(place: Place, event: PointerEvent) {
+    if event.button != 0 { return }
+    @drag = Drag { pointer: event.id, at: center_of(place) }
+    @cursor = place
+    drafting.begin_stroke(place)
+  }
+
+  // A quick drag is reported only here and there, so the squares between are filled in.
+  fn follow_drag(event: PointerEvent) {
+    last = @drag else return
+    if last.pointer != event.id { return }
+    at = Point { x: event.x / event.width * F64(columns), y: event.y / event.height * F64(rows) }
+    for place in places_between(last.at, at) { drafting.extend_stroke(place) }
+    @drag = Drag { ..last, at }
+  }
+
+  fn end_drag(event: PointerEvent) {
+    if @drag?.pointer == event.id { @drag = none }
+  }
+
   <div class="rack floors" role="group" aria-label="Floors">
     for floor in 1..=deepest_floor {
       <ToolButton tool={:floor(floor)}>
@@ -39,8 +66,17 @@ pub view Easel() {
     <ToolButton tool={:add_coral}><Icon name={icons.plus}/>"Coral"</ToolButton>
     <ToolButton tool={:remove_coral}><Icon name={icons.minus}/>"Coral"</ToolButton>
   </div>
-  <div class="squares" role="group" aria-label="Squares">
-    for place in 0..square_count { <SquareButton place={place}/> }
+  <div
+    class="squares"
+    role="group"
+    aria-label="Squares"
+    on.pointermove={follow_drag(event)}
+    on.pointerup={end_drag(event)}
+    on.pointercancel={end_drag(event)}
+  >
+    for place in 0..square_count {
+      <SquareButton place={place} on.grab={begin_drag(place, value)}/>
+    }
   </div>
 }
 
@@ -55,7 +91,7 @@ view ToolButton(tool: Tool, children: view()) {
   </button>
 }
 
-view SquareButton(place: Place) {
+view SquareButton(place: Place, on.grab: PointerEvent) {
   <button
     id={id_of(place)}
     class="plain"
@@ -64,6 +100,10 @@ view SquareButton(place: Place) {
     tabindex={if place == @cursor { 0 } else { -1 }}
     autofocus={place == @cursor}
     on.focus={@cursor = place}
-    on.click={drafting.edit_square(place)}
+    on.pointerdown={on.grab(event)}
+    // With this, it follows a drag even off the map.
+    on.pointermove={}
+    // Enter and Space have no count of clicks.
+    on.click={if event.click_count == 0 { drafting.begin_stroke(place) }}
   ></button>
 }

@@ -28,6 +28,24 @@ pub fn place_under(point: Point) -> Place? {
   place_at(try point.x.floor().to_int(0, columns - 1), try point.y.floor().to_int(0, rows - 1))
 }
 
+// The squares on a straight line from one point's square to another's, with both of those. The line
+// joins the squares' middles, so a diagonal doesn't catch the corners beside it.
+pub fn places_between(from: Point, to: Point) -> List<Place> {
+  (start, end) = (middle_near(from), middle_near(to))
+  length = max((end.x - start.x).abs(), (end.y - start.y).abs())
+  var places = List<Place>(), step = 0.0
+  while step <= length {
+    if place_under(start.toward(end, step / max(length, 1.0))) is some(place) { places.push(place) }
+    step += 1.0
+  }
+
+  places
+}
+
+fn middle_near(point: Point) -> Point {
+  Point { x: point.x.floor() + 0.5, y: point.y.floor() + 0.5 }
+}
+
 // A point in a swell's own terms: how far it is across the lanes, and how far along them.
 pub fn lane_point(side: Side, across: F64, along: F64) -> Point {
   match side {

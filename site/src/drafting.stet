@@ -1,8 +1,8 @@
 // The state of drawing: the one draft, the tool in hand, and the steps that can be undone.
 import storage
 import extra/undo
-import ./rules/design { Refusal, Tool }
-import ./rules/draft { Draft }
+import ./rules/design { Goal, Refusal, Tool }
+import ./rules/draft { Draft, name_from }
 import ./rules/grid { Place }
 
 live saved = storage.slot("breakers-draft", Draft(), on.outside_change: forget_steps())
@@ -14,6 +14,14 @@ pub var tool = Tool.floor(2)
 // The squares that the latest press or drag has reached, and those of them that were refused.
 var stroke = List<Place>()
 pub var refusals = List<Refusal>()
+
+pub type Field = name | goal
+
+// What's being typed, which may be untrimmed, or not fit for the draft at all.
+data Typing { field: Field, text: Text }
+
+var typing: Typing? = none
+pub var refused_field: Field? = none
 
 var history = undo.History<Draft>.new(max_steps: Size.largest())
 
@@ -35,6 +43,8 @@ fn end_step() {
   @step_start = none
   @stroke = []
   @refusals = []
+  @typing = none
+  @refused_field = none
 }
 
 fn begin_step() {
@@ -77,4 +87,37 @@ fn use_tool(place: Place) {
   var edited = copy @draft
   if edited.design.apply(@tool, place) is some(flaw) { @refusals.push(Refusal { place, flaw }) }
   save(edited)
+}
+
+pub fn replace_with(draft: Draft) {
+  begin_step()
+  save(draft)
+}
+
+pub fn text_in(field: Field) -> Text {
+  if @typing is some(typing) and typing.field == field { return typing.text }
+  if field == :name { @draft.name } else { "{@draft.design.goal}" }
+}
+
+// Each key starts again from the draft as it was, so typing 64 doesn't leave a goal of 6.
+pub fn type_in(field: Field, text: Str) {
+  if @typing?.field != field { begin_step() }
+  @typing = Typing { field, text }
+  start = @step_start else panic("typing ends with its step")
+  edited = with_field(start, field, text)
+  @refused_field = if edited is none { field } else { none }
+  save(edited else start)
+}
+
+pub fn is_refusing(field: Field) -> Bool { @typing is not none and @refused_field == field }
+
+pub fn stop_typing() { @typing = none }
+
+fn with_field(take draft: Draft, field: Field, text: Str) -> Draft? {
+  match field {
+    :name => draft.name = try name_from(text)
+    :goal => draft.design.goal = try Goal.of(try text.trim().to_int())
+  }
+
+  draft
 }

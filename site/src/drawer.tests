@@ -34,3 +34,5 @@ pub fn map_of(draft: Draft) -> List<Text> {
 }
 
 pub fn refusal(tab: BrowserTab) -> Text { tab.texts(css("main strong")).join(" ") }
+
+pub fn name_and_goal(tab: BrowserTab) -> (Text, Text) { (tab.value("Name"), tab.value("Goal")) }

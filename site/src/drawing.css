@@ -1,8 +1,12 @@
-.particulars { grid-area: briefing; display: grid; gap: 0.5rem }
-h2 { font-family: var(--font-heading); font-size: 1.75rem; line-height: 1.1 }
+.particulars { grid-area: briefing; display: grid; grid-template-columns: minmax(0, 1fr) 4.5rem; gap: 0.5rem }
+h2 { grid-column: 1 / -1; font-family: var(--font-heading); font-size: 1.75rem; line-height: 1.1 }
 h3 { font-family: var(--font-heading); font-size: 1.15rem }
 small { color: var(--faded-ink) }
 strong { color: var(--warning-ink) }
+
+label { gap: 0.15rem }
+label span { color: var(--faded-ink); font-size: 0.7rem; font-weight: 700; letter-spacing: 0.08em; text-transform: uppercase }
+input { width: 100%; min-width: 0; background: var(--paper-light); font-size: 1rem }
 
 .guide { grid-area: forecast; display: grid; gap: 0.15rem }
 .guide p { min-height: 2lh }

@@ -1,22 +1,47 @@
 // The screen on which the draft is drawn.
 import icons { Icon }
-import ./drafting
+import ./drafting { Field }
 import ./easel { Easel }
 import ./help { DepthKey }
 import ./panel { ToolRow }
+import ./play
+import ./rules/draft { Draft, longest_name }
+import ./rules/grid { square_count }
 import ./stage { Stage }
 import ./words { describe_ground, describe_refusals, tool_title }
 
 pub view Drawing() {
   <main class="game">
-    <section class="particulars">
-      <h2>"Draw a reef"</h2>
-    </section>
+    <Particulars/>
     <Stage><Easel/></Stage>
     <Edits/>
     <Guide/>
     <DepthKey/>
   </main>
+}
+
+view Particulars() {
+  <section class="particulars">
+    <h2>"Draw a reef"</h2>
+    <DraftField field={:name} title="Name"/>
+    <DraftField field={:goal} title="Goal"/>
+  </section>
+}
+
+view DraftField(field: Field, title: Str) {
+  <label>
+    <span>{title}</span>
+    <input
+      dir="auto"
+      autocomplete="off"
+      inputmode={if field == :goal { "numeric" } else { "text" }}
+      aria-invalid={drafting.is_refusing(field)}
+      value={drafting.text_in(field)}
+      on.input={drafting.type_in(field, value)}
+      on.keydown.enter={drafting.stop_typing()}
+      on.blur={drafting.stop_typing()}
+    />
+  </label>
 }
 
 view Edits() {
@@ -26,6 +51,14 @@ view Edits() {
     </button>
     <button disabled={not drafting.can_redo} on.click={drafting.redo()}>
       <Icon name={icons.redo_2}/>"Redo"
+    </button>
+    <button on.click={drafting.replace_with(Draft())}><Icon name={icons.eraser}/>"Clear"</button>
+    <button
+      aria-label="Copy in {play.chart.name}"
+      title="Copy in {play.chart.name}"
+      on.click={drafting.replace_with(Draft.copy_of(play.chart))}
+    >
+      <Icon name={icons.copy_plus}/>"Copy in"
     </button>
   </ToolRow>
 }
@@ -37,7 +70,11 @@ view Guide() {
       <small>{describe_ground(easel.cursor, drafting.draft.design.squares[easel.cursor])}</small>
     </header>
     <p role="status">
-      if drafting.refusals.is_empty() {
+      if drafting.refused_field == :name {
+        <strong>"The name is unchanged, since it has to be 1 to {longest_name} characters."</strong>
+      } else if drafting.refused_field == :goal {
+        <strong>"The goal is unchanged, since it has to be 1 to {square_count} squares."</strong>
+      } else if drafting.refusals.is_empty() {
         "Pick a tool, and then press a square or drag across several."
       } else {
         <strong>{describe_refusals(drafting.refusals)}</strong>

@@ -1,5 +1,9 @@
 import test_tabs
-import ./drawer { map_of, open_draft, open_drawing, refusal, shown_map, use_on }
+import ./address { address_of }
+import ./drawer {
+  map_of, name_and_goal, open_draft, open_drawing, refusal, shown_map, start_drawing, use_on,
+}
+import ./player { open_page, send_route, tally }
 import ./rules/draft { Draft }
 import ./rules/helpers { draft_of, steps }
 
@@ -70,4 +74,85 @@ test "Steps can be drawn by keys alone" {
   expect shown_map(tab) == map_of(steps())
   for key in "up left ".repeat(9).words() { tab.press(key) }
   expect tab.is_focused("A1")
+}
+
+test "a name and a goal are saved as they're typed, and each is one step" {
+  tab = open_drawing()
+  expect name_and_goal(tab) == ("My Reef", "3")
+
+  // These letters and digits are shortcuts outside a field.
+  tab.type("Name", "  crazy 1 ")
+  tab.type("Goal", "63")
+  expect name_and_goal(open_drawing()) == ("crazy 1", "63")
+  tab.click("Undo")
+  expect name_and_goal(tab) == ("crazy 1", "3")
+  tab.click("Undo")
+  expect name_and_goal(tab) == ("My Reef", "3") and tab.is_disabled("Undo")
+}
+
+test "a name or a goal that breaks its limit is refused whole" {
+  bad_name = "The name is unchanged, since it has to be 1 to 30 characters."
+  bad_goal = "The goal is unchanged, since it has to be 1 to 63 squares."
+  tab = open_drawing()
+  for (field, text) in [
+    ("Name", " "),
+    ("Name", "🐢".repeat(31)),
+    ("Goal", "0"),
+    ("Goal", "64"),
+    ("Goal", "2.5"),
+  ] {
+    tab.type(field, text)
+    tab.press("enter")
+    expect refusal(tab) == if field == "Name" { bad_name } else { bad_goal }
+    expect name_and_goal(tab) == ("My Reef", "3") and tab.is_disabled("Undo")
+  }
+}
+
+test "a clear is one step" {
+  tab = open_draft(steps())
+  tab.click("Clear")
+  expect name_and_goal(tab) == ("My Reef", "3") and shown_map(tab) == map_of(Draft())
+  tab.click("Undo")
+  expect name_and_goal(tab) == ("Steps", "2") and shown_map(tab) == map_of(steps())
+}
+
+test "a copy is of the reef's start, is one step, and leaves that reef's game alone" {
+  tab = open_page("/?reef=12")
+  start = shown_map(tab)
+  send_route(tab, "N3 E2")
+  start_drawing(tab)
+  tab.click("Copy in Tern Atoll")
+  expect name_and_goal(tab) == ("Tern Atoll", "7") and shown_map(tab) == start
+  for key in ["r", "z", "z"] { tab.press(key) }
+  expect name_and_goal(tab) == ("My Reef", "3") and shown_map(tab) == map_of(Draft())
+  tab.back()
+  expect tally(tab)[1] == "2 par 6"
+}
+
+test "a drawn reef can be copied too, even after a reload" {
+  tab = open_page(address_of(steps(), "W2"))
+  start_drawing(tab)
+  tab.reload()
+  tab.click("Copy in Steps")
+  expect name_and_goal(tab) == ("Steps", "2") and shown_map(tab) == map_of(steps())
+}
+
+test "old results, kept games and the draft all outlast a win on someone else's reef" {
+  tab = open_drawing()
+  tab.store(:local, "breakers-logbook", `{"fewest_swells":[[13,4]]}`)
+  tab.store(
+    :local,
+    "breakers-game-12",
+    `{"swells":[{"side":"north","size":"large"},{"side":"east","size":"medium"}]}`,
+  )
+  use_on(tab, "Add coral", "A1")
+  tab.visit(address_of(steps(), "W1 W1"))
+  send_route(tab, "W2")
+  expect tally(tab)[1] == "1 par 2, best 1"
+  tab.visit("/?reef=13")
+  expect tally(tab)[1] == "0 par 3, best 4"
+  tab.visit("/?reef=12")
+  expect tally(tab)[..2] == ["1 of 7 squares", "2 par 6"]
+  start_drawing(tab)
+  expect shown_map(tab) == map_of(draft_of("x", 3, "5*"))
 }

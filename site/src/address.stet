@@ -5,7 +5,7 @@ import ./rules/uncharted { ReefNumber }
 import ./rules/venue { Venue }
 
 // The draft's screens keep the reef in the address, so that it can still be copied after a reload.
-pub type Screen = playing | drawing
+pub type Screen = playing | drawing | trial
 
 pub live screen = Screen.from_name(router.query("draft") else "") else :playing
 
@@ -16,6 +16,7 @@ pub fn of(venue: Venue, screen: Screen = :playing) -> Href {
     (:numbered(number), _) => "?reef={number}&draft={screen.name}"
     (:drawn(shared), :playing) => "/#drawn={code_of(shared)}"
     (:drawn(shared), _) => "?draft={screen.name}#drawn={code_of(shared)}"
+    (:trial(_), _) => "?draft=trial"
   }
 }
 

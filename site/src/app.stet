@@ -20,7 +20,15 @@ import ./swell_buttons { SwellButtons }
 
 // Only these write to the browser's storage, each by its own file's slots. Only a press on a swell
 // reaches those that hold the bests, so nothing else can wipe a result or make one up.
-claim never uses Storage.set except [progress.record, kept.Keeper, sound.toggle, collection.put_first, collection.remove, drafting.save]
+claim never uses Storage.set except [
+  progress.record,
+  kept.Keeper,
+  sound.toggle,
+  collection.put_first,
+  collection.remove,
+  drafting.save,
+]
+
 claim never uses progress.record except [play.send]
 claim never uses play.send except [swell_buttons.press]
 

@@ -1,7 +1,7 @@
 // Steps that the tests of drawing share.
 import json
 import test_tabs { BrowserTab, css }
-import ./player { open_page }
+import ./player { open_page, send_route }
 import ./rules/draft { Draft }
 import ./words { describe_row }
 
@@ -36,3 +36,10 @@ pub fn map_of(draft: Draft) -> List<Text> {
 pub fn refusal(tab: BrowserTab) -> Text { tab.texts(css("main strong")).join(" ") }
 
 pub fn name_and_goal(tab: BrowserTab) -> (Text, Text) { (tab.value("Name"), tab.value("Goal")) }
+
+pub fn win_trial(tab: BrowserTab, route: Str) {
+  tab.click("Try it")
+  send_route(tab, route)
+  expect tab.is_visible("The terns are nesting")
+  tab.click("Back to drawing")
+}

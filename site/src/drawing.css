@@ -10,3 +10,6 @@ input { width: 100%; min-width: 0; background: var(--paper-light); font-size: 1r
 
 .guide { grid-area: forecast; display: grid; gap: 0.15rem }
 .guide p { min-height: 2lh }
+
+.next-steps { grid-area: section; display: grid; grid-template-columns: 1fr 1fr; gap: 0.4rem; padding-top: 0.8rem; border-top: 1px solid var(--rule) }
+.next-steps p { grid-column: 1 / -1; color: var(--faded-ink) }

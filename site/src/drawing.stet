@@ -1,14 +1,16 @@
 // The screen on which the draft is drawn.
 import icons { Icon }
+import ./address
 import ./drafting { Field }
 import ./easel { Easel }
 import ./help { DepthKey }
 import ./panel { ToolRow }
 import ./play
+import ./progress
 import ./rules/draft { Draft, longest_name }
 import ./rules/grid { square_count }
 import ./stage { Stage }
-import ./words { describe_ground, describe_refusals, tool_title }
+import ./words { describe_ground, describe_refusals, describe_sharing, tool_title }
 
 pub view Drawing() {
   <main class="game">
@@ -16,6 +18,7 @@ pub view Drawing() {
     <Stage><Easel/></Stage>
     <Edits/>
     <Guide/>
+    <NextSteps/>
     <DepthKey/>
   </main>
 }
@@ -80,5 +83,14 @@ view Guide() {
         <strong>{describe_refusals(drafting.refusals)}</strong>
       }
     </p>
+  </section>
+}
+
+view NextSteps() {
+  <section class="next-steps">
+    <button class="primary" on.click={address.go_to(:trial)}>
+      <Icon name={icons.play}/>"Try it"
+    </button>
+    <p role="status">{describe_sharing(progress.shareable(drafting.draft))}</p>
   </section>
 }

@@ -1,15 +1,17 @@
 // The card that comes up when the terns have nested, or coral has been buried.
 import icons { Icon }
 import router
+import ./address
 import ./play
 import ./progress
+import ./rules/draft { Draft }
 import ./rules/game { Stars, stars_for }
-import ./words { describe_score }
+import ./words { describe_score, describe_trial_win }
 
 pub view Ending() {
   match play.outcome {
     :building => {}
-    :nesting => <Nesting/>
+    :nesting => if play.venue is :trial(draft) { <TrialWon draft={draft}/> } else { <Nesting/> }
     :coral_buried => <CoralBuried/>
   }
 }
@@ -32,6 +34,17 @@ view Nesting() {
 
 fn next_reef() -> Int {
   if play.venue is :numbered(number) { number + 1 } else { progress.logbook.first_unfinished() }
+}
+
+view TrialWon(draft: Draft) {
+  <section class="ending" role="status">
+    <div>
+      <h3>"The terns are nesting"</h3>
+      <p>{describe_trial_win(play.shown.swells.size, progress.shareable(draft))}</p>
+    </div>
+    <button on.click={play.start_over()}>"Play again"</button>
+    <button class="primary" autofocus on.click={address.go_to(:drawing)}>"Keep drawing"</button>
+  </section>
 }
 
 view CoralBuried() {

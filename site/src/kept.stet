@@ -6,23 +6,28 @@ import ./rules/game { Game }
 import ./rules/kept_game { KeptGame }
 import ./rules/venue { Venue }
 
-fn key_of(venue: Venue) -> Text {
+// A trial isn't kept.
+fn key_of(venue: Venue) -> Text? {
+  claim (result is none) == (venue is :trial(_))
+
   // So it's never the logbook's key.
-  claim result.starts_with("breakers-game-")
+  claim if result is some(text) { text.starts_with("breakers-game-") }
 
   match venue {
     :numbered(number) => "breakers-game-{number}"
     :drawn(shared) => "breakers-game-drawn-{shared.draft.design.id()}"
+    :trial(_) => none
   }
 }
 
 pub proof fn no_two_reefs_share_a_key(venue: Venue, other: Venue) {
+  require venue is not :trial(_)
   claim (key_of(venue) == key_of(other)) == venue.is_same_reef(other)
 }
 
 // It's none if nothing is kept, or what's there can't be read.
 pub fn game_on(venue: Venue) -> KeptGame? {
-  json.try_decode<KeptGame>(try Storage.get(:local, key_of(venue)))
+  json.try_decode<KeptGame>(try Storage.get(:local, try key_of(venue)))
 }
 
 data Move { storage_key: Text, game: KeptGame }
@@ -30,7 +35,8 @@ data Move { storage_key: Text, game: KeptGame }
 var unsaved: Move? = none
 
 pub fn keep(venue: Venue, game: Game) {
-  @unsaved = Move { storage_key: key_of(venue), game: KeptGame(game) }
+  storage_key = key_of(venue) else return
+  @unsaved = Move { storage_key, game: KeptGame(game) }
 }
 
 // A slot tells the player when a save fails, but can't change its key. So each move is saved by a

@@ -1,7 +1,6 @@
 import test_tabs { BrowserTab, css, open_tab, role, wait }
 import ./player { send_all, tally }
 import ./rules/notation { read_route }
-import ./rules/uncharted { ReefNumber }
 
 with test_tabs
 
@@ -20,8 +19,8 @@ fn choose(tab: BrowserTab, title: Str) {
 
 fn logbook(tab: BrowserTab) -> Text? { tab.stored(:local, "breakers-logbook") }
 
-pub fn keep_by_hand(tab: BrowserTab, reef: ReefNumber, route: Str) {
-  tab.store(:local, key_of(:numbered(reef)), json.encode(KeptGame { swells: read_route(route) }))
+pub fn keep_by_hand(tab: BrowserTab, reef: Int, route: Str) {
+  tab.store(:local, "breakers-game-{reef}", json.encode(KeptGame { swells: read_route(route) }))
 }
 
 test "a reload keeps even a swell that's rolling, and Undo steps back, but Redo isn't kept" {
@@ -111,7 +110,7 @@ test "a kept game that wins, goes on too long or can't be read is ignored, and h
   keep_by_hand(tab, 12, "W1 N3")
   tab.store(
     :local,
-    key_of(:numbered(2)),
+    "breakers-game-2",
     each("nonsense", "", "null", `{"swells":[{"side":"south","size":"small"},{"side":"up"}]}`),
   )
   for (reef, par) in [(1, 1), (12, 6), (2, 2)] {

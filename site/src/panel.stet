@@ -1,5 +1,6 @@
 // The panel beside the map: the goal, the score so far, the forecast, and the ways to go back.
 import icons { Icon }
+import ./address
 import ./play
 import ./rules/swell { Swell }
 import ./swell_buttons { show_hint }
@@ -11,14 +12,24 @@ import ./words {
 pub view Briefing() {
   <section class="briefing">
     <h2><small>"{venue_title(play.venue)} "</small><bdi>{play.chart.name}</bdi></h2>
-    <p>{play.chart.note}</p>
+    <p>
+      {play.chart.note}
+      if play.venue is :trial(_) {
+        " "
+        <button class="link" on.click={address.go_to(:drawing)}>"Back to drawing"</button>
+      }
+    </p>
     <Tally/>
   </section>
 }
 
 view Tally() {
   live reef = play.shown.reef
-  live par = describe_par(play.chart.par(), play.shown_best)
+  live par = if play.venue is :trial(_) {
+    ""
+  } else {
+    describe_par(play.chart.par(), play.shown_best)
+  }
 
   <dl class="tally">
     <div>

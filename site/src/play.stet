@@ -1,9 +1,10 @@
 // The state of play.
 import router
-import widgets/toasts
 import extra/undo
+import widgets/toasts
 import ./address
 import ./collection
+import ./drafting
 import ./kept
 import ./progress
 import ./roll { Roll }
@@ -63,7 +64,10 @@ pub live hinted_swell: Swell? = if @advice is some(:follow(route)) {
 task follow_address {
   restart on address.reef, address.screen
 
-  if address.reef is some(wanted) { return open(wanted) }
+  if address.reef is some(wanted) {
+    return open(if address.screen == :trial { :trial(drafting.draft) } else { wanted })
+  }
+
   if address.is_damaged {
     toasts.show("That address is damaged, so its reef can't be opened.", kind: :error, duration: 0s)
   }
@@ -153,6 +157,12 @@ pub fn start_over() {
 
 pub fn ask_for_hint() {
   if @prospect is none { return }
-  @advice = advise(@game, @chart.route, @advised_route)
+  known = if @venue is :trial(draft) {
+    progress.shareable(draft)?.route else []
+  } else {
+    @chart.route
+  }
+
+  @advice = advise(@game, known, @advised_route)
   if @advice is some(:follow(route)) { @advised_route = route }
 }

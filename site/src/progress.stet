@@ -1,12 +1,16 @@
 // The results that the browser keeps between visits.
 import storage
+import ./rules/draft { Draft }
 import ./rules/drawn_bests { DrawnBests }
 import ./rules/game { Game }
 import ./rules/logbook { Logbook }
+import ./rules/shared_reef { SharedReef }
+import ./rules/trial_wins { TrialWins }
 import ./rules/venue { Venue }
 
 live saved = storage.slot("breakers-logbook", Logbook())
 live drawn_bests = storage.slot("breakers-drawn-bests", DrawnBests())
+live trial_wins = storage.slot("breakers-draft-wins", TrialWins())
 
 pub live logbook = @saved.value
 
@@ -14,8 +18,11 @@ pub fn best_at(venue: Venue) -> Size? {
   match venue {
     :numbered(number) => @logbook.fewest_swells.get(number)
     :drawn(shared) => @drawn_bests.value.best_on(shared.draft.design)
+    :trial(_) => none
   }
 }
+
+pub fn shareable(draft: Draft) -> SharedReef? { @trial_wins.value.shareable(draft) }
 
 pub fn record(venue: Venue, won: Game) {
   proved require won.outcome() == :nesting
@@ -24,5 +31,8 @@ pub fn record(venue: Venue, won: Game) {
   match venue {
     :numbered(number) => @saved.change(it => it.record(number, swells))
     :drawn(shared) => @drawn_bests.change(it => it.record(shared.draft.design, swells))
+    :trial(draft) => if SharedReef.checked(draft, won.swells) is some(win) {
+      @trial_wins.change(it => it.record(win))
+    }
   }
 }

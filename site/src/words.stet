@@ -4,6 +4,7 @@ import ./rules/grid { Place, Side, column_of, columns, place_at, row_of }
 import ./rules/pilot { Advice }
 import ./rules/prospect { Prospect }
 import ./rules/reef { Reef, Square }
+import ./rules/shared_reef { SharedReef, longest_win }
 import ./rules/swell { Strength, Swell }
 import ./rules/venue { Venue }
 
@@ -11,6 +12,7 @@ pub fn venue_title(venue: Venue) -> Text {
   match venue {
     :numbered(number) => "Reef {number}"
     :drawn(_) => "Drawn reef"
+    :trial(_) => "Trial"
   }
 }
 
@@ -88,8 +90,24 @@ pub fn describe_score(swells: Int, par: Int) -> Text {
   if swells == par { "{built}, which is par." } else { "{built}, which beats par!" }
 }
 
+// `shareable` has the draft's shortest win.
+pub fn describe_sharing(shareable: SharedReef?) -> Text {
+  shared = shareable else return "To share it, first win a trial in at most {longest_win} swells."
+  "It's ready to share. Your shortest win makes it par {shared.route.size}."
+}
+
+pub fn describe_trial_win(swells: Int, shareable: SharedReef?) -> Text {
+  built = "Built in {swells.with_noun("swell", "swells")}."
+  if shareable is none {
+    "{built} {describe_sharing(none)}"
+  } else {
+    "{built} It's ready to share."
+  }
+}
+
 pub fn describe_advice(advice: Advice, sent: Int) -> Text {
   match advice {
+    :go_back(0) => "The hint finds no way to build this island, though there may be one."
     :go_back(swells) =>
       "No way on is in sight. Undo {swells.with_noun("swell", "swells")}, and ask again."
     :follow(route) => {

@@ -1,14 +1,16 @@
 // Where a game is played.
 import ./charts { Chart }
+import ./draft { Draft }
 import ./shared_reef { SharedReef }
 import ./uncharted { ReefNumber, chart_for }
 
-pub type Venue = numbered(ReefNumber) | drawn(SharedReef)
+pub type Venue = numbered(ReefNumber) | drawn(SharedReef) | trial(Draft)
 
 pub fn Venue.chart(self) -> Chart {
   match self {
     :numbered(number) => chart_for(number)
     :drawn(shared) => shared.chart()
+    :trial(draft) => draft.chart("This is a trial of your draft.", [])
   }
 }
 

@@ -1,0 +1,116 @@
+import test_tabs { BrowserTab, css }
+import ./drawer { map_of, open_draft, open_drawing, shown_map, start_drawing, use_on, win_trial }
+import ./player { heading, open_page, send_route, tally }
+import ./rules/helpers { steps }
+
+with test_tabs
+
+const not_yet = "To share it, first win a trial in at most 30 swells."
+
+fn ready(par: Int) -> Text { "It's ready to share. Your shortest win makes it par {par}." }
+
+fn status(tab: BrowserTab) -> Text { tab.texts(css(".next-steps p"))[0] }
+
+test "a trial has no par or stars, and its shortest win is kept, and nothing else" {
+  tab = open_draft(steps())
+  tab.reload()
+  expect status(tab) == not_yet
+  tab.click("Try it")
+  expect heading(tab) == "Trial Steps" and tally(tab) == ["0 of 2 squares", "0", "0 of 2 rubble"]
+  send_route(tab, "W3")
+  expect tab.is_visible("The coral is buried") and status(open_drawing()) == not_yet
+  tab.click("Take it back")
+  send_route(tab, "W1 W1")
+  expect tab.texts(css(".ending p")) == ["Built in 2 swells. It's ready to share."]
+  expect tab.count(css(".stars")) == 0 and tally(tab)[1] == "2"
+  tab.click("Play again")
+  send_route(tab, "E1 W1 W1")
+  tab.click("Back to drawing")
+  expect shown_map(tab) == map_of(steps())
+  tab.reload()
+  expect status(tab) == ready(2)
+  win_trial(tab, "W2")
+  expect status(tab) == ready(1)
+  expect tab.stored_keys(:local) == ["breakers-draft", "breakers-draft-wins"]
+}
+
+test "a win counts just while the map and goal are as they were" {
+  tab = open_draft(steps())
+  win_trial(tab, "W1 W1")
+  use_on(tab, "Add coral", "D4")
+  expect status(tab) == not_yet
+  tab.click("Undo")
+  expect status(tab) == ready(2)
+
+  // A win on the edited draft doesn't cost the first its own.
+  tab.click("Redo")
+  win_trial(tab, "W2")
+  expect status(tab) == ready(1)
+  tab.click("Undo")
+  tab.type("Name", "Île <b>&#%?+ 🐢")
+  expect status(tab) == ready(2)
+  tab.type("Goal", "3")
+  expect status(tab) == not_yet
+  tab.click("Try it")
+  tab.click("Hint")
+  expect tab.texts(css(".advice"))
+    == ["The hint finds no way to build this island, though there may be one."]
+}
+
+test "an edit that the old swells would still win needs a new trial" {
+  tab = open_draft(steps())
+  win_trial(tab, "W2")
+  use_on(tab, "Add coral", "A1")
+  expect status(tab) == not_yet
+  use_on(tab, "Remove coral", "A1")
+  expect status(tab) == ready(1)
+  tab.type("Goal", "1")
+  expect status(tab) == not_yet
+}
+
+test "a win of 31 swells doesn't count, but one of 30 does, and hints then follow it" {
+  tab = open_draft(steps())
+  tab.click("Try it")
+  send_route(tab, "E1 ".repeat(30) + "W2")
+  expect tab.texts(css(".ending p")) == ["Built in 31 swells. {not_yet}"]
+  for _ in 0..2 { tab.press("z") }
+  send_route(tab, "W2")
+  tab.click("Play again")
+  tab.click("Hint")
+  expect tab.texts(css(".advice")) == ["Try a small swell from the east. Then 29 more will do it."]
+  tab.click("Back to drawing")
+  expect status(tab) == ready(30)
+}
+
+test "a trial of a copy leaves the reef that it copies alone" {
+  tab = open_page("/?reef=1")
+  send_route(tab, "W1")
+  start_drawing(tab)
+  tab.click("Copy in First Light")
+  expect status(tab) == not_yet
+  win_trial(tab, "W2")
+  expect status(tab) == ready(1) and tab.is_visible("Copy in First Light")
+  tab.visit("/?reef=1")
+  expect tally(tab)[1] == "1 par 1"
+}
+
+test "a win counts for the draft that was tried, even if another tab has edited it since" {
+  (first, second) = (open_draft(steps()), open_drawing())
+  first.click("Try it")
+  use_on(second, "Add coral", "A1")
+  send_route(first, "W2")
+  expect status(second) == not_yet
+  second.click("Undo")
+  expect status(second) == ready(1)
+}
+
+test "a saved win that doesn't win counts for nothing, and a real one replaces it" {
+  tab = open_draft(steps())
+  forged = `{"routes":{"` + steps().design.id() + `":[{"side":"west","size":"small"}]}}`
+  tab.store(:local, "breakers-draft-wins", forged.replace("small", "medium"))
+  expect status(tab) == ready(1)
+  tab.store(:local, "breakers-draft-wins", forged)
+  expect status(tab) == not_yet
+  win_trial(tab, "W1 W1")
+  expect status(tab) == ready(2)
+}

@@ -13,6 +13,7 @@ import ./keys
 import ./panel { Briefing, Forecast, Tools }
 import ./play
 import ./progress
+import ./sharing { ShareDialog }
 import ./side_view { SideView }
 import ./sound { Speaker, WebAudio }
 import ./stage { Stage }
@@ -57,6 +58,7 @@ view Page() {
     </header>
     if address.screen == :drawing { <Drawing/> } else { <Playing/> }
     <Keeper/>
+    <ShareDialog/>
     <toasts.ToastList/>
     if @shows_atlas { <Atlas on.close={@shows_atlas = false}/> }
     if @shows_help { <Help on.close={@shows_help = false}/> }

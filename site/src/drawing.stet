@@ -9,6 +9,7 @@ import ./play
 import ./progress
 import ./rules/draft { Draft, longest_name }
 import ./rules/grid { square_count }
+import ./sharing { ShareButton }
 import ./stage { Stage }
 import ./words { describe_ground, describe_refusals, describe_sharing, tool_title }
 
@@ -87,10 +88,13 @@ view Guide() {
 }
 
 view NextSteps() {
+  live shareable = progress.shareable(drafting.draft)
+
   <section class="next-steps">
     <button class="primary" on.click={address.go_to(:trial)}>
       <Icon name={icons.play}/>"Try it"
     </button>
-    <p role="status">{describe_sharing(progress.shareable(drafting.draft))}</p>
+    <ShareButton reef={@shareable}/>
+    <p role="status">{describe_sharing(@shareable)}</p>
   </section>
 }

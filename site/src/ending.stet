@@ -6,6 +6,7 @@ import ./play
 import ./progress
 import ./rules/draft { Draft }
 import ./rules/game { Stars, stars_for }
+import ./sharing { ShareButton }
 import ./words { describe_score, describe_trial_win }
 
 pub view Ending() {
@@ -37,13 +38,19 @@ fn next_reef() -> Int {
 }
 
 view TrialWon(draft: Draft) {
+  live shareable = progress.shareable(draft)
+
   <section class="ending" role="status">
     <div>
       <h3>"The terns are nesting"</h3>
-      <p>{describe_trial_win(play.shown.swells.size, progress.shareable(draft))}</p>
+      <p>{describe_trial_win(play.shown.swells.size, @shareable)}</p>
     </div>
     <button on.click={play.start_over()}>"Play again"</button>
-    <button class="primary" autofocus on.click={address.go_to(:drawing)}>"Keep drawing"</button>
+    if @shareable is none {
+      <button class="primary" autofocus on.click={address.go_to(:drawing)}>"Keep drawing"</button>
+    } else {
+      <ShareButton reef={@shareable} class="primary" autofocus/>
+    }
   </section>
 }
 

@@ -1,0 +1,76 @@
+import test_tabs { BrowserTab, css }
+import ./collection { listed }
+import ./drawer { map_of, open_draft, open_drawing, shown_map, use_on, win_trial }
+import ./player { heading, open_page, send_route, tally }
+import ./rules/helpers { draft_of, steps }
+
+with test_tabs
+
+// Copies the address, and opens it in another browser.
+fn share_with_friend(tab: BrowserTab) -> BrowserTab {
+  tab.click("Share")
+  tab.click("Copy address")
+  copied = tab.copied() else panic("nothing was copied")
+  expect copied == tab.value("Address") and tab.is_visible("Copied.")
+  tab.click("Close")
+  after_scheme = copied.cut_text("://").1 else panic("the address has no site")
+  open_page("/{after_scheme.cut('/').1 else ""}", browser: "friend")
+}
+
+test "a friend gets exactly the map, name, goal and par that were shared" {
+  name = each("Steps", "Île <b>&#%?+ 🐢")
+  tab = open_draft(steps())
+  expect tab.is_disabled("Share")
+  win_trial(tab, "W1 W1")
+  tab.type("Name", name)
+  tab.reload()
+  expect listed(tab) == []
+  friend = share_with_friend(tab)
+  expect heading(friend) == "Drawn reef {name}" and shown_map(friend) == map_of(steps())
+  expect tally(friend) == ["0 of 2 squares", "0 par 2", "0 of 2 rubble"]
+  expect listed(tab) == ["{name} Par 2"] and tab.stored(:local, "breakers-logbook") is none
+  use_on(tab, "Add coral", "D4")
+  expect tab.is_disabled("Share")
+}
+
+test "the longest win and the fullest map can be shared, straight from the trial" {
+  (draft, route, wanted) = each(
+    (steps(), "E1 ".repeat(29) + "W2", "0 of 2 squares; 0 par 30; 0 of 2 rubble"),
+    (draft_of("Full", 7, "5oooo ".repeat(63)), "W1", "0 of 7 squares; 0 par 1; 0 of 252 rubble"),
+  )
+  tab = open_draft(draft)
+  tab.click("Try it")
+  send_route(tab, route)
+  expect tally(share_with_friend(tab)).join("; ") == wanted
+}
+
+test "its maker can open a shared copy of reef 1, which doesn't finish reef 1" {
+  tab = open_drawing()
+  tab.click("Copy in First Light")
+  win_trial(tab, "W2")
+  tab.click("Share")
+  tab.click("Open it")
+  expect heading(tab) == "Drawn reef First Light" and tally(tab)[1] == "0 par 1"
+  send_route(tab, "W2")
+  expect tally(tab)[1] == "1 par 1, best 1"
+  tab.click("Next reef")
+  expect heading(tab) == "Reef 1 First Light" and tally(tab)[1] == "0 par 1"
+}
+
+test "with full storage, drawing and sharing still work" {
+  tab = open_draft(draft_of("Old", 9, "5 5*"))
+  tab.set_storage_full(true)
+  tab.click("Clear")
+  use_on(tab, "Floor 2", "C3 C4 D3 D4")
+  expect tab.is_visible("Your changes couldn't be saved on this device.")
+  use_on(tab, "Floor 1", "E3 E4 E5")
+  tab.click("Undo")
+  use_on(tab, "Add rubble", "C3 C4")
+  use_on(tab, "Add coral", "F4")
+  tab.type("Goal", "2")
+  win_trial(tab, "W1 W1")
+  win_trial(tab, "E1 W1 W1")
+  friend = share_with_friend(tab)
+  expect shown_map(friend) == map_of(steps()) and tally(friend)[1] == "0 par 2"
+  expect listed(tab) == ["My Reef Par 2"]
+}

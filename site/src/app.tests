@@ -79,3 +79,10 @@ test "random play never panics" {
   tab.set_frame_rate(1)
   tab.run_random_steps(60)
 }
+
+test "random drawing never panics" {
+  set_time_limit(120s)
+  tab = open_tab("/?reef=1&draft=drawing")
+  tab.set_frame_rate(1)
+  tab.run_random_steps(60)
+}

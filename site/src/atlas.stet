@@ -17,6 +17,17 @@ import ./sheet { Sheet }
 
 pub view Atlas(on.close) {
   <Sheet title="Choose a reef" on.close={on.close()}>
+    <header>
+      <p>"Or make your own, and challenge a friend."</p>
+      <button
+        on.click={
+          address.go_to(:drawing)
+          on.close()
+        }
+      >
+        <Icon name={icons.pencil}/>"Draw a reef"
+      </button>
+    </header>
     <ol class="atlas">
       for number in 1..=charts.size {
         <li><ChartLink venue={:numbered(number)} on.open={on.close()}/></li>
@@ -40,17 +51,7 @@ pub view Atlas(on.close) {
 view DrawnReefs(on.open) {
   // A button that removes its own reef leaves the focus here.
   <section class="drawn" tabindex="-1" aria-label="Drawn reefs">
-    <header>
-      <h3>"Drawn reefs"</h3>
-      <button
-        on.click={
-          address.go_to(:drawing)
-          on.open()
-        }
-      >
-        <Icon name={icons.pencil}/>"Draw a reef"
-      </button>
-    </header>
+    <h3>"Drawn reefs"</h3>
     if collection.listings.is_empty() {
       <p>"The drawn reefs that you share or play will be listed here."</p>
     } else {

@@ -12,4 +12,21 @@ input { width: 100%; min-width: 0; background: var(--paper-light); font-size: 1r
 .guide p { min-height: 2lh }
 
 .next-steps { grid-area: section; display: grid; grid-template-columns: 1fr 1fr; gap: 0.4rem; padding-top: 0.8rem; border-top: 1px solid var(--rule) }
-.next-steps p { grid-column: 1 / -1; color: var(--faded-ink) }
+.next-steps :is(p, small) { grid-column: 1 / -1; overflow-wrap: anywhere }
+
+@media (max-width: 56rem), (max-height: 30rem) {
+  .guide header { display: flex; flex-wrap: wrap; align-items: baseline; column-gap: 0.5rem }
+  .next-steps { gap: 0.25rem; padding-top: 0; border-top: none }
+}
+
+/* On a phone on its side, the fields stand where the tally does, and the heading gives way. */
+@media (orientation: landscape) and (max-height: 30rem) {
+  .particulars { grid-area: tally; grid-template-columns: minmax(0, 1fr) 5.6rem }
+  h2 { position: absolute; clip-path: inset(50%) }
+  label { display: flex; align-items: center; gap: 0.3rem }
+  label span { flex: none; font-size: 0.62rem }
+  input { padding-inline: 0.5rem }
+  .guide, .next-steps { font-size: 0.875rem; line-height: 1.3 }
+  h3 { font-size: 1rem }
+  small { font-size: 0.75rem }
+}

@@ -96,5 +96,6 @@ view NextSteps() {
     </button>
     <ShareButton reef={@shareable}/>
     <p role="status">{describe_sharing(@shareable)}</p>
+    <small>"“Copy in” replaces your draft with " <bdi>{play.chart.name}</bdi>"."</small>
   </section>
 }

@@ -1,8 +1,11 @@
 // These measure the page, so they run in Chromium.
 import test_tabs { BoundingBox, BrowserTab, css, open_blank_tab, wait }
+import ./address { address_of }
+import ./drawer { refusal, use_on }
 import ./kept { keep_by_hand }
 import ./player { tally }
 import ./rules/game { Game }
+import ./rules/helpers { steps }
 import ./rules/island { largest_island }
 import ./rules/prospect { prospect_of }
 import ./rules/swell { Swell, every_swell }
@@ -38,8 +41,13 @@ fn Phone.squares(self) -> BoundingBox {
 // scrolled, and none covers another.
 fn Phone.expect_in_view(self, targets: [Text]) {
   buttons = @tab.bounding_boxes(css(".swells button"))
-  expect buttons.size == 12 and @tab.bounding_box(css(".page")).y == 0.0
-  boxes = buttons + [@squares()] + targets.flat_map(target => @tab.bounding_boxes(target))
+  expect buttons.size == 12
+  @expect_with_squares(buttons + targets.flat_map(target => @tab.bounding_boxes(target)))
+}
+
+fn Phone.expect_with_squares(self, others: [BoundingBox]) {
+  expect @tab.bounding_box(css(".page")).y == 0.0
+  boxes = others + [@squares()]
   for index, box in boxes {
     expect box.x >= 0.0 and box.x + box.width <= F64(@width)
     expect box.y >= 0.0 and box.y + box.height <= F64(@height)
@@ -149,4 +157,56 @@ test "the message about full storage covers nothing that's needed to play" {
     needed = tab.bounding_boxes(css(".stage, .tools, .forecast p, .ending"))
     expect needed.filter(box => box.overlaps(notice)) == []
   }
+}
+
+test "all that's needed to draw is in view, and each square's button is over that square" {
+  set_time_limit(120s)
+  (width, height) = each((568, 320), (667, 375), (844, 390), (390, 800), (1024, 600), (1280, 800))
+  phone = open_phone(width, height, "/?reef=12&draft=drawing")
+  tab = phone.tab
+  tab.click("Copy in Tern Atoll")
+  use_on(tab, "Add coral", "F2")
+  expect refusal(tab).starts_with("F2 is unchanged")
+  needed = css(".rack button, input, .tools button, .guide p, .next-steps button")
+  phone.expect_with_squares(tab.bounding_boxes(needed))
+  expect not tab.overflows_horizontally(css("html, .tools, .rack, .rack button"))
+
+  squares = phone.squares()
+  for (name, column, row) in [("A1", 0.0, 0.0), ("I1", 8.0, 0.0), ("H7", 7.0, 6.0)] {
+    box = tab.bounding_box(name)
+    expect (box.x - squares.x - column * squares.width / 9.0).abs() < 1.0
+    expect (box.y - squares.y - row * squares.height / 7.0).abs() < 1.0
+  }
+}
+
+test "the message about full storage covers nothing that's needed to draw" {
+  set_time_limit(120s)
+  (width, height) = each((844, 390), (667, 375), (390, 800), (1280, 800))
+  tab = open_phone(width, height, "/?reef=1&draft=drawing").tab
+  tab.set_storage_full(true)
+  tab.press("enter")
+  notice = tab.bounding_box(css("#notices"))
+  needed = tab.bounding_boxes(css(".stage, .tools, .guide p, .next-steps button"))
+  expect needed.filter(box => box.overlaps(notice)) == []
+}
+
+test "a trial's card fits a phone on its side" {
+  set_time_limit(120s)
+  phone = open_phone(568, 320, "/?reef=1&draft=drawing")
+  for target in ["Copy in First Light", "Try it", "Medium swell from the west"] {
+    phone.tab.click(target)
+    wait(3s)
+  }
+
+  expect phone.tab.is_visible("Share")
+  phone.expect_play_in_view()
+}
+
+test "the widest name spills out of nothing" {
+  set_time_limit(120s)
+  (width, height) = each((320, 568), (568, 320), (1280, 720))
+  tab = open_phone(width, height, address_of(steps(name: "W".repeat(30)), "W2")).tab
+  tab.press("enter")
+  tab.click("Reefs")
+  expect not tab.overflows_horizontally(css("html, h2, dialog, .drawn strong"))
 }

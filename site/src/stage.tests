@@ -166,3 +166,13 @@ test "a finished island is sand, and has a tern on each square" {
     expect terns == if 2 <= row <= 4 { [4] } else { [] }
   }
 }
+
+test "the draft is painted as a reef in play is, and again after each edit" {
+  set_time_limit(120s)
+  tab = open_still("/?reef=1&draft=drawing")
+  expect depths_along(tab, 3) == [5, 5, 5, 5, 5, 5, 5, 5, 5]
+  for target in ["Copy in First Light", "Add rubble", "H4"] { tab.click(target) }
+  wait(200ms)
+  expect depths_along(tab, 3) == [4, 3, 1, 2, 1, 1, 2, 2, 4]
+  expect columns_with(tab, rubble, 3, 0.52, 0.52) == [2, 7]
+}

@@ -6,8 +6,8 @@
 .sizes dt { display: flex; align-items: center; gap: 0.4rem; color: var(--gold); font-weight: 700; --crest-size: 1.4rem }
 .sizes dd { margin: 0.2rem 0 0; color: #dff1fb }
 
-.keys { display: grid; gap: 0.3rem; margin-top: 0.8rem }
-.keys h3 { font-family: var(--font-heading); font-size: 1.15rem }
+.keys { display: grid; gap: 0.3rem }
+h3 { margin-top: 0.8rem; font-family: var(--font-heading); font-size: 1.15rem }
 .key-list { display: block; columns: 12rem; column-gap: 2rem }
 .key-list > :global(div) { display: flex; justify-content: space-between; padding-block: 0.15rem; break-inside: avoid }
 

@@ -3,6 +3,7 @@ import widgets/shortcuts
 import ./keys
 import ./picture/seabed { band_at, deep_water }
 import ./rules/game { leeway }
+import ./rules/shared_reef { longest_win }
 import ./rules/swell { Strength }
 import ./sheet { Sheet }
 import ./swell_buttons { Crests }
@@ -41,10 +42,27 @@ pub view Help(on.close) {
     <p>
       "Finish in par for three stars, or at most {leeway} over for two. Undo and hints are free."
     </p>
+    <h3>"Drawing a reef"</h3>
+    <ul class="rules">
+      <li>
+        <strong>"Choose “Draw a reef” under Reefs."</strong>
+        " Pick a floor, rubble or coral, and then press a square or drag across several. No square can start dry, or with rubble on coral. The goal is how many squares the island needs, and “Copy in” starts you from the reef that you were playing."
+      </li>
+      <li>
+        <strong>"Press “Try it”, and win in at most {longest_win} swells."</strong>
+        " Your shortest win is the par. If you change the map or the goal, you'll need to win again."
+      </li>
+      <li>
+        <strong>"“Share” then gives an address to send to a friend."</strong>
+        " The drawn reefs that you share or play are listed under Reefs."
+      </li>
+    </ul>
     <div class="keys">
       <h3>"Keys"</h3>
       <p>"Aim with the arrows and the digits, and then press Enter or Space to send the swell."</p>
       <shortcuts.Sheet class="key-list" commands={keys.commands}/>
+      <p>"In drawing, move with the arrows, and press Enter or Space to use the tool."</p>
+      <shortcuts.Sheet class="key-list" commands={keys.drawing_commands}/>
     </div>
   </Sheet>
 }

@@ -30,7 +30,7 @@ pub const commands: List<Command<Order>> = [
   Command { id: :restart, label: "Restart", keys: "r" },
 ]
 
-pub type DrawingOrder = move(toward: Side) | pick(Tool) | undo | redo
+pub type DrawingOrder = move(toward: Side) | pick(Tool) | undo | redo | try_it
 
 pub const drawing_commands: List<Command<DrawingOrder>> = [
   Command { id: :move(:north), label: "Move north", keys: "up" },
@@ -48,6 +48,7 @@ pub const drawing_commands: List<Command<DrawingOrder>> = [
   Command { id: :pick(:remove_coral), label: "Remove coral", keys: "shift+c" },
   Command { id: :undo, label: "Undo", keys: "z" },
   Command { id: :redo, label: "Redo", keys: "y" },
+  Command { id: :try_it, label: "Try it", keys: "t" },
 ]
 
 var listener = shortcuts.Listener()
@@ -63,6 +64,7 @@ fn press_in_drawing(event: KeyEvent) {
     :pick(tool) => easel.pick_and_focus(tool)
     :undo => drafting.take_back()
     :redo => drafting.redo()
+    :try_it => address.go_to(:trial)
   }
 }
 

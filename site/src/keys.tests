@@ -93,3 +93,17 @@ test "holding Enter down sends one swell, and doesn't go on to press the ending'
   tab.key_up("enter")
   expect tab.address() == "/?reef=1" and tally(tab)[..2] == [island, swells]
 }
+
+test "the help explains drawing, and a draft can be tried and shared by keys" {
+  tab = open_tab("/?reef=1&draft=drawing")
+  tab.press_in("How to play", "enter")
+  expect tab.is_visible("Press “Try it”, and win in at most 30 swells.")
+  tab.press("escape")
+  tab.press_in("Copy in First Light", "enter")
+  tab.press("t")
+  wait(1s)
+  for key in ["2", "enter"] { tab.press(key) }
+  wait(3s)
+  tab.press("enter")
+  expect tab.is_focused("Copy address")
+}

@@ -1,4 +1,4 @@
-import test_tabs { BrowserTab, css, role }
+import test_tabs { BrowserTab, css, role, wait }
 import ./player { heading, open_page, send_route, tally }
 import ./rules/charts { charts }
 import ./rules/draft { Draft }
@@ -87,4 +87,14 @@ test "a drawn reef's best and game that an earlier visit saved are read" {
   tab.store(:local, "breakers-game-drawn-{id}", `{"swells":[{"side":"west","size":"small"}]}`)
   tab.visit(address_of(steps(), "W2"))
   expect tally(tab)[1] == "1 par 1, best 5"
+}
+
+test "the message about damage stays until another reef is chosen" {
+  tab = open_page("/#drawn=x")
+  wait(30s)
+  expect tab.is_visible(damaged)
+  tab.click("Reefs")
+  tab.click(css(".atlas strong", text: "2. Two Winds"))
+  wait(1s)
+  expect not tab.is_visible(damaged)
 }

@@ -64,15 +64,21 @@ pub live hinted_swell: Swell? = if @advice is some(:follow(route)) {
 task follow_address {
   restart on address.reef, address.screen
 
+  // The message outlasts only the move to the first unfinished reef, since later addresses are sound.
+  if router.arrival != :replaced { report_damage.stop() }
   if address.reef is some(wanted) {
     return open(if address.screen == :trial { :trial(drafting.draft) } else { wanted })
   }
 
-  if address.is_damaged {
-    toasts.show("That address is damaged, so its reef can't be opened.", kind: :error, duration: 0s)
-  }
-
+  if address.is_damaged { report_damage() }
   router.replace("?reef={progress.logbook.first_unfinished()}")
+}
+
+action report_damage() {
+  restart if running
+
+  message = "That address is damaged, so its reef can't be opened."
+  _ = await toasts.show_with_button(message, "OK", kind: :error, duration: 0s)
 }
 
 fn open(wanted: Venue) {

@@ -64,7 +64,8 @@ pub live hinted_swell: Swell? = if @advice is some(:follow(route)) {
 task follow_address {
   restart on address.reef, address.screen
 
-  // The message outlasts only the move to the first unfinished reef, since later addresses are sound.
+  // The message outlasts only the move to the first unfinished reef, since later addresses are
+  // sound.
   if router.arrival != :replaced { report_damage.stop() }
   if address.reef is some(wanted) {
     return open(if address.screen == :trial { :trial(drafting.draft) } else { wanted })

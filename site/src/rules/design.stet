@@ -26,6 +26,9 @@ pub fn Design.new() -> Design {
 // It's none if the map or the goal breaks a limit.
 pub fn Design.checked(squares: [Square], goal: Int) -> Design? {
   claim if result is some(design) { design.squares == squares and design.goal == goal }
+  claim every design: Design {
+    if design.squares == squares and design.goal == goal { result == design }
+  }
 
   if squares.size != square_count { return none }
   if squares.any(it => it.floor > deepest_floor or flaw_in(it) is not none) { return none }

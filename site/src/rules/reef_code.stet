@@ -13,18 +13,28 @@ data Parcel { name: Text, goal: Int, squares: List<u8>, swells: List<u8> }
 
 Parcel is Bytes
 
-pub fn code_of(shared: SharedReef) -> Text {
-  seal(Parcel {
+pub fn code_of(shared: SharedReef) -> Text { seal(pack(shared)) }
+
+// It's none if the code is damaged.
+pub fn read_code(code: Str) -> SharedReef? { unpack(try unseal(code)) }
+
+pub proof fn a_code_gives_just_what_was_shared(shared: SharedReef) {
+  claim read_code(code_of(shared)) == shared
+
+  unsealing_undoes_sealing(pack(shared))
+  unpacking_undoes_packing(shared)
+}
+
+fn pack(shared: SharedReef) -> Parcel {
+  Parcel {
     name: shared.draft.name,
     goal: shared.draft.design.goal,
     squares: shared.draft.design.squares.map(pack_square),
     swells: shared.route.map(pack_swell),
-  })
+  }
 }
 
-// It's none if the code is damaged.
-pub fn read_code(code: Str) -> SharedReef? {
-  parcel = try unseal(code)
+fn unpack(parcel: Parcel) -> SharedReef? {
   squares = parcel.squares.filter_map(unpack_square)
   route = parcel.swells.filter_map(unpack_swell)
   if squares.size != parcel.squares.size or route.size != parcel.swells.size { return none }
@@ -32,8 +42,14 @@ pub fn read_code(code: Str) -> SharedReef? {
   SharedReef.checked(Draft { name: try Name.of(parcel.name), design }, route)
 }
 
-pub proof fn a_code_gives_just_what_was_shared(shared: SharedReef) {
-  claim read_code(code_of(shared)) == shared
+proof fn unpacking_undoes_packing(shared: SharedReef) {
+  claim unpack(pack(shared)) == shared
+
+  prove pack(shared).squares.filter_map(unpack_square) == shared.draft.design.squares
+  prove pack(shared).swells.filter_map(unpack_swell) == shared.route
+  prove Design.checked(shared.draft.design.squares, shared.draft.design.goal) == shared.draft.design
+  prove Name.of(shared.draft.name) == shared.draft.name
+  prove SharedReef.checked(shared.draft, shared.route) == shared
 }
 
 // The checksum keeps a slip in copying from giving some other reef. It doesn't stop a forger.
@@ -47,6 +63,12 @@ fn unseal(code: Str) -> Parcel? {
   packed = try codec.from_base64_exact(body, codec.base64_url_safe)
   if checksum != "{crc.crc32(0, packed)}" { return none }
   bytes.try_decode<Parcel>(packed)
+}
+
+proof fn unsealing_undoes_sealing(parcel: Parcel) {
+  claim unseal(seal(parcel)) == parcel
+
+  codec.base64_round_trip(bytes.encode(parcel), codec.base64_url_safe)
 }
 
 fn pack_swell(swell: Swell) -> u8 { u8(3 * Int(swell.side) + Int(swell.size)) }

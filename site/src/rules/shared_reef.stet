@@ -20,10 +20,18 @@ pub type SharedReef { pub readonly draft: Draft, pub readonly route: List<Swell>
 pub fn SharedReef.checked(draft: Draft, route: [Swell]) -> SharedReef? {
   claim (result is not none) == (route.size <= 30 and is_win(draft.design.new_game(), route))
   claim if result is some(shared) { shared.draft == draft and shared.route == route }
+  claim every shared: SharedReef {
+    if shared.draft == draft and shared.route == route { result == shared }
+  }
 
   if route.size > longest_win { return none }
   var game = draft.design.new_game()
-  for swell in route {
+  for sent, swell in route {
+    invariant game == game_after(draft.design.new_game(), route, sent)
+    invariant every count in 0..sent {
+      game_after(draft.design.new_game(), route, count).outcome() == :building
+    }
+
     if not game.send(swell) { return none }
   }
 

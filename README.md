@@ -11,6 +11,9 @@ step through the lanes. Undo and hints are free.
 There are twelve charted reefs. The rest, up to `?reef=999999`, grow from their numbers, so an
 address can be shared. The browser keeps your best result on each, and any game that's under way.
 
+You can also draw a reef of your own, from the Reefs dialog. Pick a tool round the map, and press or
+drag over the squares, or use the arrows and Enter. Win a trial of it, and Share gives an address.
+
     stet run --watch    # serves it at http://127.0.0.1:8080, and needs Node 22.15 or later
     stet prove          # proves the claims
     stet test           # runs the tests, some of them in Chromium
@@ -95,7 +98,8 @@ A shared address holds the whole reef and its maker's win, after a `#`, so no se
   with the name and par that it had then. Pressing Share counts as sharing, and Redo doesn't count as
   sending. Removing one keeps its best and its game.
 - An address is damaged if it can't be read, breaks a limit above, or its swells don't win exactly on
-  the last one. The page says so, and opens the first unfinished reef.
+  the last one. The page says so, and opens the first unfinished reef. One that's cut so short that it
+  has lost its `#drawn=` just names no reef.
 - Opening an address changes nothing that's saved. With full storage, drawing and sharing still work.
 
 These must always hold.
@@ -131,8 +135,21 @@ items' are in site/src/rules/.
   that they make from the start, with every swell counted, and each position before it. They're
   ignored exactly when they end in a win or go on after the game is over. Storing them, reading them
   back and handing the positions to Undo are only tested.
-- Only a game in which the terns nest is given to the logbook. No two reefs' games have the same key,
-  and none has the logbook's. That the page saves a game under that key is only tested.
+- Only a game in which the terns nest is recorded. No two reefs' games have the same key, none has the
+  logbook's, and a trial has none. Two drawn reefs share a key exactly when their maps and goals are
+  the same. That the page saves a game under that key is only tested.
+- No draft or drawn reef has a floor over 5, or a square that starts dry or with rubble on coral. An
+  edit is refused exactly when it would make such a square, and then changes nothing. It never changes
+  another square or the goal. What each tool does to its own square is only tested.
+- Every reef that's read from an address comes with a win of at most 30 swells, which sets its par,
+  ends exactly on its last swell and buries no coral. Every draft with such a win is accepted.
+- The code in an address reads back as exactly the map, name, goal and win that were shared. Putting
+  it in the address and taking it out again are only tested.
+- Recording a drawn reef's result leaves it with the better of the old and the new, and every other
+  map and goal as it was. The same goes for a trial's win, and renaming a draft keeps its win. That
+  the page records each win for the right reef, and a trial's for no reef, is only tested.
+- Listing a drawn reef puts it first, once, with its present name and par. Listing or removing one
+  leaves the others as they were, in order. When the page lists one is only tested.
 - Between swells, and until the terns nest, the map writes a number for every square, which reads as
   that square's depth. This starts from the reef that's given to `draw_map`, and stops at the text
   that's given to `label`. Where and how that's painted is only tested.
@@ -141,15 +158,18 @@ items' are in site/src/rules/.
   own name under it. These too stop at what's given to `label`, and the order in which the side view
   lays its squares out is only tested.
 
-The compiler also checks that the page writes to storage in just three places, for the logbook, the
-kept games and the sound's switch. Only a press on a swell's button reaches the logbook's, so Undo,
-Redo, Restart and opening a reef can't. The same goes for starting a sound by the `Speaker` port. What
-the three write is only tested. So is that the page makes each move by these rules, with the swell
-that was pressed.
+The compiler also checks that the page writes to storage in just six places: one each for wins, the
+kept games, the draft and the sound's switch, and two for the list of drawn reefs. Only a press on a
+swell's button reaches the one for wins, so Undo, Redo, Restart and opening a reef can't. The same goes
+for starting a sound by the `Speaker` port. What the six write is only tested. So is that the page
+makes each move by these rules, with the swell that was pressed.
 
 ## What's checked as it runs
 
-- A saved logbook or a kept game is checked each time that it's read.
+- All that's saved is checked each time that it's read. A draft, a list or a set of drawn reefs' bests
+  that can't be read is set aside as a logbook is.
+- An address's limits are checked, and its win replayed, each time that it's opened. So is a trial's
+  saved win. The address's checksum catches a slip in copying, but isn't what stops a forger.
 - An uncharted reef is offered only once a search has played a winning game on it. That one turns up
   for every number isn't proved. A run over all 999,987 numbers, which the tests don't repeat, found
   one for each within four tries.
@@ -169,6 +189,10 @@ that was pressed.
   Restart after a thousand swells. Undo holds a copy of each position, so a game of ten thousand
   takes about 240 MB, and a third of a second to open.
 - Kept games: on several reefs, in two tabs, damaged by hand, and with the storage full.
+- Drawing by clicks, drags, touch and keys, with its Undo, Redo, fields, Clear and Copy, in two tabs and
+  with the storage full, and its layout at six sizes from 568 by 320 to 1280 by 800.
+- That one published address keeps its reef, that an address is refused if it's cut anywhere or forged
+  in any of nineteen ways, and that opening one saves nothing.
 - That sound starts for a swell while it's on, and not while it's off. The test listens at the
   `Speaker` port, so it doesn't hear what Web Audio makes of that.
 - The layout on a phone on its side, through a game at each of six sizes from 568 by 320 to 956 by 440.
@@ -189,9 +213,12 @@ All of it is in site/src/.
 | rules/ | The rules, the reefs and the search for hints, with no vars or views. Begin with reef.stet. |
 | picture/ | The drawing on the canvases. |
 | play.stet, roll.stet | The state of play, and the timing of a swell as it's shown. |
-| progress.stet, kept.stet | What the browser saves: the logbook, and each reef's game. |
+| address.stet | The reef and the screen that the address names. |
+| drafting.stet | The state of drawing, with the saved draft. drawing.stet and easel.stet are its views. |
+| progress.stet, kept.stet, collection.stet | What else the browser saves: wins, each reef's game, and the list of drawn reefs. |
 | app.stet and the rest | The views, each with its own style sheet and tests where it needs them. |
 
-It uses Stet's look, icons, dialog, shortcuts and extra/undo. It leaves extra/data_table, since the
-three sizes of swell are cards with nothing to sort or filter. It leaves tooltips and toasts, since
-the forecast and the hints have to stay in view while the player studies the map.
+It uses Stet's look, icons, dialog, toasts, shortcuts and extra/undo. It leaves extra/data_table, since
+the sizes of swell and the reefs are cards with nothing to sort or filter, and list_keys, which moves
+along one axis where the map has two. It leaves tooltips, since the forecast and the hints have to
+stay in view while the player studies the map.

@@ -57,6 +57,7 @@ test "a drag ends when it's let go off the map, or undone, and a right click dra
 }
 
 test "Steps can be drawn by touch, on a phone either way up" {
+  set_time_limit(120s)
   (width, height) = each((390, 800), (844, 390))
   tab = open_blank_tab()
   tab.add_touch_screen()

@@ -72,34 +72,41 @@ Shared addresses and saved results rely on these.
 
 ### Drawn reefs
 
-There's one draft, which the browser keeps. At first it's "My Reef", with goal 3 and every floor 5
-meters deep and bare.
+There's one draft, which the browser keeps. At first it's "My Reef", with goal 3, an empty par and
+every floor 5 meters deep and bare.
 
 - Floors are 1 to 5, and no square starts dry, or with rubble on coral. Such an edit leaves that
   square unchanged, and a sentence names it and says why. A drag edits each square that it crosses once.
 - The goal is 1 to 63. The name is 1 to 30 characters, trimmed, and a letter with its accents or a
-  joined emoji counts as one. While a field holds anything else, the draft has what it had before.
-- Clear brings back the first draft, with its name and goal. Copy takes the starting map, name and
-  goal of the reef that was being played, and never its maker's win.
+  joined emoji counts as one. The par is 1 to 30, or empty. While a field holds anything else, the
+  draft has what it had before.
+- Clear brings back the first draft, with its name, goal and empty par. Copy takes the starting map,
+  name and goal of the reef that was being played, and never its maker's win, and empties the par.
+  No other edit, and no trial, changes the par.
 - A drag, a clear, a copy or a spell of typing in one field is one step for Undo. The steps are
   forgotten at a reload, or when another tab changes the draft.
 - A trial has no par or stars, and isn't kept. Its hints follow your shortest win, if there is one.
-- A draft can be shared once a trial of its map and goal has been won in at most 30 swells, and the
-  shortest such win is the par. It counts whenever the map and goal are as they were, whether by Undo
-  or by hand, and whatever the name.
+- A draft can be shared once a trial of its map and goal has been won in at most 30 swells. While
+  the par is empty, the shortest such win is the par. A win counts whenever the map and goal are as
+  they were, whether by Undo or by hand, and whatever the name and par.
+- A par that's lower than your shortest win is kept, and so is the win, but the draft can't be shared
+  until you win in that par, or raise or empty it. A sentence says so. Otherwise a friend could get a
+  par that nobody can make, against the first of the rules below that must always hold.
 
-A shared address holds the whole reef and its maker's win, after a `#`, so no server sees them.
+A shared address holds the whole reef, any par that was chosen and its maker's win, after a `#`, so no
+server sees them.
 
 - It plays like any other reef. Hints from the start follow the maker's win, par can be beaten, and
   Next reef opens the first unfinished numbered reef.
+- It says "Its maker chose the par." unless the par is the length of the maker's win, typed or not.
 - Addresses with the same map and goal are one reef, with one best and one kept game. Name, par and
   stars follow the address that's open. A drawn reef never counts as a numbered one.
 - The Reefs dialog lists each drawn reef that you've shared or sent a swell on, once, latest first,
   with the name and par that it had then. Pressing Share counts as sharing, and Redo doesn't count as
   sending. Removing one keeps its best and its game.
 - An address is damaged if it can't be read, breaks a limit above, or its swells don't win exactly on
-  the last one. The page says so, and opens the first unfinished reef. One that's cut so short that it
-  has lost its `#drawn=` just names no reef.
+  the last one, or are more than its par. The page says so, and opens the first unfinished reef. One
+  that's cut so short that it has lost its `#drawn=` just names no reef.
 - Opening an address changes nothing that's saved. With full storage, drawing and sharing still work.
 
 These must always hold.
@@ -107,6 +114,9 @@ These must always hold.
 - Every drawn reef that opens from an address can be won in its par, without burying coral, whoever
   wrote the address.
 - An address gives everyone exactly the map, name, goal and par that were shared.
+- An address that was shared before par could be chosen keeps its map, name, goal and par, and the
+  drafts, wins and lists that were saved then still load.
+- Addresses that differ only in par are one reef, with one best and one kept game.
 - No reef's play changes another's best or kept game, and a trial changes none.
 
 ## What's proved

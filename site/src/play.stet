@@ -165,7 +165,7 @@ pub fn start_over() {
 pub fn ask_for_hint() {
   if @prospect is none { return }
   known = if @venue is :trial(draft) {
-    progress.shareable(draft)?.route else []
+    progress.shortest_win(draft) else []
   } else {
     @chart.route
   }

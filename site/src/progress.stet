@@ -4,7 +4,8 @@ import ./rules/draft { Draft }
 import ./rules/drawn_bests { DrawnBests }
 import ./rules/game { Game }
 import ./rules/logbook { Logbook }
-import ./rules/shared_reef { SharedReef }
+import ./rules/shared_reef { SharedReef, counts_as_win }
+import ./rules/swell { Swell }
 import ./rules/trial_wins { TrialWins }
 import ./rules/venue { Venue }
 
@@ -22,6 +23,8 @@ pub fn best_at(venue: Venue) -> Size? {
   }
 }
 
+pub fn shortest_win(draft: Draft) -> List<Swell>? { @trial_wins.value.shortest(draft.design) }
+
 pub fn shareable(draft: Draft) -> SharedReef? { @trial_wins.value.shareable(draft) }
 
 pub fn record(venue: Venue, won: Game) {
@@ -31,8 +34,8 @@ pub fn record(venue: Venue, won: Game) {
   match venue {
     :numbered(number) => @saved.change(it => it.record(number, swells))
     :drawn(shared) => @drawn_bests.change(it => it.record(shared.draft.design, swells))
-    :trial(draft) => if SharedReef.checked(draft, won.swells) is some(win) {
-      @trial_wins.change(it => it.record(win))
+    :trial(draft) => if counts_as_win(draft.design, won.swells) {
+      @trial_wins.change(it => it.record(draft.design, won.swells))
     }
   }
 }

@@ -1,5 +1,6 @@
 // A drawn reef that's fit to share, since it comes with a win.
 import ./charts { Chart }
+import ./design { Design }
 import ./draft { Draft }
 import ./game { Game }
 import ./kept_game { game_after }
@@ -13,6 +14,24 @@ pub spec fn is_win(start: Game, swells: [Swell]) -> Bool {
     and every count in 0..swells.size { game_after(start, swells, count).outcome() == :building }
 }
 
+// Whether a trial with these swells counts toward sharing its design.
+pub fn counts_as_win(design: Design, route: [Swell]) -> Bool {
+  claim result == (route.size <= 30 and is_win(design.new_game(), route))
+
+  if route.size > longest_win { return false }
+  var game = design.new_game()
+  for sent, swell in route {
+    invariant game == game_after(design.new_game(), route, sent)
+    invariant every count in 0..sent {
+      game_after(design.new_game(), route, count).outcome() == :building
+    }
+
+    if not game.send(swell) { return false }
+  }
+
+  game.outcome() == :nesting
+}
+
 // `route` is its maker's win, and sets the par.
 pub type SharedReef { pub readonly draft: Draft, pub readonly route: List<Swell> }
   claim @route.size <= 30 and is_win(@draft.design.new_game(), @route)
@@ -24,18 +43,7 @@ pub fn SharedReef.checked(draft: Draft, route: [Swell]) -> SharedReef? {
     if shared.draft == draft and shared.route == route { result == shared }
   }
 
-  if route.size > longest_win { return none }
-  var game = draft.design.new_game()
-  for sent, swell in route {
-    invariant game == game_after(draft.design.new_game(), route, sent)
-    invariant every count in 0..sent {
-      game_after(draft.design.new_game(), route, count).outcome() == :building
-    }
-
-    if not game.send(swell) { return none }
-  }
-
-  if game.outcome() == :nesting { SharedReef { draft, route } } else { none }
+  if counts_as_win(draft.design, route) { SharedReef { draft, route } } else { none }
 }
 
 pub fn SharedReef.chart(self) -> Chart {

@@ -1,8 +1,9 @@
 // The shortest win on each map and goal that the draft has had, so that undoing an edit finds its
 // win again, even after the edited draft has been won too.
 import json { Json }
+import ./design { Design }
 import ./draft { Draft }
-import ./shared_reef { SharedReef }
+import ./shared_reef { SharedReef, counts_as_win }
 import ./swell { Swell }
 
 // `routes` is keyed by the design's id.
@@ -12,23 +13,36 @@ pub TrialWins is Json
 
 pub fn TrialWins.new() -> TrialWins { TrialWins {} }
 
-// It's none until the draft has been won. A saved win is replayed, and never taken on trust.
-pub fn TrialWins.shareable(self, draft: Draft) -> SharedReef? {
-  claim if result is some(shared) { shared.draft == draft }
+// It's none until the design has been won. A saved win is replayed, and never taken on trust.
+pub fn TrialWins.shortest(self, design: Design) -> List<Swell>? {
+  claim if result is some(route) { counts_as_win(design, route) }
 
-  SharedReef.checked(draft, try @routes.get(draft.design.id()))
+  route = try @routes.get(design.id())
+  if counts_as_win(design, route) { route } else { none }
 }
 
-pub fn TrialWins.record(edit self, win: SharedReef) {
-  spec before = old @shareable(win.draft)
-  claim @shareable(win.draft)
-    == if before is some(best) and best.route.size <= win.route.size { best } else { win }
-  claim every other: Draft {
-    if other.design != win.draft.design { @shareable(other) == old @shareable(other) }
+pub fn TrialWins.shareable(self, draft: Draft) -> SharedReef? {
+  claim if result is some(shared) { shared.draft == draft and shared.route == @shortest(draft.design) }
+  claim (result is not none) == (@shortest(draft.design) is not none)
+
+  SharedReef.checked(draft, try @shortest(draft.design))
+}
+
+pub fn TrialWins.record(edit self, design: Design, route: [Swell]) {
+  require counts_as_win(design, route)
+  spec before = old @shortest(design)
+  claim if before is some(best) and best.size <= route.size {
+    @shortest(design) == best
+  } else {
+    @shortest(design) == route
   }
 
-  if @shareable(win.draft) is some(best) and best.route.size <= win.route.size { return }
-  @routes[win.draft.design.id()] = win.route
+  claim every other: Design {
+    if other != design { @shortest(other) == old @shortest(other) }
+  }
+
+  if @shortest(design) is some(best) and best.size <= route.size { return }
+  @routes[design.id()] = route
 }
 
 pub proof fn renaming_keeps_the_win(wins: TrialWins, draft: Draft, renamed: Draft) {

@@ -2,7 +2,7 @@ import test_tabs { BrowserTab, css, role, wait }
 import ./player { heading, open_page, send_route, tally }
 import ./rules/charts { charts }
 import ./rules/draft { Draft }
-import ./rules/helpers { at, shared, steps }
+import ./rules/helpers { at, shared, steps, steps_with_par }
 import ./rules/reef_code { forged_codes }
 
 with test_tabs
@@ -61,8 +61,11 @@ test "an exact copy of a numbered reef doesn't count as it, and leads to the fir
 }
 
 test "an address that's cut short or forged is called damaged, and nothing is saved" {
-  whole = address_of(steps(), "W1 W1")
-  cut = [1, 5, 20].map(count => "{whole[..whole.size - count]}")
+  cut = [steps(), steps_with_par(4)].flat_map(draft => {
+    whole = address_of(draft, "W1 W1")
+    [1, 5, 20].map(count => "{whole[..whole.size - count]}")
+  })
+
   for address in cut + forged_codes().map(forged => "/#drawn={forged}") {
     tab = open_page(address)
     expect tab.is_visible(damaged) and heading(tab) == "Reef 1 First Light"

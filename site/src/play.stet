@@ -164,11 +164,7 @@ pub fn start_over() {
 
 pub fn ask_for_hint() {
   if @prospect is none { return }
-  known = if @venue is :trial(draft) {
-    progress.shortest_win(draft) else []
-  } else {
-    @chart.route
-  }
+  known = if @venue is :trial(draft) { progress.shortest_win(draft) else [] } else { @chart.route }
 
   @advice = advise(@game, known, @advised_route)
   if @advice is some(:follow(route)) { @advised_route = route }

@@ -4,10 +4,18 @@ import ./notation { read_reef, read_route }
 import ./reef { Reef }
 import ./swell { Swell }
 
-// `route` is the shortest way that's known to build the island.
-pub data Chart { name: Text, note: Text, reef: Reef, goal: Int, route: List<Swell> }
+// `route` is the shortest way that's known to build the island. Only a drawn reef can have a
+// `chosen_par`.
+pub data Chart {
+  name: Text,
+  note: Text,
+  reef: Reef,
+  goal: Int,
+  route: List<Swell>,
+  chosen_par: Size? = none,
+}
 
-pub fn Chart.par(self) -> Size { @route.size }
+pub fn Chart.par(self) -> Size { @chosen_par else @route.size }
 
 pub fn Chart.new_game(self) -> Game {
   claim result.reef == @reef and result.goal == @goal and result.swells.is_empty()

@@ -1,5 +1,5 @@
 import ./design { Design }
-import ./draft { Draft, Name }
+import ./draft { Draft, Name, Par }
 import ./game { Game }
 import ./grid { Place, place_at, square_count }
 import ./notation { read_reef, read_route }
@@ -51,6 +51,8 @@ pub fn steps(name: Str = "Steps") -> Draft {
     5  5  2o  2  1  5*  5  5  5
     """)
 }
+
+pub fn steps_with_par(par: Par?) -> Draft { Draft { ..steps(), par } }
 
 pub fn shared(draft: Draft, route: Str) -> SharedReef {
   SharedReef.checked(draft, read_route(route)) else panic("that isn't a win")

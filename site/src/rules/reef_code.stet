@@ -3,13 +3,14 @@ import bytes { Bytes }
 import codec
 import crc
 import ./design { Design, pack_square, unpack_square }
-import ./draft { Draft, Name }
+import ./draft { Draft, Name, Par }
 import ./grid { Side }
 import ./shared_reef { SharedReef }
 import ./swell { Strength, Swell }
 
-// What a code holds, before any of it is trusted. Each square and each swell takes a byte.
-data Parcel { name: Text, goal: Int, squares: List<u8>, swells: List<u8> }
+// What a code holds, before any of it is trusted. Each square and each swell takes a byte. A
+// code from before par could be chosen has no `par`.
+data Parcel { name: Text, goal: Int, squares: List<u8>, swells: List<u8>, par: Int? = none }
 
 Parcel is Bytes
 
@@ -31,6 +32,7 @@ fn pack(shared: SharedReef) -> Parcel {
     goal: shared.draft.design.goal,
     squares: shared.draft.design.squares.map(pack_square),
     swells: shared.route.map(pack_swell),
+    par: shared.draft.par,
   }
 }
 
@@ -39,7 +41,9 @@ fn unpack(parcel: Parcel) -> SharedReef? {
   route = parcel.swells.filter_map(unpack_swell)
   if squares.size != parcel.squares.size or route.size != parcel.swells.size { return none }
   design = try Design.checked(squares, parcel.goal)
-  SharedReef.checked(Draft { name: try Name.of(parcel.name), design }, route)
+  var draft = Draft { name: try Name.of(parcel.name), design }
+  if parcel.par is some(par) { draft.par = try Par.of(par) }
+  SharedReef.checked(draft, route)
 }
 
 proof fn unpacking_undoes_packing(shared: SharedReef) {

@@ -1,4 +1,4 @@
-import ./helpers { draft_of, shared, steps }
+import ./helpers { draft_of, shared, steps, steps_with_par }
 import ./notation { read_route }
 import ./reef { Square }
 
@@ -31,16 +31,23 @@ pub fn forged_codes() -> List<Text> {
     Parcel { ..honest, squares: honest.squares + [5] },
     Parcel { ..honest, squares: honest.squares + [0] },
     Parcel { ..honest, swells: honest.swells + [12] },
+    Parcel { ..honest, par: -1 },
+    Parcel { ..honest, par: 0 },
+    Parcel { ..honest, par: 31 },
+    // Its win takes two swells.
+    Parcel { ..honest, par: 1 },
   ].map(seal)
 }
 
 test "a forged code is refused" {
   expect read_code(seal(parcel_of_steps())) == shared(steps(), "W1 W1")
+  expect read_code(seal(Parcel { ..parcel_of_steps(), par: 2 }))
+    == shared(steps_with_par(2), "W1 W1")
   for code in forged_codes() { expect read_code(code) is none }
 }
 
 test "a code that's cut short anywhere, or has any one character changed, is refused" {
-  code = code_of(shared(steps(), "W1 W1"))
+  code = code_of(shared(each(steps(), steps_with_par(4)), "W1 W1"))
   for at in 0..code.size {
     expect read_code(code[..at]) is none
     other = if code[at] == '1' { "2" } else { "1" }
@@ -53,6 +60,9 @@ test "a code gives back the reef that was shared, at each of the limits" {
     shared(steps(name: "Île <b>&#%?+ 🐢"), "W2"),
     shared(steps(name: "🐢".repeat(30)), "E1 ".repeat(29) + "W2"),
     shared(draft_of("x", 7, "5oooo ".repeat(63)), "W1"),
+    shared(steps_with_par(1), "W2"),
+    shared(steps_with_par(30), "W2"),
+    shared(steps_with_par(30), "E1 ".repeat(29) + "W2"),
   )
   expect read_code(code_of(reef)) == reef
 }
@@ -60,4 +70,9 @@ test "a code gives back the reef that was shared, at each of the limits" {
 test "a code that has been published still gives its reef" {
   code = "hPEG3zAZfiPkWD8FBQUFBQUFBQUFBQUFBQUFBQUFBQwCAQUFBQUFBQwCAWkFBQUFBQUFBQUFBQUFBQUFBQUFBQUFBQUFBQUFBQVFU3RlcHMCQwMJCQ.3887003688"
   expect read_code(code) == shared(steps(), "E1 W1 W1")
+}
+
+test "a code with a chosen par that has been published still gives its reef" {
+  code = "hfEG3zA-bRl-I-RYPwUFBQUFBQUFBQUFBQUFBQUFBQUFDAIBBQUFBQUFDAIBaQUFBQUFBQUFBQUFBQUFBQUFBQUFBQUFBQUFBQUFBUVTdGVwcwQCQgkJ.2293355448"
+  expect read_code(code) == shared(steps_with_par(4), "W1 W1")
 }

@@ -32,32 +32,45 @@ pub fn counts_as_win(design: Design, route: [Swell]) -> Bool {
   game.outcome() == :nesting
 }
 
-// `route` is its maker's win, and sets the par.
+// `route` is its maker's win. It's all that shows that the par can be made, so it can't be longer.
 pub type SharedReef { pub readonly draft: Draft, pub readonly route: List<Swell> }
   claim @route.size <= 30 and is_win(@draft.design.new_game(), @route)
+  claim if @draft.par is some(par) { @route.size <= par }
 
 pub fn SharedReef.checked(draft: Draft, route: [Swell]) -> SharedReef? {
-  claim (result is not none) == (route.size <= 30 and is_win(draft.design.new_game(), route))
+  claim (result is not none)
+    == (route.size <= (draft.par else 30) and is_win(draft.design.new_game(), route))
   claim if result is some(shared) { shared.draft == draft and shared.route == route }
   claim every shared: SharedReef {
     if shared.draft == draft and shared.route == route { result == shared }
   }
 
+  if draft.par is some(par) and route.size > par { return none }
   if counts_as_win(draft.design, route) { SharedReef { draft, route } } else { none }
 }
+
+pub fn SharedReef.par(self) -> Size { @draft.par else @route.size }
 
 pub fn SharedReef.chart(self) -> Chart {
   claim result.name == @draft.name and result.route == @route
   claim result.reef.squares == @draft.design.squares and result.goal == @draft.design.goal
+  claim result.par() == (@draft.par else @route.size) and result.par() == @par()
 
-  @draft.chart("Par is its maker's shortest win, so you might beat it.", @route)
+  note = if @par() == @route.size {
+    "Par is its maker's shortest win, so you might beat it."
+  } else {
+    "Its maker chose the par."
+  }
+
+  @draft.chart(note, @route)
 }
 
 // Whoever made it, the reef that's played can be won in its par, with no coral buried on the way.
 pub proof fn a_shared_reef_can_be_won_in_par(shared: SharedReef) {
   spec chart = shared.chart()
-  claim game_after(chart.new_game(), chart.route, chart.par()).outcome() == :nesting
-  claim every count in 0..=chart.par() {
+  claim chart.route.size <= chart.par() <= 30
+  claim game_after(chart.new_game(), chart.route, chart.route.size).outcome() == :nesting
+  claim every count in 0..=chart.route.size {
     every square in game_after(chart.new_game(), chart.route, count).reef.squares {
       not (square.has_coral and square.rubble > 0)
     }

@@ -2,7 +2,7 @@
 // win again, even after the edited draft has been won too.
 import json { Json }
 import ./design { Design }
-import ./draft { Draft }
+import ./draft { Draft, Par }
 import ./shared_reef { SharedReef, counts_as_win }
 import ./swell { Swell }
 
@@ -21,9 +21,14 @@ pub fn TrialWins.shortest(self, design: Design) -> List<Swell>? {
   if counts_as_win(design, route) { route } else { none }
 }
 
+// It's none until the draft has been won in its par.
 pub fn TrialWins.shareable(self, draft: Draft) -> SharedReef? {
-  claim if result is some(shared) { shared.draft == draft and shared.route == @shortest(draft.design) }
-  claim (result is not none) == (@shortest(draft.design) is not none)
+  claim if result is some(shared) {
+    shared.draft == draft and shared.route == @shortest(draft.design)
+  }
+
+  claim (result is not none)
+    == (@shortest(draft.design) is some(route) and route.size <= (draft.par else 30))
 
   SharedReef.checked(draft, try @shortest(draft.design))
 }
@@ -46,6 +51,13 @@ pub fn TrialWins.record(edit self, design: Design, route: [Swell]) {
 }
 
 pub proof fn renaming_keeps_the_win(wins: TrialWins, draft: Draft, renamed: Draft) {
-  require renamed.design == draft.design
+  require renamed.design == draft.design and renamed.par == draft.par
   claim wins.shareable(renamed)?.route == wins.shareable(draft)?.route
+}
+
+// A par that's too low only holds the win back, and any that allows for it gives the same win.
+pub proof fn changing_par_keeps_the_win(wins: TrialWins, draft: Draft, par: Par?) {
+  claim if wins.shareable(draft) is some(shared) and shared.route.size <= (par else 30) {
+    wins.shareable(Draft { ..draft, par })?.route == shared.route
+  }
 }

@@ -2,7 +2,7 @@
 import storage
 import extra/undo
 import ./rules/design { Goal, Refusal, Tool }
-import ./rules/draft { Draft, name_from }
+import ./rules/draft { Draft, Par, name_from }
 import ./rules/grid { Place }
 
 live saved = storage.slot("breakers-draft", Draft(), on.outside_change: forget_steps())
@@ -15,7 +15,7 @@ pub var tool = Tool.floor(2)
 var stroke = List<Place>()
 pub var refusals = List<Refusal>()
 
-pub type Field = name | goal
+pub type Field = name | goal | par
 
 // What's being typed, which may be untrimmed, or not fit for the draft at all.
 data Typing { field: Field, text: Text }
@@ -96,7 +96,11 @@ pub fn replace_with(draft: Draft) {
 
 pub fn text_in(field: Field) -> Text {
   if @typing is some(typing) and typing.field == field { return typing.text }
-  if field == :name { @draft.name } else { "{@draft.design.goal}" }
+  match field {
+    :name => @draft.name
+    :goal => "{@draft.design.goal}"
+    :par => @draft.par.map(par => "{par}") else ""
+  }
 }
 
 // Each key starts again from the draft as it was, so typing 64 doesn't leave a goal of 6.
@@ -117,6 +121,7 @@ fn with_field(take draft: Draft, field: Field, text: Str) -> Draft? {
   match field {
     :name => draft.name = try name_from(text)
     :goal => draft.design.goal = try Goal.of(try text.trim().to_int())
+    :par => draft.par = if text.is_blank() { none } else { try Par.of(try text.trim().to_int()) }
   }
 
   draft

@@ -1,4 +1,4 @@
-.particulars { grid-area: briefing; display: grid; grid-template-columns: minmax(0, 1fr) 4.5rem; gap: 0.5rem }
+.particulars { grid-area: briefing; display: grid; grid-template-columns: minmax(0, 1fr) 3.75rem 3.75rem; gap: 0.5rem }
 h2 { grid-column: 1 / -1; font-family: var(--font-heading); font-size: 1.75rem; line-height: 1.1 }
 h3 { font-family: var(--font-heading); font-size: 1.15rem }
 small { color: var(--faded-ink) }
@@ -21,10 +21,10 @@ input { width: 100%; min-width: 0; background: var(--paper-light); font-size: 1r
 
 /* On a phone on its side, the fields stand where the tally does, and the heading gives way. */
 @media (orientation: landscape) and (max-height: 30rem) {
-  .particulars { grid-area: tally; grid-template-columns: minmax(0, 1fr) 5.6rem }
+  .particulars { grid-area: tally; grid-template-columns: minmax(0, 1fr) 3rem 3rem }
   h2 { position: absolute; clip-path: inset(50%) }
-  label { display: flex; align-items: center; gap: 0.3rem }
-  label span { flex: none; font-size: 0.62rem }
+  label { gap: 0.1rem }
+  label span { font-size: 0.62rem; line-height: 1 }
   input { padding-inline: 0.5rem }
   .guide, .next-steps { font-size: 0.875rem; line-height: 1.3 }
   h3 { font-size: 1rem }

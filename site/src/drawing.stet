@@ -7,7 +7,7 @@ import ./help { DepthKey }
 import ./panel { ToolRow }
 import ./play
 import ./progress
-import ./rules/draft { Draft, longest_name }
+import ./rules/draft { Draft, highest_par, longest_name }
 import ./rules/grid { square_count }
 import ./sharing { ShareButton }
 import ./stage { Stage }
@@ -29,6 +29,7 @@ view Particulars() {
     <h2>"Draw a reef"</h2>
     <DraftField field={:name} title="Name"/>
     <DraftField field={:goal} title="Goal"/>
+    <DraftField field={:par} title="Par"/>
   </section>
 }
 
@@ -38,7 +39,7 @@ view DraftField(field: Field, title: Str) {
     <input
       dir="auto"
       autocomplete="off"
-      inputmode={if field == :goal { "numeric" } else { "text" }}
+      inputmode={if field == :name { "text" } else { "numeric" }}
       aria-invalid={drafting.is_refusing(field)}
       value={drafting.text_in(field)}
       on.input={drafting.type_in(field, value)}
@@ -78,6 +79,10 @@ view Guide() {
         <strong>"The name is unchanged, since it has to be 1 to {longest_name} characters."</strong>
       } else if drafting.refused_field == :goal {
         <strong>"The goal is unchanged, since it has to be 1 to {square_count} squares."</strong>
+      } else if drafting.refused_field == :par {
+        <strong>
+          "The par is unchanged, since it has to be 1 to {highest_par} swells, or empty."
+        </strong>
       } else if drafting.refusals.is_empty() {
         "Pick a tool, and then press a square or drag across several."
       } else {
@@ -89,13 +94,14 @@ view Guide() {
 
 view NextSteps() {
   live shareable = progress.shareable(drafting.draft)
+  live shortest_win = progress.shortest_win(drafting.draft)
 
   <section class="next-steps">
     <button class="primary" on.click={address.go_to(:trial)}>
       <Icon name={icons.play}/>"Try it"
     </button>
     <ShareButton reef={@shareable}/>
-    <p role="status">{describe_sharing(@shareable)}</p>
+    <p role="status">{describe_sharing(drafting.draft, @shortest_win)}</p>
     <small>"“Copy in” replaces your draft with " <bdi>{play.chart.name}</bdi>"."</small>
   </section>
 }

@@ -43,7 +43,7 @@ view TrialWon(draft: Draft) {
   <section class="ending" role="status">
     <div>
       <h3>"The terns are nesting"</h3>
-      <p>{describe_trial_win(play.shown.swells.size, @shareable)}</p>
+      <p>{describe_trial_win(play.shown.swells.size, draft, progress.shortest_win(draft))}</p>
     </div>
     <button on.click={play.start_over()}>"Play again"</button>
     if @shareable is none {

@@ -1,7 +1,7 @@
 // These measure the page, so they run in Chromium.
 import test_tabs { BoundingBox, BrowserTab, css, open_blank_tab, wait }
 import ./address { address_of }
-import ./drawer { refusal, use_on }
+import ./drawer { refusal, use_on, win_trial }
 import ./kept { keep_by_hand }
 import ./player { tally }
 import ./rules/game { Game }
@@ -176,6 +176,26 @@ test "all that's needed to draw is in view, and each square's button is over tha
     box = tab.bounding_box(name)
     expect (box.x - squares.x - column * squares.width / 9.0).abs() < 1.0
     expect (box.y - squares.y - row * squares.height / 7.0).abs() < 1.0
+  }
+}
+
+test "a par can be typed with the whole map in view, and leaves room for the name" {
+  set_time_limit(120s)
+  (width, height) = each((568, 320), (844, 390), (390, 800))
+  phone = open_phone(width, height, "/?reef=1&draft=drawing")
+  tab = phone.tab
+  tab.set_reduced_motion(true)
+  tab.click("Copy in First Light")
+  win_trial(tab, "W1 W1")
+  for (text, can_share) in [("30", true), ("1", false), ("31", false)] {
+    tab.tap("Par")
+    tab.type("Par", text)
+    expect tab.value("Par") == text and tab.is_disabled("Share") != can_share
+    phone.expect_with_squares(
+      tab.bounding_boxes(css("input, .guide p, .next-steps :is(button, p)"))
+    )
+    expect not tab.overflows_horizontally(css("html, input"))
+    tab.press("enter")
   }
 }
 

@@ -2,9 +2,14 @@
 import test_tabs { BrowserTab, css, role }
 import ./address { address_of }
 import ./collection { listed }
-import ./drawer { map_of, name_and_goal, open_drawing, shown_map }
+import ./drawer {
+  map_of, name_and_goal, open_draft, open_drawing, refusal, shown_map, start_drawing, use_on,
+  win_trial,
+}
 import ./player { heading, open_page, send_route, tally }
 import ./rules/helpers { steps, steps_with_par }
+import ./sharing { share_with_friend }
+import ./trial { status }
 
 with test_tabs
 
@@ -12,6 +17,128 @@ const from_win = "Par is its maker's shortest win, so you might beat it."
 const chosen = "Its maker chose the par."
 
 fn note(tab: BrowserTab) -> Text { tab.texts(css(".briefing p"))[0] }
+
+// Enter ends the spell of typing.
+fn type_par(tab: BrowserTab, text: Str) {
+  tab.type("Par", text)
+  tab.press("enter")
+}
+
+test "the drawing screen and the Share dialog give the par that a friend gets" {
+  tab = open_draft(steps())
+  win_trial(tab, "W1 W1")
+  expect tab.value("Par") == ""
+  tab.type("Par", "4")
+  expect status(tab) == "It's ready to share, with par 4. Your shortest win is 2 swells."
+  tab.click("Share")
+  expect tab.texts(css("dialog p"))[0].ends_with("your par of 4.")
+  tab.click("Close")
+  friend = share_with_friend(tab)
+  expect tally(friend)[1] == "0 par 4" and note(friend) == chosen
+  expect listed(tab) == ["Steps Par 4"]
+}
+
+test "a par outlasts trials, edits and reloads, and an empty one is the shortest win" {
+  tab = open_draft(steps())
+  tab.type("Par", "5")
+  expect tab.is_disabled("Share")
+  expect status(tab) == "To share it, first win a trial in at most 5 swells."
+  tab.click("Try it")
+  expect tally(tab)[1] == "0"
+  send_route(tab, "W1 W1")
+  expect tab.texts(css(".ending p")) == ["Built in 2 swells. It's ready to share."]
+  expect tab.count(css(".stars")) == 0 and tally(share_with_friend(tab))[1] == "0 par 5"
+  tab.click("Back to drawing")
+  expect status(tab) == "It's ready to share, with par 5. Your shortest win is 2 swells."
+  win_trial(tab, "W2")
+  for (field, text) in [("Name", "Stairs"), ("Goal", "3"), ("Goal", "2")] {
+    tab.type(field, text)
+    tab.reload()
+    expect tab.value("Par") == "5"
+  }
+
+  expect status(tab) == "It's ready to share, with par 5. Your shortest win is 1 swell."
+  tab.type("Par", each("", " "))
+  expect status(tab) == "It's ready to share. Your shortest win makes it par 1."
+  friend = share_with_friend(tab)
+  expect tally(friend)[1] == "0 par 1" and note(friend) == from_win
+}
+
+test "a par that isn't a whole number from 1 to 30 is refused, and a spell of typing is one step" {
+  tab = open_draft(steps())
+  win_trial(tab, "W2")
+  type_par(tab, "4")
+  for text in ["0", "31", "2.5", "four", "-4", "9".repeat(30)] {
+    type_par(tab, text)
+    expect refusal(tab) == "The par is unchanged, since it has to be 1 to 30 swells, or empty."
+    expect tab.value("Par") == "4" and status(tab).contains("with par 4.")
+  }
+
+  // On the way to 31, the field is empty and then holds 3.
+  for text in ["", "3", "31"] { tab.type("Par", text) }
+  expect status(tab).contains("with par 4.")
+  for text in ["3", "30"] { tab.type("Par", text) }
+  expect status(tab).contains("with par 30.") and refusal(tab) == ""
+  tab.click("Undo")
+  expect tab.value("Par") == "4"
+  tab.click("Redo")
+  expect tab.value("Par") == "30" and tally(share_with_friend(tab))[1] == "0 par 30"
+}
+
+test "an edit to the map keeps the par, and Clear and Copy in empty it" {
+  tab = open_draft(steps())
+  win_trial(tab, "W1 W1")
+  tab.type("Par", "6")
+  use_on(tab, "Add coral", "D4")
+  edited = shown_map(tab)
+  expect tab.is_disabled("Share") and tab.value("Par") == "6"
+  win_trial(tab, "W2")
+  expect status(tab) == "It's ready to share, with par 6. Your shortest win is 1 swell."
+  tab.click("Clear")
+  expect tab.value("Par") == ""
+  tab.click("Undo")
+  expect tab.value("Par") == "6" and shown_map(tab) == edited
+  tab.click("Share")
+  tab.click("Open it")
+  expect tally(tab)[1] == "0 par 6"
+  start_drawing(tab)
+  tab.click("Copy in Steps")
+  expect tab.value("Par") == "" and shown_map(tab) == edited
+}
+
+test "a par below the shortest win can't be shared until it's been made, and loses no win" {
+  tab = open_draft(steps())
+  tab.type("Par", "1")
+  tab.click("Try it")
+  send_route(tab, "E1 W1 W1")
+  expect tab.texts(css(".ending p"))
+    == ["Built in 3 swells. To share it, win in 1 or raise the par."]
+  expect not tab.is_visible("Share")
+  tab.click("Play again")
+  tab.click("Hint")
+  expect tab.texts(css(".advice")) == ["Try a small swell from the east. Then 2 more will do it."]
+  tab.click("Back to drawing")
+  type_par(tab, "3")
+  expect not tab.is_disabled("Share")
+  expect status(tab) == "It's ready to share, with par 3. Your shortest win is 3 swells."
+  type_par(tab, "2")
+  tab.reload()
+  expect tab.is_disabled("Share") and tab.value("Par") == "2"
+  expect status(tab) == "Your shortest win is 3 swells. To share it, win in 2 or raise the par."
+  win_trial(tab, "W1 W1")
+  expect tally(share_with_friend(tab))[1] == "0 par 2"
+}
+
+test "two tabs share the one par, and a win in one counts under the other's par" {
+  (first, second) = (open_draft(steps_with_par(1)), open_drawing())
+  first.click("Try it")
+  second.type("Par", "4")
+  send_route(first, "W1 W1")
+  first.click("Keep drawing")
+  for tab in [first, second] {
+    expect status(tab) == "It's ready to share, with par 4. Your shortest win is 2 swells."
+  }
+}
 
 test "the tally, the stars and the card use a chosen par, and hints follow the maker's win" {
   tab = open_page(address_of(steps_with_par(4), "W1 W1"))
@@ -74,7 +201,8 @@ test "a draft, win, list and address from before par could be chosen are as they
   )
   tab.reload()
   expect name_and_goal(tab) == ("Steps", "2") and shown_map(tab) == map_of(steps())
-  expect tab.is_visible("It's ready to share. Your shortest win makes it par 2.")
+  expect tab.value("Par") == ""
+  expect status(tab) == "It's ready to share. Your shortest win makes it par 2."
   expect listed(tab) == ["Steps Par 2"]
   tab.click("Share")
   expect tab.value("Address").ends_with(address_of(steps(), "W1 W1"))

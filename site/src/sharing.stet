@@ -44,7 +44,7 @@ view Offer(shared: SharedReef) {
   <Sheet title="Share your reef" on.close={@offered = none}>
     <p>
       "Whoever opens this address can play " <strong><bdi>{shared.draft.name}</bdi></strong>
-      ", and try to beat your par of {shared.route.size}."
+      ", and try to beat your par of {shared.par()}."
     </p>
     <textarea readonly aria-label="Address" value={@whole_address}></textarea>
     <footer>

@@ -7,7 +7,7 @@ import ./rules/helpers { draft_of, steps }
 with test_tabs
 
 // Copies the address, and opens it in another browser.
-fn share_with_friend(tab: BrowserTab) -> BrowserTab {
+pub fn share_with_friend(tab: BrowserTab) -> BrowserTab {
   tab.click("Share")
   tab.click("Copy address")
   copied = tab.copied() else panic("nothing was copied")

@@ -9,7 +9,7 @@ const not_yet = "To share it, first win a trial in at most 30 swells."
 
 fn ready(par: Int) -> Text { "It's ready to share. Your shortest win makes it par {par}." }
 
-fn status(tab: BrowserTab) -> Text { tab.texts(css(".next-steps p"))[0] }
+pub fn status(tab: BrowserTab) -> Text { tab.texts(css(".next-steps p"))[0] }
 
 test "a trial has no par or stars, and its shortest win is kept, and nothing else" {
   tab = open_draft(steps())

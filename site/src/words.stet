@@ -1,10 +1,11 @@
 // What the page says about the game.
 import ./rules/design { Flaw, Refusal, Tool }
+import ./rules/draft { Draft }
 import ./rules/grid { Place, Side, column_of, columns, place_at, row_of }
 import ./rules/pilot { Advice }
 import ./rules/prospect { Prospect }
 import ./rules/reef { Reef, Square }
-import ./rules/shared_reef { SharedReef, longest_win }
+import ./rules/shared_reef { longest_win }
 import ./rules/swell { Strength, Swell }
 import ./rules/venue { Venue }
 
@@ -90,20 +91,30 @@ pub fn describe_score(swells: Int, par: Int) -> Text {
   if swells == par { "{built}, which is par." } else { "{built}, which beats par!" }
 }
 
-// `shareable` has the draft's shortest win.
-pub fn describe_sharing(shareable: SharedReef?) -> Text {
-  shared = shareable else return "To share it, first win a trial in at most {longest_win} swells."
-  "It's ready to share. Your shortest win makes it par {shared.route.size}."
-}
-
-pub fn describe_trial_win(swells: Int, shareable: SharedReef?) -> Text {
-  built = "Built in {swells.with_noun("swell", "swells")}."
-  if shareable is none {
-    "{built} {describe_sharing(none)}"
+pub fn describe_sharing(draft: Draft, shortest_win: List<Swell>?) -> Text {
+  swells = shortest_win?.size else return ask_for_win(draft)
+  par = draft.par else return "It's ready to share. Your shortest win makes it par {swells}."
+  win = "Your shortest win is {swells.with_noun("swell", "swells")}."
+  if swells > par {
+    "{win} {ask_for_par(par)}"
   } else {
-    "{built} It's ready to share."
+    "It's ready to share, with par {par}. {win}"
   }
 }
+
+pub fn describe_trial_win(swells: Int, draft: Draft, shortest_win: List<Swell>?) -> Text {
+  built = "Built in {swells.with_noun("swell", "swells")}."
+  fewest = shortest_win?.size else return "{built} {ask_for_win(draft)}"
+  if draft.par is some(par) and fewest > par { return "{built} {ask_for_par(par)}" }
+  "{built} It's ready to share."
+}
+
+fn ask_for_win(draft: Draft) -> Text {
+  most: Int = draft.par else longest_win
+  "To share it, first win a trial in at most {most.with_noun("swell", "swells")}."
+}
+
+fn ask_for_par(par: Int) -> Text { "To share it, win in {par} or raise the par." }
 
 pub fn describe_advice(advice: Advice, sent: Int) -> Text {
   match advice {

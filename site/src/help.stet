@@ -2,6 +2,7 @@
 import widgets/shortcuts
 import ./keys
 import ./picture/seabed { band_at, deep_water }
+import ./rules/draft { highest_par }
 import ./rules/game { leeway }
 import ./rules/shared_reef { longest_win }
 import ./rules/swell { Strength }
@@ -50,7 +51,11 @@ pub view Help(on.close) {
       </li>
       <li>
         <strong>"Press “Try it”, and win in at most {longest_win} swells."</strong>
-        " Your shortest win is the par. If you change the map or the goal, you'll need to win again."
+        " If you change the map or the goal, you'll need to win again."
+      </li>
+      <li>
+        <strong>"Your shortest win is the par, unless you type another in “Par”."</strong>
+        " It can be 1 to {highest_par}, but to share the reef, you need a win in that many swells or fewer."
       </li>
       <li>
         <strong>"“Share” then gives an address to send to a friend."</strong>

@@ -179,6 +179,12 @@ test "addresses that differ only in par are one reef, with one best and one kept
   expect tally(tab)[1] == "1 par 2, best 4"
 }
 
+test "How to play mentions the field" {
+  tab = open_drawing()
+  tab.click("How to play")
+  expect tab.is_visible("Your shortest win is the par, unless you type another in “Par”.")
+}
+
 // This is the very text that the page saved once Steps had been won by W1 W1 and shared.
 test "a draft, win, list and address from before par could be chosen are as they were" {
   code = "hPEG3zAZfiPkWD8FBQUFBQUFBQUFBQUFBQUFBQUFBQwCAQUFBQUFBQwCAWkFBQUFBQUFBQUFBQUFBQUFBQUFBQUFBQUFBQUFBQVFU3RlcHMCQgkJ.3801275804"

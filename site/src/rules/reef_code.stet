@@ -37,6 +37,9 @@ fn pack(shared: SharedReef) -> Parcel {
 }
 
 fn unpack(parcel: Parcel) -> SharedReef? {
+  // A par is never adjusted to fit, and a code with none has the par that it always had.
+  claim if result is some(shared) { shared.chart().par() == (parcel.par else parcel.swells.size) }
+
   squares = parcel.squares.filter_map(unpack_square)
   route = parcel.swells.filter_map(unpack_swell)
   if squares.size != parcel.squares.size or route.size != parcel.swells.size { return none }

@@ -13,6 +13,7 @@ address can be shared. The browser keeps your best result on each, and any game 
 
 You can also draw a reef of your own, from the Reefs dialog. Pick a tool round the map, and press or
 drag over the squares, or use the arrows and Enter. Win a trial of it, and Share gives an address.
+Its par is your shortest win, or a higher one that you type.
 
     stet run --watch    # serves it at http://127.0.0.1:8080, and needs Node 22.15 or later
     stet prove          # proves the claims
@@ -151,13 +152,17 @@ items' are in site/src/rules/.
 - No draft or drawn reef has a floor over 5, or a square that starts dry or with rubble on coral. An
   edit is refused exactly when it would make such a square, and then changes nothing. It never changes
   another square or the goal. What each tool does to its own square is only tested.
-- Every reef that's read from an address comes with a win of at most 30 swells, which sets its par,
-  ends exactly on its last swell and buries no coral. Every draft with such a win is accepted.
-- The code in an address reads back as exactly the map, name, goal and win that were shared. Putting
-  it in the address and taking it out again are only tested.
+- Every reef that's read from an address has a par of at most 30, and comes with a win in no more
+  swells than that, which ends exactly on its last swell and buries no coral. Every draft with such a
+  win is accepted. Its par is the one that was chosen, or else that win's length. That the page shows
+  that par and scores by it, and the sentence on who chose it, are only tested.
+- The code in an address reads back as exactly the map, name, goal, par and win that were shared.
+  Putting it in the address and taking it out again are only tested, and so is reading a code from
+  before par could be chosen.
 - Recording a drawn reef's result leaves it with the better of the old and the new, and every other
-  map and goal as it was. The same goes for a trial's win, and renaming a draft keeps its win. That
-  the page records each win for the right reef, and a trial's for no reef, is only tested.
+  map and goal as it was. The same goes for a trial's win, and renaming a draft or changing its par
+  keeps its win. That the page records each win for the right reef, and a trial's for no reef, is only
+  tested.
 - Listing a drawn reef puts it first, once, with its present name and par. Listing or removing one
   leaves the others as they were, in order. When the page lists one is only tested.
 - Between swells, and until the terns nest, the map writes a number for every square, which reads as
@@ -201,8 +206,11 @@ makes each move by these rules, with the swell that was pressed.
 - Kept games: on several reefs, in two tabs, damaged by hand, and with the storage full.
 - Drawing by clicks, drags, touch and keys, with its Undo, Redo, fields, Clear and Copy, in two tabs and
   with the storage full, and its layout at six sizes from 568 by 320 to 1280 by 800.
-- That one published address keeps its reef, that an address is refused if it's cut anywhere or forged
-  in any of nineteen ways, and that opening one saves nothing.
+- The Par field: what it refuses, what keeps and empties it, its Undo, and a par below the shortest win.
+- That three published addresses keep their reefs, two of them from before par could be chosen, and
+  that a draft, a win and a list that were saved then still load.
+- That an address is refused if it's cut anywhere or forged in any of 23 ways, and that opening one
+  saves nothing.
 - That sound starts for a swell while it's on, and not while it's off. The test listens at the
   `Speaker` port, so it doesn't hear what Web Audio makes of that.
 - The layout on a phone on its side, through a game at each of six sizes from 568 by 320 to 956 by 440.

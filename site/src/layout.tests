@@ -179,7 +179,7 @@ test "all that's needed to draw is in view, and each square's button is over tha
   }
 }
 
-test "a par can be typed with the whole map in view, and leaves room for the name" {
+test "a par can be typed with the whole map in view, and no field is too narrow for its text" {
   set_time_limit(120s)
   (width, height) = each((568, 320), (844, 390), (390, 800))
   phone = open_phone(width, height, "/?reef=1&draft=drawing")

@@ -2,7 +2,7 @@ import test_tabs { BrowserTab, css }
 import ./collection { listed }
 import ./drawer { map_of, open_draft, open_drawing, shown_map, use_on, win_trial }
 import ./player { heading, open_page, send_route, tally }
-import ./rules/helpers { draft_of, steps }
+import ./rules/helpers { draft_of, steps, steps_with_par }
 
 with test_tabs
 
@@ -36,6 +36,7 @@ test "a friend gets exactly the map, name, goal and par that were shared" {
 test "the longest win and the fullest map can be shared, straight from the trial" {
   (draft, route, wanted) = each(
     (steps(), "E1 ".repeat(29) + "W2", "0 of 2 squares; 0 par 30; 0 of 2 rubble"),
+    (steps_with_par(30), "E1 ".repeat(29) + "W2", "0 of 2 squares; 0 par 30; 0 of 2 rubble"),
     (draft_of("Full", 7, "5oooo ".repeat(63)), "W1", "0 of 7 squares; 0 par 1; 0 of 252 rubble"),
   )
   tab = open_draft(draft)

@@ -122,62 +122,67 @@ These must always hold.
 
 ## What's proved
 
-The claims hold for every reef and every swell, in any call that returns. All but the last three
-items' are in site/src/rules/.
+These hold for every reef and every swell. They're about the rules, and not the page that uses them.
+So it's only tested that the page plays the swell that you pressed, shows the right figures and words,
+and saves and loads the right thing for the right reef. Nor do the proofs rule out a crash.
 
-- The three rules above, with the heights, lifts and throws that are given there. After a swell, each
-  square holds exactly what it held, less what a breaker lifted from it, plus what a breaker dropped
-  on it. A square that's at least as deep as the wave is high loses no rubble.
-- Through a game of any length, the rubble on the map and the count of what was swept off add up to
-  what there was at first, and that count never falls. The floor, the coral and the goal never change.
-  Undo and Restart go back to an earlier game, which is only tested.
-- A game counts as lost exactly when there's rubble on coral. Otherwise it counts as won exactly when
-  there's a joined, dry island of at least the size asked for, so no win is missed. The island that's
-  found is the largest, and the search for it always ends without a panic.
-- A game that's over takes no more swells, and one that isn't takes any swell and counts it.
-- A forecast has exactly the breaks, the buried coral, the newly dry squares, the rubble swept off
-  and the size of island that the swell would bring. Its total of rubble moved, and putting it into
-  words and arrows, are only tested.
-- Stars follow the rule above, and fewer swells never earn fewer.
-- Recording a result leaves that reef with the better of the old and the new, and every other reef as
-  it was. The first unfinished reef is the lowest number with no result. That the page records each
-  win, under the right number, is only tested.
-- What's kept of a game is all its swells, or none if it's won. Replaying them gives exactly the game
-  that they make from the start, with every swell counted, and each position before it. They're
-  ignored exactly when they end in a win or go on after the game is over. Storing them, reading them
-  back and handing the positions to Undo are only tested.
-- Only a game in which the terns nest is recorded. No two reefs' games have the same key, none has the
-  logbook's, and a trial has none. Two drawn reefs share a key exactly when their maps and goals are
-  the same. That the page saves a game under that key is only tested.
-- No draft or drawn reef has a floor over 5, or a square that starts dry or with rubble on coral. An
-  edit is refused exactly when it would make such a square, and then changes nothing. It never changes
-  another square or the goal. What each tool does to its own square is only tested.
-- Every reef that's read from an address has a par of at most 30, and comes with a win in no more
-  swells than that, which ends exactly on its last swell and buries no coral. Every draft with such a
-  win is accepted. Its par is the one that was chosen, or else that win's length. That the page shows
-  that par and scores by it, and the sentence on who chose it, are only tested.
-- The code in an address reads back as exactly the map, name, goal, par and win that were shared.
-  Putting it in the address and taking it out again are only tested, and so is reading a code from
-  before par could be chosen.
-- Recording a drawn reef's result leaves it with the better of the old and the new, and every other
-  map and goal as it was. The same goes for a trial's win, and renaming a draft or changing its par
-  keeps its win. That the page records each win for the right reef, and a trial's for no reef, is only
-  tested.
+Playing:
+
+- Swells follow rules 1 to 3 above, with the heights, lifts and throws that are given there. A square
+  loses just what a breaker lifts from it, and gains just what one drops on it. Rubble stays put if the
+  water over it is at least as deep as the wave is high.
+- However long a game goes on, the rubble on the map and the rubble swept off add up to what there was
+  at first. No swell lowers the count of what was swept off, or changes the floor, the coral or the
+  goal. Undo, Redo and Restart are only tested.
+- A game is lost exactly when there's rubble on coral. Otherwise it's won exactly when there's an
+  island of at least the goal's size, so no win is missed. The island that counts is the largest.
+- A game that's over takes no more swells. Until then, every swell is taken and counted.
+- A forecast is right about where each lane breaks, which coral is buried, which squares become dry,
+  how much rubble is swept off, and the island's size. Its total of rubble moved is only tested.
+- Par or better earns three stars, up to two swells more earn two, and any other finish earns one.
+
+Results and kept games:
+
+- Only a won game is recorded. Its reef, numbered or drawn, keeps the better of the old result and the
+  new, and no other reef's result changes.
+- The first unfinished reef is the lowest number with no result.
+- A kept game is all the swells that it has had, or none if it's won. Replaying them gives the same
+  game, and each position before it. They're ignored exactly when they end in a win or go on after the
+  game is over.
+- Each reef's game has its own key in storage, which is never the logbook's, and a trial has none. Two
+  drawn reefs share a key exactly when their maps and goals are the same.
+
+Drawing and sharing:
+
+- No draft or drawn reef has a floor over 5, or a square that starts dry or with rubble on coral.
+- Using a tool on a square is refused exactly when it would break that rule, and then nothing changes.
+  It never changes another square or the goal. What each tool does to its own square is only tested.
+- Each map and goal keeps its shortest trial win of up to 30 swells, whatever the draft's name and par.
+  A draft can be shared exactly when it has such a win, and that win is no longer than any par that was
+  chosen. What typing in Name, Goal or Par does to the draft is only tested.
+- Every drawn reef that's read from an address can be won in its par without burying coral, whoever
+  wrote the address. That par is at most 30. It's the one that was chosen, or else the length of the
+  maker's win.
+- The code in an address reads back as exactly the map, name, goal, par and win that were put in it.
+  That a code from an earlier version of the page still does so is only tested.
 - Listing a drawn reef puts it first, once, with its present name and par. Listing or removing one
-  leaves the others as they were, in order. When the page lists one is only tested.
-- Between swells, and until the terns nest, the map writes a number for every square, which reads as
-  that square's depth. This starts from the reef that's given to `draw_map`, and stops at the text
-  that's given to `label`. Where and how that's painted is only tested.
-- The letter over each square's column and the number beside its row make the name that the words
-  give it. The side view draws every square of the lane that it's given and no other, each with its
-  own name under it. These too stop at what's given to `label`, and the order in which the side view
-  lays its squares out is only tested.
+  leaves the others as they were, in order.
 
-The compiler also checks that the page writes to storage in just six places: one each for wins, the
-kept games, the draft and the sound's switch, and two for the list of drawn reefs. Only a press on a
-swell's button reaches the one for wins, so Undo, Redo, Restart and opening a reef can't. The same goes
-for starting a sound by the `Speaker` port. What the six write is only tested. So is that the page
-makes each move by these rules, with the swell that was pressed.
+The text in the pictures, though how it's painted is only tested:
+
+- Between swells, and until the terns nest, the map writes each square's depth, or its height above
+  the water. That each number sits on its own square is only tested.
+- The letter over a square's column and the number beside its row make that square's name, such as C4.
+- The side view draws every square of its lane and no other, each with its own name. Their order is
+  only tested.
+
+The compiler also checks that just six places write to storage: one each for wins, the kept games, the
+draft and the sound's switch, and two for the list of drawn reefs. Only sending a swell reaches the one
+for wins, or starts a sound, so Undo, Redo, Restart and opening a reef don't. What the six write, and
+under which keys, is only tested.
+
+The claims are in site/src/rules/ and site/src/picture/, with a few in app.stet, kept.stet and
+progress.stet.
 
 ## What's checked as it runs
 

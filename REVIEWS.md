@@ -59,3 +59,61 @@ Each of these was seen, and may be what you want.
   Only a prankster would send one.
 - **Enter doesn't send after a click on the map,** or on an Undo that leaves nothing to undo, though a
   swell is still aimed and its forecast shows.
+
+## 2027-01-09, second review, of 4b3e933
+
+Two more bugs, neither in the game's rules. The code hasn't changed since the review above, so its two
+still stand.
+
+### What was tried
+
+The built site, in headless Chromium, where the review above hadn't looked. No other browser, no real
+phone and no screen reader. These turned up nothing:
+
+- Following the hints to a win after random openings, on 9 charted and 21 uncharted reefs. Each count
+  of swells left was right, and no hint took over 0.2 seconds.
+- 2,400 random keys, clicks, resizes, Backs and Forwards, most with the waves animated. Nothing crashed,
+  and the swell with the focus was always the one in the forecast.
+- A tab that comes back from being frozen, or from the Back cache, after another tab has drawn. A reload
+  in the middle of a swell, storage that the browser blocks, and 500 drawn reefs, which Reefs lists in
+  4 seconds.
+- Keys under a dialog, with Ctrl or Caps Lock, and held through a win. A name typed by an input method,
+  names with markup or control characters, and pars such as +5, 1e1 and 0x10.
+- Sound, measured at Web Audio's output through reef 12: every swell sounds, and none clips. Dark mode,
+  forced colors, and windows from 320 by 568 to 2560 by 1440.
+
+### Bugs
+
+**1. The map goes blank, and stays so, when the browser's graphics restart.**
+
+- Input: open reef 12, and make Chromium restart its GPU process, as a driver's reset would. I used
+  DevTools' `Browser.crashGpuProcess`. Each canvas gets `contextlost`, and then `contextrestored`.
+- Right answer: the map is drawn again, as the side view is. The game can't be played without it.
+- What happened: the map is plain blue, with no depths, rubble, coral or forecast, and no message. It
+  stays so after a swell, Undo and choosing another reef, though swells still count. The drawing screen
+  goes blank too, and clicks on it still edit the draft. A reload brings the map back, and so did
+  resizing the window, but a reload loses a trial and the draft's Undo.
+
+**2. In a tall window, a double click on "Draw a reef" edits the draft.**
+
+- Input: in a window of 2560 by 1300, copy in reef 2 and win a trial by S1 W2. Open `/?reef=2`, press
+  Reefs, and double-click "Draw a reef", with 150 ms between the clicks.
+- Right answer: the drawing screen opens with the draft as it was, ready to share. No square was in view
+  to be pressed, and the page drops such a second click elsewhere, as on the ending's card and on Clear.
+- What happened: the second click paints I1 with floor 2, and that's saved. Share is off, the page asks
+  for a new win, and nothing says that a square changed. Undo mends it, until a reload. It's the same at
+  1920 by 1200 and 2048 by 1152, and I2 at 2560 by 1440. At 1920 by 1080 the click misses the squares.
+
+### For the owner to decide
+
+Each of these was seen, and may be what you want.
+
+- **Pinching the map while drawing paints it.** At 390 by 800, spreading two fingers from E4 didn't
+  zoom, and changed five squares.
+- **A drag whose release never reaches the page goes on painting,** with no button held. I left the
+  release out by hand, and didn't see a browser lose one.
+- **A pen's first tap sends a swell,** as a mouse's click does, so a pen that can't hover gets no
+  forecast. README.md says that on a touch screen the first tap only looks.
+- **In a small window, the map doesn't fit.** At 880 by 600, its last three rows, the south swells and
+  the forecast are out of view, and pointing at a swell that's partly in view scrolls the page.
+- **The letter keys do nothing on a Russian layout.** The Z key, which gives "я", doesn't undo.

@@ -128,6 +128,21 @@ class Tab {
     await this.settle()
   }
 
+  // Selects all of a field's text, and pastes over it.
+  async fill(label, text) {
+    await this.selectAllIn(label)
+    await this.send("Input.insertText", { text })
+    await this.settle()
+  }
+
+  selectAllIn(label) {
+    return this.run(label => {
+      const field = [...document.querySelectorAll("label")].find(it => it.textContent === label).control
+      field.focus()
+      field.select()
+    }, label)
+  }
+
   texts(selector) {
     return this.run(selector => [...document.querySelectorAll(selector)].map(it => it.textContent.trim()), selector)
   }

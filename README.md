@@ -18,6 +18,7 @@ Its par is your shortest win, or a higher one that you type.
     stet run --watch    # serves it at http://127.0.0.1:8080, and needs Node 22.15 or later
     stet prove          # proves the claims
     stet test           # runs the tests, some of them in Chromium
+    stet test --scripts # also runs those in test/, which drive the built site in Chromium
 
 It's written in Stet, whose pages are experimental. It has been tried only in Chromium.
 
@@ -44,6 +45,8 @@ The brief left these open.
 - An address that names no reef opens the first unfinished one, and so does Next reef on the last.
 - On a finished reef the tally gives the best beside par. A win is saved as its swell is sent, but
   the tally waits for the ending. So a win that's undone while it rolls still counts, and shows then.
+- If the browser's graphics restart, every picture comes back by itself, and the game, the draft and
+  Undo are as they were.
 - On a phone on its side, the whole map, its twelve buttons, Undo and the forecast or the ending's
   card are in view together. The rest scrolls beside the map.
 
@@ -219,6 +222,7 @@ progress.stet.
 - That sound starts for a swell while it's on, and not while it's off. The test listens at the
   `Speaker` port, so it doesn't hear what Web Audio makes of that.
 - The layout on a phone on its side, through a game at each of six sizes from 568 by 320 to 956 by 440.
+- That every canvas has the same pixels after Chromium's graphics have been restarted, on each screen.
 - That quick presses all count, and that the keys reach every side view that the mouse does.
 - The rest of the page: the tally, the forecast, the side view, keys and touch. Tests read the
   canvases' pixels for the depths' colors, the rubble, the arrows and the terns, and for the digits of
@@ -229,7 +233,7 @@ A test finds ink where a 0 and a +1 should be, but doesn't read them.
 
 ## The code
 
-All of it is in site/src/.
+All of it is in site/src/, apart from the scripts in test/, which do what a page test can't.
 
 | Where | What |
 |-|-|

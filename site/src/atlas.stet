@@ -86,7 +86,10 @@ view ChartLink(venue: Venue, on.open) {
       width="345"
       height="285"
       aria-hidden="true"
-      on.mount={draw_thumbnail(element, @chart.reef)}
+      on.mount={
+        draw_thumbnail(element, @chart.reef)
+        element.on_contextrestored(_ => draw_thumbnail(element, @chart.reef))
+      }
     ></canvas>
     <strong>
       if venue is :numbered(number) { "{number}. {@chart.name}" } else { <bdi>{@chart.name}</bdi> }

@@ -33,6 +33,9 @@ task follow_window {
 live is_drawing = address.screen == :drawing
 live shown = if @is_drawing { drafting.draft.design.new_game() } else { play.shown }
 
+// The depths that the seabed's canvas shows, or none if it's blank.
+var drawn_depths: List<F64>? = none
+
 // Its children are the buttons that lie over the map.
 pub view Stage(children: view()) {
   live height = @fit.pixels * 95 / 115
@@ -40,7 +43,13 @@ pub view Stage(children: view()) {
   <div class="stage">
     // A canvas is wiped when its size changes, so the key starts the drawing afresh.
     <div key={@fit.pixels}>
-      <canvas id="seabed" width={@fit.pixels} height={@height} aria-hidden="true"></canvas>
+      <canvas
+        id="seabed"
+        width={@fit.pixels}
+        height={@height}
+        aria-hidden="true"
+        on.mount={element.on_contextrestored(_ => @drawn_depths = none)}
+      ></canvas>
       <canvas
         id="map"
         width={@fit.pixels}
@@ -67,9 +76,8 @@ fn inspect(event: PointerEvent) {
 }
 
 fn animate(canvas: HTMLCanvasElement) {
-  pen = map_pen(canvas) else return
-  seabed_pen = map_pen(document.element("canvas#seabed")) else return
-  var drawn_depths = List<F64>(), nesting_since = 0.0
+  @drawn_depths = none
+  var nesting_since = 0.0
   loop {
     now = (await Window.next_frame()) / 1000.0
     if play.outcome != :nesting { nesting_since = now }
@@ -82,12 +90,14 @@ fn animate(canvas: HTMLCanvasElement) {
     }
 
     depths = scene.depths()
-    if depths != drawn_depths {
+    if depths != @drawn_depths {
+      seabed_pen = map_pen(document.element("canvas#seabed")) else return
       draw_seabed(seabed_pen, depths)
       draw_grid(seabed_pen)
-      drawn_depths = depths
+      @drawn_depths = depths
     }
 
+    pen = map_pen(canvas) else return
     draw_map(pen, scene)
   }
 }

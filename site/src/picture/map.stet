@@ -34,6 +34,7 @@ fn Scene.heaps(self) -> List<Int> {
   @roll?.heaps_at(@roll_time) else @reef.squares.map(square => Int(square.rubble))
 }
 
+// A pen is reset when the browser's graphics restart, so get one afresh for each painting.
 pub fn map_pen(canvas: HTMLCanvasElement) -> Pen? {
   pen = try canvas.get_context("2d")
   fit(pen, picture_width, Point { x: margin, y: margin })

@@ -1,7 +1,10 @@
 // Spells of typing in the draft's fields. `type` selects all of a field's text, and types over it a
 // key at a time, with no Enter.
-import test_tabs
-import ./drawer { name_and_goal, open_draft, refusal, win_trial }
+import json
+import test_tabs { BrowserTab }
+import ./drawer { name_and_goal, open_draft, refusal, start_drawing, win_trial }
+import ./player { open_page }
+import ./rules/draft { Draft }
 import ./rules/helpers { steps }
 import ./trial { status }
 
@@ -41,4 +44,82 @@ test "a refused goal or name leaves the one that it was typed over" {
   expect refusal(tab) == "The name is back to “Stairs”, since it has to be 1 to 30 characters."
   tab.reload()
   expect name_and_goal(tab) == ("Stairs", "5")
+}
+
+table Label | text: Str {
+  name      | "Name"
+  goal      | "Goal"
+  par       | "Par"
+}
+
+// Between them, these fit each field, break it at their first key, and break it at their last.
+table Entry | text: Str {
+  one       | "1"
+  twelve    | "12"
+  too_high  | "64"
+  fraction  | "2.5"
+  space     | " "
+  nothing   | ""
+  too_long  | "Thirty-one letters long, it is!"
+}
+
+type Act = type_over(Entry) | add_digit | backspace | enter | undo | redo | leave_and_return
+
+fn perform(tab: BrowserTab, label: Label, act: Act) {
+  match act {
+    :type_over(entry) => tab.type(label.text, entry.text)
+    :add_digit => tab.press_in(label.text, "4")
+    :backspace => tab.press_in(label.text, "backspace")
+    :enter => tab.press_in(label.text, "enter")
+    :undo => tab.press_in("A1", "z")
+    :redo => tab.press_in("A1", "y")
+    :leave_and_return => {
+      tab.back()
+      tab.forward()
+    }
+  }
+}
+
+fn saved_draft(tab: BrowserTab) -> Draft {
+  json.decode<Draft>(tab.stored(:local, "breakers-draft") else return Draft())
+}
+
+fn expect_page_gives_saved_draft(tab: BrowserTab) {
+  draft = saved_draft(tab)
+  for label in Label.all {
+    (text, in_words) = match label {
+      :name => (Text(draft.name), "“{draft.name}”")
+      :goal => ("{draft.design.goal}", "{draft.design.goal}")
+      :par => draft.par.map(par => ("{par}", "{par}")) else ("", "empty")
+    }
+
+    is_refused = refusal(tab).starts_with("The {label.name} ")
+    if is_refused {
+      expect refusal(tab).starts_with("The {label.name} is back to {in_words},")
+    }
+
+    // Only a field that's being typed in may hold anything else, and the page has to say so.
+    if not (is_refused and tab.is_focused(label.text)) {
+      expect tab.value(label.text).trim() == text
+    }
+  }
+}
+
+test "typing over is as if Enter came first, and the page gives what the draft has" (
+  first: Label,
+  second: Label,
+  acts: List<(Bool, Act)>,
+) {
+  set_time_limit(120s)
+  (hasty, careful) = (open_page("/"), open_page("/", browser: "careful"))
+  for tab in [hasty, careful] { start_drawing(tab) }
+  for (is_first, act) in acts {
+    label = if is_first { first } else { second }
+
+    // An empty field has no text to type over.
+    if act is :type_over(_) and careful.value(label.text) != "" { perform(careful, label, :enter) }
+    for tab in [hasty, careful] { perform(tab, label, act) }
+    expect saved_draft(hasty) == saved_draft(careful) and hasty.screen() == careful.screen()
+    expect_page_gives_saved_draft(hasty)
+  }
 }

@@ -83,7 +83,11 @@ every floor 5 meters deep and bare.
   square unchanged, and a sentence names it and says why. A drag edits each square that it crosses once.
 - The goal is 1 to 63. The name is 1 to 30 characters, trimmed, and a letter with its accents or a
   joined emoji counts as one. The par is 1 to 30, or empty. While a field holds anything else, the
-  draft has what it had before.
+  draft has what it had when that spell of typing began, and a sentence gives it.
+- A spell of typing ends at Enter, or on leaving the field. Selecting all of a field's text, and then
+  typing, pasting or deleting, begins a new one. Nothing else does, since it can't be told from
+  correcting an entry: not typing over part of the text, nor erasing it a key at a time, nor typing in
+  a field that's empty. So if an empty par gets 4, Backspace and 31 in one spell, it's empty again.
 - Clear brings back the first draft, with its name, goal and empty par. Copy takes the starting map,
   name and goal of the reef that was being played, and never its maker's win, and empties the par.
   No other edit, and no trial, changes the par.
@@ -214,6 +218,8 @@ progress.stet.
 - Kept games: on several reefs, in two tabs, damaged by hand, and with the storage full.
 - Drawing by clicks, drags, touch and keys, with its Undo, Redo, fields, Clear and Copy, in two tabs and
   with the storage full, and its layout at six sizes from 568 by 320 to 1280 by 800.
+- Typing in Name, Goal and Par, on drawn runs of keys: that typing over is as if Enter came first, and
+  that the fields and the refusal give what's saved. Pasting and an input method each have one case.
 - The Par field: what it refuses, what keeps and empties it, its Undo, and a par below the shortest win.
 - That three published addresses keep their reefs, two of them from before par could be chosen, and
   that a draft, a win and a list that were saved then still load.

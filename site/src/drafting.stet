@@ -103,9 +103,10 @@ pub fn text_in(field: Field) -> Text {
   }
 }
 
-// Each key starts again from the draft as it was, so typing 64 doesn't leave a goal of 6.
-pub fn type_in(field: Field, text: Str) {
-  if @typing?.field != field { begin_step() }
+// Each key starts again from the draft as it was when the spell of typing began, so 64 doesn't
+// leave a goal of 6. A key that replaces all of the field's text begins a new spell.
+pub fn type_in(field: Field, text: Str, replaces_all: Bool) {
+  if replaces_all or @typing?.field != field { begin_step() }
   @typing = Typing { field, text }
   start = @step_start else panic("typing ends with its step")
   edited = with_field(start, field, text)

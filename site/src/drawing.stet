@@ -1,4 +1,5 @@
 // The screen on which the draft is drawn.
+import browser
 import icons { Icon }
 import ./address
 import ./drafting { Field }
@@ -25,7 +26,8 @@ pub view Drawing() {
 }
 
 view Particulars() {
-  <section class="particulars">
+  // A field gets no blur if it's removed while it's being typed in, as by Back.
+  <section class="particulars" on.mount={drafting.stop_typing()}>
     <h2>"Draw a reef"</h2>
     <DraftField field={:name} title="Name"/>
     <DraftField field={:goal} title="Goal"/>
@@ -34,6 +36,15 @@ view Particulars() {
 }
 
 view DraftField(field: Field, title: Str) {
+  // The selection is gone by the time that the field has its new text, so it's noted just before.
+  var replaces_all = false
+
+  // An input method selects what it's composing at each key, so only its start counts.
+  fn watch_selection(input: HTMLInputElement) {
+    input.on_compositionstart(_ => @replaces_all = is_all_selected(input))
+    input.on_beforeinput(event => if not event.is_composing { @replaces_all = is_all_selected(input) })
+  }
+
   <label>
     <span>{title}</span>
     <input
@@ -42,11 +53,19 @@ view DraftField(field: Field, title: Str) {
       inputmode={if field == :name { "text" } else { "numeric" }}
       aria-invalid={drafting.is_refusing(field)}
       value={drafting.text_in(field)}
-      on.input={drafting.type_in(field, value)}
+      on.mount={watch_selection(element)}
+      on.input={
+        drafting.type_in(field, value, @replaces_all)
+        @replaces_all = false
+      }
       on.keydown.enter={drafting.stop_typing()}
       on.blur={drafting.stop_typing()}
     />
   </label>
+}
+
+fn is_all_selected(input: HTMLInputElement) -> Bool {
+  input.value != "" and input.selection_start == 0 and input.selection_end == input.value.utf16_size()
 }
 
 view Edits() {
@@ -75,14 +94,8 @@ view Guide() {
       <small>{describe_ground(easel.cursor, drafting.draft.design.squares[easel.cursor])}</small>
     </header>
     <p role="status">
-      if drafting.refused_field == :name {
-        <strong>"The name is unchanged, since it has to be 1 to {longest_name} characters."</strong>
-      } else if drafting.refused_field == :goal {
-        <strong>"The goal is unchanged, since it has to be 1 to {square_count} squares."</strong>
-      } else if drafting.refused_field == :par {
-        <strong>
-          "The par is unchanged, since it has to be 1 to {highest_par} swells, or empty."
-        </strong>
+      if drafting.refused_field is some(field) {
+        <FieldRefusal field={field} draft={drafting.draft}/>
       } else if drafting.refusals.is_empty() {
         "Pick a tool, and then press a square or drag across several."
       } else {
@@ -90,6 +103,22 @@ view Guide() {
       }
     </p>
   </section>
+}
+
+view FieldRefusal(field: Field, draft: Draft) {
+  <strong>
+    "The {field.name} is back to "
+    match field {
+      :name => {
+        "“" <bdi>{draft.name}</bdi> "”, since it has to be 1 to {longest_name} characters."
+      }
+      :goal => "{draft.design.goal}, since it has to be 1 to {square_count} squares."
+      :par => {
+        if draft.par is some(par) { "{par}" } else { "empty" }
+        ", since it has to be 1 to {highest_par} swells, or empty."
+      }
+    }
+  </strong>
 }
 
 view NextSteps() {

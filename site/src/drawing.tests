@@ -91,8 +91,8 @@ test "a name and a goal are saved as they're typed, and each is one step" {
 }
 
 test "a name or a goal that breaks its limit is refused whole" {
-  bad_name = "The name is unchanged, since it has to be 1 to 30 characters."
-  bad_goal = "The goal is unchanged, since it has to be 1 to 63 squares."
+  bad_name = "The name is back to “My Reef”, since it has to be 1 to 30 characters."
+  bad_goal = "The goal is back to 3, since it has to be 1 to 63 squares."
   tab = open_drawing()
   for (field, text) in [
     ("Name", " "),

@@ -70,14 +70,14 @@ test "a par that isn't a whole number from 1 to 30 is refused, and a spell of ty
   type_par(tab, "4")
   for text in ["0", "31", "2.5", "four", "-4", "9".repeat(30)] {
     type_par(tab, text)
-    expect refusal(tab) == "The par is unchanged, since it has to be 1 to 30 swells, or empty."
+    expect refusal(tab) == "The par is back to 4, since it has to be 1 to 30 swells, or empty."
     expect tab.value("Par") == "4" and status(tab).contains("with par 4.")
   }
 
   // On the way to 31, the field is empty and then holds 3.
-  for text in ["", "3", "31"] { tab.type("Par", text) }
+  for key in ["backspace", "3", "1"] { tab.press(key) }
   expect status(tab).contains("with par 4.")
-  for text in ["3", "30"] { tab.type("Par", text) }
+  for key in ["backspace", "0"] { tab.press(key) }
   expect status(tab).contains("with par 30.") and refusal(tab) == ""
   tab.click("Undo")
   expect tab.value("Par") == "4"

@@ -1,8 +1,8 @@
 // Spells of typing in the draft's fields. `type` selects all of a field's text, and types over it a
 // key at a time, with no Enter.
 import json
-import test_tabs { BrowserTab }
-import ./drawer { name_and_goal, open_draft, refusal, start_drawing, win_trial }
+import test_tabs { BrowserTab, wait }
+import ./drawer { name_and_goal, open_draft, refusal, win_trial }
 import ./player { open_page }
 import ./rules/draft { Draft }
 import ./rules/helpers { steps }
@@ -46,6 +46,23 @@ test "a refused goal or name leaves the one that it was typed over" {
   expect name_and_goal(tab) == ("Stairs", "5")
 }
 
+test "a spell goes on through a field that's been emptied, and through typing over part of one" {
+  tab = open_draft(steps())
+  tab.type("Par", "4")
+  for key in ["ctrl+a", "backspace", "3", "1"] { tab.press(key) }
+  expect refusal(tab).starts_with("The par is back to 4,")
+
+  tab.type("Goal", "12")
+  for key in ["shift+left", "5", "5"] { tab.press(key) }
+  expect tab.value("Goal") == "155" and refusal(tab).starts_with("The goal is back to 2,")
+}
+
+test "typing over a name is noticed, whatever its characters take to store" {
+  tab = open_draft(steps())
+  for text in ["Đảo Yến 🐢", " "] { tab.type("Name", text) }
+  expect refusal(tab).starts_with("The name is back to “Đảo Yến 🐢”,")
+}
+
 table Label | text: Str {
   name      | "Name"
   goal      | "Goal"
@@ -59,25 +76,50 @@ table Entry | text: Str {
   too_high  | "64"
   fraction  | "2.5"
   space     | " "
-  nothing   | ""
   too_long  | "Thirty-one letters long, it is!"
 }
 
-type Act = type_over(Entry) | add_digit | backspace | enter | undo | redo | leave_and_return
+type Act =
+  | type_over(Entry)
+  | delete_and_type(Entry)
+  | add_digit
+  | backspace
+  | enter
+  | undo
+  | redo
+  | leave_and_return
+
+// Each act is in the first of two fields, or else in the second.
+type Acts = List<(Bool, Act)> where it.size <= 8
 
 fn perform(tab: BrowserTab, label: Label, act: Act) {
   match act {
     :type_over(entry) => tab.type(label.text, entry.text)
+    :delete_and_type(entry) => {
+      for key in ["ctrl+a", "backspace"] { tab.press_in(label.text, key) }
+      tab.type(label.text, entry.text)
+    }
     :add_digit => tab.press_in(label.text, "4")
     :backspace => tab.press_in(label.text, "backspace")
     :enter => tab.press_in(label.text, "enter")
     :undo => tab.press_in("A1", "z")
     :redo => tab.press_in("A1", "y")
     :leave_and_return => {
-      tab.back()
       tab.forward()
+      tab.back()
+
+      // Stet takes a key that comes at once as one that was meant for the field that has gone.
+      wait(3s)
     }
   }
+}
+
+// Forward then leaves the drawing screen, even from inside a field.
+fn open_after_trial(browser: Str) -> BrowserTab {
+  tab = open_page("/?reef=1&draft=drawing", browser: browser)
+  tab.click("Try it")
+  tab.back()
+  tab
 }
 
 fn saved_draft(tab: BrowserTab) -> Draft {
@@ -108,16 +150,18 @@ fn expect_page_gives_saved_draft(tab: BrowserTab) {
 test "typing over is as if Enter came first, and the page gives what the draft has" (
   first: Label,
   second: Label,
-  acts: List<(Bool, Act)>,
+  acts: Acts,
 ) {
   set_time_limit(120s)
-  (hasty, careful) = (open_page("/"), open_page("/", browser: "careful"))
-  for tab in [hasty, careful] { start_drawing(tab) }
+  (hasty, careful) = (open_after_trial("hasty"), open_after_trial("careful"))
   for (is_first, act) in acts {
     label = if is_first { first } else { second }
 
     // An empty field has no text to type over.
-    if act is :type_over(_) and careful.value(label.text) != "" { perform(careful, label, :enter) }
+    if act is :type_over(_) | :delete_and_type(_) and careful.value(label.text) != "" {
+      perform(careful, label, :enter)
+    }
+
     for tab in [hasty, careful] { perform(tab, label, act) }
     expect saved_draft(hasty) == saved_draft(careful) and hasty.screen() == careful.screen()
     expect_page_gives_saved_draft(hasty)

@@ -94,6 +94,9 @@ every floor 5 meters deep and bare.
 - A drag, a clear, a copy or a spell of typing in one field is one step for Undo. The steps are
   forgotten at a reload, or when another tab changes the draft.
 - A trial has no par or stars, and isn't kept. Its hints follow your shortest win, if there is one.
+- While the draft has a trial's map and goal, the trial's heading, card and Share use the draft's present
+  name and par, even if another tab sets them. Otherwise the trial shares what it began with.
+- An open Share dialog follows such a change too, and closes if its reef can no longer be shared.
 - A draft can be shared once a trial of its map and goal has been won in at most 30 swells. While
   the par is empty, the shortest such win is the par. A win counts whenever the map and goal are as
   they were, whether by Undo or by hand, and whatever the name and par.
@@ -110,8 +113,8 @@ server sees them.
 - Addresses with the same map and goal are one reef, with one best and one kept game. Name, par and
   stars follow the address that's open. A drawn reef never counts as a numbered one.
 - The Reefs dialog lists each drawn reef that you've shared or sent a swell on, once, latest first,
-  with the name and par that it had then. Pressing Share counts as sharing, and Redo doesn't count as
-  sending. Removing one keeps its best and its game.
+  with the name and par that it had then. Pressing Share or Copy address counts as sharing, and Redo
+  doesn't count as sending. Removing one keeps its best and its game.
 - An address is damaged if it can't be read, breaks a limit above, or its swells don't win exactly on
   the last one, or are more than its par. The page says so, and opens the first unfinished reef. One
   that's cut so short that it has lost its `#drawn=` just names no reef.
@@ -167,6 +170,8 @@ Drawing and sharing:
 - Each map and goal keeps its shortest trial win of up to 30 swells, whatever the draft's name and par.
   A draft can be shared exactly when it has such a win, and that win is no longer than any par that was
   chosen. What typing in Name, Goal or Par does to the draft is only tested.
+- A trial takes the draft's present name and par while the draft has its map and goal, and otherwise is
+  just as it began. No edit to the draft changes a trial's map or goal, or any other reef.
 - Every drawn reef that's read from an address can be won in its par without burying coral, whoever
   wrote the address. That par is at most 30. It's the one that was chosen, or else the length of the
   maker's win.
@@ -220,6 +225,7 @@ progress.stet.
   with the storage full, and its layout at six sizes from 568 by 320 to 1280 by 800.
 - Typing in Name, Goal and Par, on drawn runs of keys: that typing over is as if Enter came first, and
   that the fields and the refusal give what's saved. Pasting and an input method each have one case.
+- That a trial's heading, card and Share dialog follow the draft, on drawn runs of edits in another tab.
 - The Par field: what it refuses, what keeps and empties it, its Undo, and a par below the shortest win.
 - That three published addresses keep their reefs, two of them from before par could be chosen, and
   that a draft, a win and a list that were saved then still load.

@@ -122,14 +122,13 @@ view FieldRefusal(field: Field, draft: Draft) {
 }
 
 view NextSteps() {
-  live shareable = progress.shareable(drafting.draft)
   live shortest_win = progress.shortest_win(drafting.draft)
 
   <section class="next-steps">
     <button class="primary" on.click={address.go_to(:trial)}>
       <Icon name={icons.play}/>"Try it"
     </button>
-    <ShareButton reef={@shareable}/>
+    <ShareButton/>
     <p role="status">{describe_sharing(drafting.draft, @shortest_win)}</p>
     <small>"“Copy in” replaces your draft with " <bdi>{play.chart.name}</bdi>"."</small>
   </section>

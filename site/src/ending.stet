@@ -38,18 +38,16 @@ fn next_reef() -> Int {
 }
 
 view TrialWon(draft: Draft) {
-  live shareable = progress.shareable(draft)
-
   <section class="ending" role="status">
     <div>
       <h3>"The terns are nesting"</h3>
       <p>{describe_trial_win(play.shown.swells.size, draft, progress.shortest_win(draft))}</p>
     </div>
     <button on.click={play.start_over()}>"Play again"</button>
-    if @shareable is none {
+    if sharing.shareable is none {
       <button class="primary" autofocus on.click={address.go_to(:drawing)}>"Keep drawing"</button>
     } else {
-      <ShareButton reef={@shareable} class="primary" autofocus/>
+      <ShareButton class="primary" autofocus/>
     }
   </section>
 }

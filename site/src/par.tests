@@ -134,7 +134,7 @@ test "two tabs share the one par, and a win in one counts under the other's par"
   first.click("Try it")
   second.type("Par", "4")
   send_route(first, "W1 W1")
-  first.click("Keep drawing")
+  first.click("Back to drawing")
   for tab in [first, second] {
     expect status(tab) == "It's ready to share, with par 4. Your shortest win is 2 swells."
   }

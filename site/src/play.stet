@@ -17,8 +17,12 @@ import ./rules/swell { Swell }
 import ./rules/venue { Venue }
 import ./sound
 
-pub var venue = Venue.numbered(1)
-pub var chart = charts[0]
+// The reef as it was when it was opened. Another tab may since have changed a trial's name or par.
+pub var opened = Venue.numbered(1)
+
+pub live venue = @opened.given(drafting.draft)
+pub live chart = @venue.chart()
+
 pub var game = charts[0].new_game()
 
 // Restart works by undoing, so no step may be forgotten.
@@ -84,8 +88,7 @@ action report_damage() {
 
 fn open(wanted: Venue) {
   leave_position()
-  @venue = wanted
-  @chart = wanted.chart()
+  @opened = wanted
   @game = @chart.new_game()
   @history.clear()
   if kept.game_on(wanted)?.resume(@game) is some(resumed) {

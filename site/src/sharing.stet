@@ -3,26 +3,37 @@ import browser
 import icons { Icon }
 import ./address
 import ./collection
+import ./drafting
+import ./play
+import ./progress
 import ./rules/shared_reef { SharedReef }
 import ./sheet { Sheet }
 
-var offered: SharedReef? = none
+// The reef that's being tried or drawn. It's none until that has been won in its par.
+pub live shareable =
+  progress.shareable(if play.venue is :trial(draft) { draft } else { drafting.draft })
 
-// `reef` is none until the draft has been won.
-pub view ShareButton(reef: SharedReef?, ...button) {
+var is_offering = false
+
+task withdraw_offer {
+  run while @is_offering and @shareable is none
+
+  @is_offering = false
+}
+
+pub view ShareButton(...button) {
   fn share() {
-    shared = reef else return
-    collection.put_first(shared)
-    @offered = shared
+    collection.put_first(@shareable else return)
+    @is_offering = true
   }
 
-  <button disabled={reef is none} on.click={share()} ...>
+  <button disabled={@shareable is none} on.click={share()} ...>
     <Icon name={icons.share_2}/>"Share"
   </button>
 }
 
 pub view ShareDialog() {
-  if @offered is some(shared) { <Offer shared={shared}/> }
+  if @is_offering and @shareable is some(shared) { <Offer shared={shared}/> }
 }
 
 view Offer(shared: SharedReef) {
@@ -30,9 +41,17 @@ view Offer(shared: SharedReef) {
   live link = address.of(:drawn(shared))
   live whole_address = "{window.origin}{@link}"
 
+  task clear_notice {
+    restart on @whole_address
+
+    @notice = ""
+  }
+
   action copy_address() {
     skip if running
 
+    // Another tab may have changed the reef since Share listed it.
+    collection.put_first(shared)
     is_copied = await Clipboard.write(@whole_address)
     @notice = if is_copied {
       "Copied."
@@ -41,7 +60,7 @@ view Offer(shared: SharedReef) {
     }
   }
 
-  <Sheet title="Share your reef" on.close={@offered = none}>
+  <Sheet title="Share your reef" on.close={@is_offering = false}>
     <p>
       "Whoever opens this address can play " <strong><bdi>{shared.draft.name}</bdi></strong>
       ", and try to beat your par of {shared.par()}."
@@ -49,7 +68,7 @@ view Offer(shared: SharedReef) {
     <textarea readonly aria-label="Address" value={@whole_address}></textarea>
     <footer>
       <p role="status">{@notice}</p>
-      <a class="button" href={@link} on.click={@offered = none}>"Open it"</a>
+      <a class="button" href={@link} on.click={@is_offering = false}>"Open it"</a>
       <button class="primary" autofocus on.click={copy_address()}>"Copy address"</button>
     </footer>
   </Sheet>

@@ -1,9 +1,10 @@
 // What a trial shows and shares while another tab edits the draft.
+import json
 import test_tabs { BrowserTab, css }
 import ./address { address_of }
 import ./collection { listed }
 import ./drawer { map_of, open_draft, open_drawing, shown_map, use_on, win_trial }
-import ./player { heading, send_route, tally }
+import ./player { heading, open_page, send_route, tally }
 import ./rules/draft { Draft }
 import ./rules/helpers { steps, steps_with_par }
 import ./sharing { share_with_friend }
@@ -27,6 +28,8 @@ test "a trial takes up the draft's new name and par, and goes on" {
   other.type("Par", "1")
   expect not trial.is_visible("Share")
   expect card(trial) == "Built in 2 swells. To share it, win in 1 or raise the par."
+  trial.click("Keep drawing")
+  expect trial.value("Par") == "1"
 }
 
 test "a trial whose map has changed shares what it began with" {
@@ -53,8 +56,9 @@ test "whatever another tab does, a trial's heading, card and Share give the one 
   edits: Edits,
 ) {
   set_time_limit(120s)
-  (trial, other) = (open_draft(steps_with_par(3)), open_drawing())
-  trial.click("Try it")
+  other = open_page("/?reef=1&draft=drawing")
+  other.store(:local, "breakers-draft", json.encode(steps_with_par(3)))
+  trial = open_page("/?reef=1&draft=trial")
   send_route(trial, "W1 W1")
   var name = "Steps", par: Int? = 3, has_coral = false, has_goal = true, is_offered = false
   for (change, presses_share) in edits {

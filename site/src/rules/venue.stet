@@ -14,6 +14,23 @@ pub fn Venue.chart(self) -> Chart {
   }
 }
 
+// A trial has the draft's present name and par, while the draft has the trial's map and goal.
+pub fn Venue.given(self, draft: Draft) -> Venue {
+  // No edit to the draft changes the map or the goal under a game, or any reef but a trial.
+  claim if self is :trial(began) {
+    result is :trial(now) and now.design == began.design
+  } else {
+    result == self
+  }
+
+  // A trial gives the draft whenever it can, and otherwise just what it began with.
+  claim if result is :trial(now) {
+    if now.design == draft.design { now == draft } else { result == self }
+  }
+
+  if self is :trial(began) and began.design == draft.design { :trial(draft) } else { self }
+}
+
 // A drawn reef's name and par don't make it another reef.
 pub fn Venue.is_same_reef(self, other: Venue) -> Bool {
   match (self, other) {

@@ -1,6 +1,8 @@
 // Double clicks and taps whose first half brings up the drawing screen's map. They run in Chromium.
-import test_tabs { BrowserTab, css, wait }
-import ./drawer { map_of, open_draft, shown_map, win_trial }
+import json
+import test_tabs { BrowserTab, css, open_blank_tab, wait }
+import ./drawer { map_of, open_draft, shown_map, start_drawing, win_trial }
+import ./rules/draft { Draft }
 import ./rules/helpers { steps }
 import ./trial { status }
 
@@ -29,4 +31,70 @@ test "a double click on Draw a reef edits nothing, but two quick clicks on a squ
   tab.click("Add rubble")
   click_twice(tab, "A1")
   expect shown_map(tab)[0].starts_with("A1 3 deep, 2 rubble;")
+}
+
+// Presses a point of the window, whatever is there.
+fn press_at(tab: BrowserTab, x: F64, y: F64, by_touch: Bool) {
+  layer = css(if tab.count(css("dialog")) > 0 { "dialog" } else { "body" })
+  corner = tab.bounding_box(layer)
+  if by_touch {
+    tab.finger_down(layer, x - corner.x, y - corner.y)
+    tab.finger_up()
+  } else {
+    tab.point_at(layer, x - corner.x, y - corner.y)
+    tab.pointer_down()
+    tab.pointer_up()
+  }
+}
+
+fn open_at(width: Int, height: Int, draft: Draft) -> BrowserTab {
+  tab = open_blank_tab()
+  tab.store(:local, "breakers-draft", json.encode(draft))
+  tab.resize(width, height)
+  tab.set_frame_rate(1)
+  tab.set_reduced_motion(true)
+  tab
+}
+
+// Each way to bring up the map: the screen, the buttons that lead on, and what's pressed twice. The
+// window is one in which a square then lies under the pointer. A dialog also closes at a press
+// beside it, which is tried on A1.
+test "whatever brings up the map, the rest of a double or triple press edits nothing" {
+  set_time_limit(120s)
+  by_touch = each(false, true)
+  (screen, leading, last, width, height) = each(
+    ("playing", "Reefs", "Draw a reef", 2560, 1440),
+    ("drawing", "Reefs", "Draw a reef", 2560, 1440),
+    ("drawing", "Reefs", "Close", 2560, 1440),
+    ("drawing", "How to play", "Close", 2560, 1600),
+    ("drawing", "How to play", "A1", 1920, 1200),
+    ("drawing", "Share", "Close", 2560, 1440),
+    ("trial", "", "Back to drawing", 320, 568),
+    ("trial", "Small swell from the west,Small swell from the west", "Keep drawing", 390, 560),
+  )
+
+  // The name's many lines bring "Back to drawing" down to the map.
+  draft = Draft { ..steps(name: "W".repeat(30)), par: 1 }
+  tab = open_at(width, height, draft)
+  tab.visit("/?reef=2&draft={screen}")
+  if leading == "Share" { win_trial(tab, "W2") }
+  for label in leading.split(',') {
+    if label != "" { tab.press_in(label, "enter") }
+  }
+
+  wait(1s)
+  box = tab.bounding_box(last)
+  (x, y) = (box.x + box.width / 2.0, box.y + box.height / 2.0)
+  for slip in [0.0, 2.0, -2.0] {
+    press_at(tab, x + if by_touch { 5.0 * slip } else { slip }, y, by_touch)
+    wait(150ms)
+  }
+
+  expect tab.count(css("dialog")) == 0 and tab.is_disabled("Undo")
+  expect tab.stored(:local, "breakers-draft") == json.encode(draft)
+
+  // The same press does edit, once the map has been seen.
+  wait(500ms)
+  press_at(tab, x, y, by_touch)
+  expect tab.is_enabled("Undo")
 }

@@ -81,6 +81,8 @@ every floor 5 meters deep and bare.
 
 - Floors are 1 to 5, and no square starts dry, or with rubble on coral. Such an edit leaves that
   square unchanged, and a sentence names it and says why. A drag edits each square that it crosses once.
+- If a click or tap brings up the map, as by closing a dialog, another within half a second and 40
+  pixels of it edits nothing. Quick presses on a square that's already in view all count, as do keys.
 - The goal is 1 to 63. The name is 1 to 30 characters, trimmed, and a letter with its accents or a
   joined emoji counts as one. The par is 1 to 30, or empty. While a field holds anything else, the
   draft has what it had when that spell of typing began, and a sentence gives it.
@@ -128,6 +130,9 @@ These must always hold.
 - An address that was shared before par could be chosen keeps its map, name, goal and par, and the
   drafts, wins and lists that were saved then still load.
 - Addresses that differ only in par are one reef, with one best and one kept game.
+- The name, goal and par that the page gives for the draft are the ones that it has, and that a friend
+  gets.
+- Opening the drawing screen never changes the draft.
 - No reef's play changes another's best or kept game, and a trial changes none.
 
 ## What's proved
@@ -223,6 +228,7 @@ progress.stet.
 - Kept games: on several reefs, in two tabs, damaged by hand, and with the storage full.
 - Drawing by clicks, drags, touch and keys, with its Undo, Redo, fields, Clear and Copy, in two tabs and
   with the storage full, and its layout at six sizes from 568 by 320 to 1280 by 800.
+- That a double or triple press, by mouse or touch, on each thing that brings up the map edits nothing.
 - Typing in Name, Goal and Par, on drawn runs of keys: that typing over is as if Enter came first, and
   that the fields and the refusal give what's saved. Pasting and an input method each have one case.
 - That a trial's heading, card and Share dialog follow the draft, on drawn runs of edits in another tab.

@@ -4,6 +4,7 @@ import widgets/toasts
 import ./address
 import ./atlas { Atlas }
 import ./collection
+import ./double_press
 import ./drafting
 import ./drawing { Drawing }
 import ./ending { Ending }
@@ -43,7 +44,11 @@ view Page() {
   var shows_atlas = false
   var shows_help = false
 
-  <div class="page light" on.keydown={keys.press(event)}>
+  <div
+    class="page light"
+    on.keydown={keys.press(event)}
+    on.pointerup={double_press.note_release(event)}
+  >
     <header class="masthead">
       <h1>"Breakers Build an Island"</h1>
       <button class="ghost" aria-label="Reefs" on.click={@shows_atlas = true}>

@@ -15,7 +15,7 @@ import ./stage { Stage }
 import ./words { describe_ground, describe_refusals, describe_sharing, tool_title }
 
 pub view Drawing() {
-  <main class="game">
+  <main class="game drawing">
     <Particulars/>
     <Stage><Easel/></Stage>
     <Edits/>
@@ -42,7 +42,9 @@ view DraftField(field: Field, title: Str) {
   // An input method selects what it's composing at each key, so only its start counts.
   fn watch_selection(input: HTMLInputElement) {
     input.on_compositionstart(_ => @replaces_all = is_all_selected(input))
-    input.on_beforeinput(event => if not event.is_composing { @replaces_all = is_all_selected(input) })
+    input.on_beforeinput(event => if not event.is_composing {
+      @replaces_all = is_all_selected(input)
+    })
   }
 
   <label>
@@ -65,7 +67,9 @@ view DraftField(field: Field, title: Str) {
 }
 
 fn is_all_selected(input: HTMLInputElement) -> Bool {
-  input.value != "" and input.selection_start == 0 and input.selection_end == input.value.utf16_size()
+  input.value != ""
+    and input.selection_start == 0
+    and input.selection_end == input.value.utf16_size()
 }
 
 view Edits() {

@@ -1,6 +1,7 @@
 // What lies over the map while it's drawn: the tools in the sea round it, and a button on each
 // square.
 import icons { Icon }
+import ./double_press
 import ./drafting
 import ./picture/geometry { Point, center_of, places_between }
 import ./picture/seabed { band_at, deep_water }
@@ -34,7 +35,7 @@ pub view Easel() {
   var drag: Drag? = none
 
   fn begin_drag(place: Place, event: PointerEvent) {
-    if event.button != 0 { return }
+    if event.button != 0 or double_press.is_blind(event) { return }
     @drag = Drag { pointer: event.id, at: center_of(place) }
     @cursor = place
     drafting.begin_stroke(place)

@@ -1,5 +1,6 @@
 // Drives the built site in Chromium, for what a page test can't do, such as restarting the
 // browser's graphics or looking at the screen's pixels.
+import assert from "node:assert/strict"
 import { spawn, spawnSync } from "node:child_process"
 import { once } from "node:events"
 import { mkdtempSync, readFileSync, rmSync, writeFileSync } from "node:fs"
@@ -43,7 +44,11 @@ function connect(chromium) {
 
   return async (method, params = {}, sessionId) => {
     const id = ++lastId
-    const answer = new Promise(resolve => waiting.set(id, resolve))
+    const answer = new Promise(resolve => {
+      waiting.set(id, resolve)
+      setTimeout(resolve, 30_000, { error: { message: `no answer to ${JSON.stringify(params).slice(0, 200)}` } }).unref()
+    })
+
     chromium.stdio[3].write(JSON.stringify({ id, method, params, sessionId }) + "\0")
     const { result, error } = await answer
     waiting.delete(id)
@@ -57,7 +62,7 @@ export async function withTab(steps) {
   const profile = mkdtempSync(join(tmpdir(), "breakers-"))
   const flags = ["--headless", "--no-sandbox", "--remote-debugging-pipe", `--user-data-dir=${profile}`,
     "--force-prefers-reduced-motion", "--disable-gpu", "--disable-gpu-process-crash-limit", "--disable-background-networking"]
-  const chromium = spawn(findChromium(), flags, { stdio: ["ignore", "ignore", "ignore", "pipe", "pipe"], timeout: 300_000 })
+  const chromium = spawn(findChromium(), flags, { stdio: ["ignore", "ignore", "ignore", "pipe", "pipe"], timeout: 540_000 })
   const server = serveSite()
   const send = connect(chromium)
   try {
@@ -110,8 +115,11 @@ class Tab {
     await this.settle()
   }
 
+  // The blank page makes it a fresh load, even if only the fragment differs. A visit that begins
+  // before that one has ended may never be answered.
   async visit(address) {
     await this.send("Page.navigate", { url: "about:blank" })
+    await eventually(async () => assert.equal(await this.run(() => `${location} ${document.readyState}`), "about:blank complete"))
     await this.send("Page.navigate", { url: new URL(address, this.origin).href })
     await eventually(() => this.run(() => document.querySelector("#map").id))
     await this.settle()

@@ -90,6 +90,8 @@ every floor 5 meters deep and bare.
   typing, pasting or deleting, begins a new one. Nothing else does, since it can't be told from
   correcting an entry: not typing over part of the text, nor erasing it a key at a time, nor typing in
   a field that's empty. So if an empty par gets 4, Backspace and 31 in one spell, it's empty again.
+- Wherever a name is shown, it's cut off just beyond its own lines, which leaves ordinary accents and
+  emoji whole. That changes nothing in the name itself.
 - Clear brings back the first draft, with its name, goal and empty par. Copy takes the starting map,
   name and goal of the reef that was being played, and never its maker's win, and empties the par.
   No other edit, and no trial, changes the par.
@@ -241,6 +243,8 @@ progress.stet.
   `Speaker` port, so it doesn't hear what Web Audio makes of that.
 - The layout on a phone on its side, through a game at each of six sizes from 568 by 320 to 956 by 440.
 - That every canvas has the same pixels after Chromium's graphics have been restarted, on each screen.
+- That a name's ink stays on its lines and off other text, and that an ordinary name isn't cut. The test
+  reads the screen's pixels at three sizes, and only in the fonts that the machine has.
 - That quick presses all count, and that the keys reach every side view that the mouse does.
 - The rest of the page: the tally, the forecast, the side view, keys and touch. Tests read the
   canvases' pixels for the depths' colors, the rubble, the arrows and the terns, and for the digits of

@@ -25,14 +25,28 @@ html { background: var(--paper) }
 
 :where(.page) :is(h1, h2, h3, p) { margin: 0 }
 
+/* A name goes in a <bdi>. A letter may have any number of accents, so its ink is cut off at its own
+   lines. If those are set close, it gets a little more room, for ordinary accents, and moves nothing. */
+bdi, .briefing h2 {
+  --above: max(0px, 0.8em + 1px - 0.5lh);
+  --below: max(0px, 0.7em - 0.5lh);
+  margin: calc(-1 * var(--above)) -0.1em calc(-1 * var(--below));
+  padding: var(--above) 0.1em var(--below);
+  overflow: clip;
+  overflow-wrap: anywhere;
+}
+
+bdi { display: inline-block; max-width: 100% }
+
 /* The map is as large as the window's height allows, and the panel stands beside it. */
 .masthead, .game {
   max-width: calc(max(100dvh - 5.25rem, 28rem) * 11.5 / 9.5 + 23rem);
   margin-inline: auto;
 }
 
-.masthead { display: flex; align-items: center; gap: 0.25rem; min-height: 4rem }
-.masthead h1 { margin-right: auto; font-size: 1.6rem }
+/* It stands in front of the room that's left over a reef's name. */
+.masthead { position: relative; display: flex; align-items: center; gap: 0.25rem; min-height: 4rem }
+.masthead h1 { margin-right: auto; background: var(--paper); font-size: 1.6rem }
 .masthead [aria-pressed]:not(:hover) { background: none; color: inherit }
 
 .game {

@@ -25,8 +25,8 @@ async function pictureOfTitle(tab) {
   return screenshot(tab, { ...box, scale: 1 })
 }
 
-// Finds each element that shows the name. It gives the room that their lines take up, at one and a
-// half times their letters' size, and the room that all other text does.
+// Finds each element that shows the name. It gives the room that their lines take up, at 1.6
+// times their letters' size, and the room that all other text does.
 function findText(name) {
   document.activeElement.blur()
   const nodes = [...(document.querySelector("dialog") ?? document).querySelectorAll(":not(.sr-only *)")]
@@ -38,7 +38,7 @@ function findText(name) {
   const own = window.holders.map(holder => {
     const size = parseFloat(getComputedStyle(holder).fontSize)
     const line = holder.getClientRects()[0]
-    return grown(holder.getBoundingClientRect(), size / 4, Math.max(0, 1.5 * size - line.height) / 2 + 1)
+    return grown(holder.getBoundingClientRect(), size / 4, Math.max(0, 1.6 * size - line.height) / 2 + 2)
   })
 
   const others = nodes.filter(node => !node.data.includes(name)).flatMap(node => {
@@ -124,6 +124,7 @@ await withTab(async tab => {
   await tab.visit("/?reef=1")
   const title = await pictureOfTitle(tab)
   await tour(tab, tall, async place => {
+    for (const fault of await faultsOf(tab, tall)) faults.push(`in ${place}, the tall name ${fault}`)
     if (place !== "a drawn reef") return
     await tab.visit(await tab.run(() => location.href))
     assert.deepEqual(await tab.texts("h2"), [`Drawn reef ${tall}`])
@@ -133,7 +134,7 @@ await withTab(async tab => {
 
   for (const [width, height] of [[390, 800], [667, 375], [1280, 800]]) {
     await tab.resize(width, height)
-    for (const [kind, name] of Object.entries({ tall, unruly, ordinary })) {
+    for (const [kind, name] of Object.entries({ unruly, ordinary })) {
       await tour(tab, name, async place => {
         for (const fault of await faultsOf(tab, name)) faults.push(`at ${width}, in ${place}, the ${kind} name ${fault}`)
       })

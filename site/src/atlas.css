@@ -8,7 +8,7 @@
 
 .atlas li { position: relative; margin: 0 }
 .atlas a { display: grid; color: inherit; text-decoration: none }
-.atlas strong { margin-top: 0.3rem; overflow: hidden; overflow-wrap: anywhere }
+.atlas strong { min-width: 0; margin-top: 0.3rem }
 .atlas small { display: flex; align-items: center; justify-content: space-between; color: var(--faded-ink) }
 
 canvas { width: 100%; aspect-ratio: 11.5 / 8; object-fit: cover; border-radius: 10px; transition: scale 0.15s }

@@ -9,10 +9,10 @@ label span { color: var(--faded-ink); font-size: 0.7rem; font-weight: 700; lette
 input { width: 100%; min-width: 0; background: var(--paper-light); font-size: 1rem }
 
 .guide { grid-area: forecast; display: grid; gap: 0.15rem }
-.guide p { min-height: 2lh }
+.guide p { min-width: 0; min-height: 2lh }
 
 .next-steps { grid-area: section; display: grid; grid-template-columns: 1fr 1fr; gap: 0.4rem; padding-top: 0.8rem; border-top: 1px solid var(--rule) }
-.next-steps :is(p, small) { grid-column: 1 / -1; overflow-wrap: anywhere }
+.next-steps :is(p, small) { grid-column: 1 / -1; min-width: 0 }
 
 @media (max-width: 56rem), (max-height: 30rem) {
   .guide header { display: flex; flex-wrap: wrap; align-items: baseline; column-gap: 0.5rem }
@@ -27,6 +27,7 @@ input { width: 100%; min-width: 0; background: var(--paper-light); font-size: 1r
   label span { font-size: 0.62rem; line-height: 1 }
   input { padding-inline: 0.5rem }
   .guide, .next-steps { font-size: 0.875rem; line-height: 1.3 }
+  bdi { line-height: 1.43 }
   h3 { font-size: 1rem }
   small { font-size: 0.75rem }
 }

@@ -1,7 +1,9 @@
 .briefing { grid-area: briefing; display: grid; gap: 0.35rem }
-.briefing h2 { font-family: var(--font-heading); font-size: 1.75rem; line-height: 1.1 }
-.briefing h2 small { float: right; margin-top: 0.7rem; color: var(--faded-ink); font: 0.85rem var(--font-sans) }
-.briefing bdi { overflow-wrap: anywhere; white-space: pre-wrap }
+.briefing h2 { min-width: 0; font-family: var(--font-heading); font-size: 1.75rem; line-height: 1.1 }
+
+/* The name wraps round this, so it's the heading that cuts off its ink, and this stands in front. */
+.briefing h2 small { position: relative; float: right; margin-top: 0.7rem; background: var(--paper); color: var(--faded-ink); font: 0.85rem var(--font-sans) }
+.briefing bdi { display: inline; white-space: pre-wrap }
 .briefing p { color: var(--faded-ink) }
 
 .tally {

@@ -3,7 +3,7 @@ import test_tabs { BoundingBox, BrowserTab, css, open_blank_tab, wait }
 import ./address { address_of }
 import ./drawer { refusal, use_on, win_trial }
 import ./kept { keep_by_hand }
-import ./player { tally }
+import ./player { send_route, tally }
 import ./rules/game { Game }
 import ./rules/helpers { steps }
 import ./rules/island { largest_island }
@@ -229,4 +229,28 @@ test "the widest name spills out of nothing" {
   tab.press("enter")
   tab.click("Reefs")
   expect not tab.overflows_horizontally(css("html, h2, dialog, .drawn strong"))
+}
+
+fn open_window(width: Int, height: Int, address: Str) -> Phone {
+  tab = open_blank_tab()
+  tab.resize(width, height)
+  tab.set_frame_rate(1)
+  tab.set_reduced_motion(true)
+  tab.visit(address)
+  Phone { tab, width, height }
+}
+
+test "a small window shows the whole map with all that's needed to play, or to draw" {
+  set_time_limit(120s)
+  (width, height) = each((880, 600), (768, 730), (683, 650), (600, 520), (1280, 490))
+  window = open_window(width, height, "/?reef=2")
+  for swell in every_swell {
+    window.expect_in_view([css(".forecast"), "Undo"])
+    window.tab.hover(swell_title(swell))
+  }
+
+  send_route(window.tab, "S1 W2")
+  window.expect_in_view([css(".ending"), "Undo"])
+  window.tab.visit("/?reef=2&draft=drawing")
+  window.expect_with_squares(window.tab.bounding_boxes(css(".rack button")))
 }

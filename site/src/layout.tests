@@ -1,11 +1,13 @@
 // These measure the page, so they run in Chromium.
+import json
 import test_tabs { BoundingBox, BrowserTab, css, open_blank_tab, wait }
 import ./address { address_of }
 import ./drawer { refusal, use_on, win_trial }
 import ./kept { keep_by_hand }
 import ./player { send_route, tally }
+import ./rules/draft { Draft }
 import ./rules/game { Game }
-import ./rules/helpers { steps }
+import ./rules/helpers { draft_of, steps }
 import ./rules/island { largest_island }
 import ./rules/prospect { prospect_of }
 import ./rules/swell { Swell, every_swell }
@@ -253,4 +255,71 @@ test "a small window shows the whole map with all that's needed to play, or to d
   window.expect_in_view([css(".ending"), "Undo"])
   window.tab.visit("/?reef=2&draft=drawing")
   window.expect_with_squares(window.tab.bounding_boxes(css(".rack button")))
+}
+
+// The least that's promised, each side of each place where the layout changes, and a large screen.
+const widths = [600, 601, 683, 768, 896, 897, 1216, 1217, 1920]
+const heights = [480, 481, 599, 600, 685, 686, 736, 737, 877, 878, 1024, 1025]
+
+// A small swell from the north buries nine corals, which makes about the longest forecast.
+fn wordy_draft(name: Str) -> Draft {
+  draft_of(name, 2, "2o ".repeat(9) + "5* ".repeat(9) + "1 ".repeat(9))
+}
+
+// It resizes the window to each height in turn, and expects the whole map to be in view.
+fn Phone.expect_each_height(self, check: fn(Phone)) {
+  for height in heights {
+    @tab.resize(@width, height)
+    check(Phone { ..self, height })
+
+    // Nor may the map be shrunk to nothing to make room.
+    map = @tab.bounding_box(css(".stage"))
+    expect map.x >= 0.0 and map.x + map.width <= F64(@width)
+    expect map.y >= 0.0 and map.y + map.height <= F64(height) and map.width >= 240.0
+    expect (map.height - map.width * 9.5 / 11.5).abs() < 1.0
+    expect not @tab.overflows_horizontally(css("html"))
+  }
+}
+
+test "every window from 600 by 480 has room for the map and the most that can be said beside it" {
+  set_time_limit(120s)
+  width = each(widths)
+  name = each("Steps", "W\n".repeat(14) + "WW")
+  window = open_window(width, 480, address_of(wordy_draft(name), "N2"))
+  tab = window.tab
+  tab.press("h")
+  tab.focus("Small swell from the north")
+  expect tab.has_text(css(".forecast"), "H2 and I2!") and tab.count(css(".advice")) == 1
+  window.expect_each_height(it => it.expect_in_view([css(".forecast"), css(".tools button")]))
+
+  // On a large map the card floats over the south swells, which are off by then.
+  for (swell, title) in [("Small", "The coral is buried"), ("Medium", "Next reef")] {
+    tab.resize(width, 480)
+    tab.press_in("{swell} swell from the north", "enter")
+    expect tab.is_visible(title)
+    window.expect_each_height(it => {
+      it.expect_in_view(["Undo"])
+      it.expect_with_squares(tab.bounding_boxes(css(".ending, .tools button")))
+    })
+
+    tab.press("z")
+  }
+
+  tab.store(:local, "breakers-draft", json.encode(wordy_draft(name)))
+  tab.visit("/?reef=1&draft=drawing")
+  window.expect_each_height(
+    it => it.expect_with_squares(tab.bounding_boxes(css(".rack button, input, .tools button")))
+  )
+}
+
+test "the map stands still under the pointer, however long the forecast grows" {
+  set_time_limit(120s)
+  (width, height) = each((600, 520), (600, 686), (683, 800), (768, 900), (896, 1025), (897, 600))
+  tab = open_window(width, height, address_of(wordy_draft("Steps"), "N2")).tab
+  map = tab.bounding_box(css(".stage"))
+  tab.press("h")
+  for swell in every_swell {
+    tab.hover(swell_title(swell))
+    expect tab.bounding_box(css(".stage")) == map
+  }
 }

@@ -47,8 +47,10 @@ The brief left these open.
   the tally waits for the ending. So a win that's undone while it rolls still counts, and shows then.
 - If the browser's graphics restart, every picture comes back by itself, and the game, the draft and
   Undo are as they were.
-- On a phone on its side, the whole map, its twelve buttons, Undo and the forecast or the ending's
-  card are in view together. The rest scrolls beside the map.
+- In any window of at least 600 by 480, and on a phone on its side, the whole map, its twelve buttons,
+  Undo and the forecast or the ending's card are in view together. In drawing, so are the map and its
+  tools. In a small window the rest scrolls beside the map, or below it if the window is upright. A
+  name with so many lines that it would push them out of view scrolls in its heading.
 
 Every reef keeps its own game.
 
@@ -242,6 +244,8 @@ progress.stet.
 - That sound starts for a swell while it's on, and not while it's off. The test listens at the
   `Speaker` port, so it doesn't hear what Web Audio makes of that.
 - The layout on a phone on its side, through a game at each of six sizes from 568 by 320 to 956 by 440.
+- The layout at 108 sizes from 600 by 480 to 1920 by 1025, in drawing and in play, with a hint, a long
+  forecast, each card and a name of 15 lines. All are at the browser's usual size of text.
 - That every canvas has the same pixels after Chromium's graphics have been restarted, on each screen.
 - That a name's ink stays on its lines and off other text, and that an ordinary name isn't cut. The test
   reads the screen's pixels at three sizes, and only in the fonts that the machine has.

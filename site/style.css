@@ -56,6 +56,8 @@ bdi { display: inline-block; max-width: 100% }
   gap: 0.9rem 1.5rem;
 }
 
+.essentials { display: contents }
+
 @media (max-width: 56rem) {
   .page { padding: 0 0.6rem 1rem }
   .masthead { gap: 0; min-height: 3.25rem }
@@ -65,8 +67,28 @@ bdi { display: inline-block; max-width: 100% }
   .game { grid-template: "briefing" "stage" "forecast" "tools" "section" "key" / minmax(0, 1fr); gap: 0.7rem }
 }
 
-/* On a phone on its side, the map stays put at the left, and all the rest scrolls beside it. */
-@media (orientation: landscape) and (max-height: 30rem) {
+/* In an upright window that's wider than a phone, the map gives up height until the tools are in view.
+   The forecast's row has room for a long one, so that the map doesn't move under the pointer. */
+@media (37.5rem <= width <= 56rem) and (aspect-ratio < 7/8) {
+  .game { container-type: inline-size; grid-template: "essentials" "section" "key" / minmax(0, 1fr) }
+
+  .essentials {
+    grid-area: essentials;
+    display: grid;
+    grid-template:
+      "briefing" auto
+      "stage" minmax(0, 1fr)
+      "forecast" minmax(var(--forecast-room, max(8rem, 17.5rem - 20vw)), auto)
+      "tools" auto / minmax(0, 1fr);
+    align-items: start;
+    gap: inherit;
+    max-height: calc(100svh - 3.5rem - var(--room-below, 0rem));
+  }
+}
+
+/* In a small window, or on a phone on its side, the map stays put at the left, and all the rest scrolls
+   beside it. The views' own sheets repeat this query. */
+@media (orientation: landscape) and (height < 37.5rem), (37.5rem <= width <= 56rem) and (aspect-ratio >= 7/8) {
   .page {
     --map-width: min((100svh - 0.5rem) * 11.5 / 9.5, 100vw - 17rem);
     padding: 0 0.6rem 1rem calc(var(--map-width) + 0.85rem);
@@ -80,7 +102,7 @@ bdi { display: inline-block; max-width: 100% }
 }
 
 /* With full storage a message comes with every move, so it's kept to the panel, clear of the swells. */
-@media (min-width: 56rem), (orientation: landscape) and (max-height: 30rem) {
+@media (min-width: 56rem), (orientation: landscape) and (height < 37.5rem), (37.5rem <= width <= 56rem) and (aspect-ratio >= 7/8) {
   #notices { inset: auto 0.5rem 0.25rem auto; width: 16rem; margin: 0; translate: none; transform: none; font-size: 0.8rem }
   .toasts { --toasts-inset: auto 0.5rem 0.25rem auto; width: 16rem }
 }

@@ -72,14 +72,14 @@ view Page() {
 
 view Playing() {
   <main class="game">
-    <Briefing/>
-    <Stage><SwellButtons/></Stage>
-    <Tools/>
-    if play.outcome == :building {
-      <Forecast/>
-      <SideView/>
-    }
-    <Ending/>
+    <div class="essentials">
+      <Briefing/>
+      <Stage><SwellButtons/></Stage>
+      <Tools/>
+      if play.outcome == :building { <Forecast/> }
+      <Ending/>
+    </div>
+    if play.outcome == :building { <SideView/> }
     <DepthKey/>
   </main>
 }

@@ -8,19 +8,22 @@ label { gap: 0.15rem }
 label span { color: var(--faded-ink); font-size: 0.7rem; font-weight: 700; letter-spacing: 0.08em; text-transform: uppercase }
 input { width: 100%; min-width: 0; background: var(--paper-light); font-size: 1rem }
 
+/* Where the map gives up height, it's for Try it and Share, since there's no forecast. */
+.essentials { --forecast-room: 0rem; --room-below: 5.5rem }
+
 .guide { grid-area: forecast; display: grid; gap: 0.15rem }
 .guide p { min-width: 0; min-height: 2lh }
 
 .next-steps { grid-area: section; display: grid; grid-template-columns: 1fr 1fr; gap: 0.4rem; padding-top: 0.8rem; border-top: 1px solid var(--rule) }
 .next-steps :is(p, small) { grid-column: 1 / -1; min-width: 0 }
 
-@media (max-width: 56rem), (max-height: 30rem) {
+@media (max-width: 56rem), (height < 37.5rem) {
   .guide header { display: flex; flex-wrap: wrap; align-items: baseline; column-gap: 0.5rem }
   .next-steps { gap: 0.25rem; padding-top: 0; border-top: none }
 }
 
-/* On a phone on its side, the fields stand where the tally does, and the heading gives way. */
-@media (orientation: landscape) and (max-height: 30rem) {
+/* In a small window, the fields stand where the tally does, and the heading gives way. */
+@media (orientation: landscape) and (height < 37.5rem), (37.5rem <= width <= 56rem) and (aspect-ratio >= 7/8) {
   .particulars { grid-area: tally; grid-template-columns: minmax(0, 1fr) 3rem 3rem }
   h2 { position: absolute; clip-path: inset(50%) }
   label { gap: 0.1rem }

@@ -16,10 +16,12 @@ import ./words { describe_ground, describe_refusals, describe_sharing, tool_titl
 
 pub view Drawing() {
   <main class="game drawing">
-    <Particulars/>
-    <Stage><Easel/></Stage>
-    <Edits/>
-    <Guide/>
+    <div class="essentials">
+      <Particulars/>
+      <Stage><Easel/></Stage>
+      <Edits/>
+      <Guide/>
+    </div>
     <NextSteps/>
     <DepthKey/>
   </main>

@@ -35,8 +35,8 @@ h3 { font-family: var(--font-heading); font-size: 1.35rem }
   .ending > div { flex-basis: 100% }
 }
 
-/* A phone on its side has little height to spare. */
-@media (orientation: landscape) and (max-height: 30rem) {
+/* Beside the map in a small window, there's little room to spare. */
+@media (orientation: landscape) and (height < 37.5rem), (37.5rem <= width <= 56rem) and (aspect-ratio >= 7/8) {
   .ending { padding: 0.5rem 0.7rem; font-size: 0.875rem }
   .ending > div { margin-right: 0 }
   h3 { font-size: 1.1rem }

@@ -308,7 +308,9 @@ test "every window from 600 by 480 has room for the map and the most that can be
   tab.store(:local, "breakers-draft", json.encode(wordy_draft(name)))
   tab.visit("/?reef=1&draft=drawing")
   window.expect_each_height(
-    it => it.expect_with_squares(tab.bounding_boxes(css(".rack button, input, .tools button")))
+    it => it.expect_with_squares(
+      tab.bounding_boxes(css(".rack button, input, .tools button, .next-steps button"))
+    )
   )
 }
 

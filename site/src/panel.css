@@ -36,8 +36,13 @@
 .tools :global(button) { flex: auto; gap: 0.3rem; padding-inline: 0.3rem; background: var(--paper-light); box-shadow: inset 0 0 0 1px var(--rule) }
 .tools :global(button:hover:enabled) { background: #fff }
 
-/* On a phone on its side, the reef's name and note give way to what's needed for the next swell. */
-@media (orientation: landscape) and (max-height: 30rem) {
+/* A name with very many lines scrolls, or it would push Undo and the forecast out of the window. */
+@media (min-width: 37.5rem) and (min-height: 37.5rem) {
+  .briefing h2 { max-height: clamp(5rem, 100svh - 38rem, 12rem); overflow-y: auto }
+}
+
+/* In a small window, the reef's name and note give way to what's needed for the next swell. */
+@media (orientation: landscape) and (height < 37.5rem), (37.5rem <= width <= 56rem) and (aspect-ratio >= 7/8) {
   .briefing { display: contents }
   .briefing h2 { grid-area: title; font-size: 1.35rem }
   .briefing h2 small { margin-top: 0.3rem }

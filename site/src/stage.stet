@@ -19,8 +19,17 @@ var fit = measure()
 
 fn measure() -> Fit {
   (across, down) = Window.size()
-  width = min(across, max(down - 84, 448) * 115 / 95)
+  width = map_width(across, down)
   Fit { width, pixels: (F64(width) * window.device_pixel_ratio).to_int_clamped(690, 1840) }
+}
+
+fn map_width(across: Int, down: Int) -> Int {
+  is_phone = across < 600 or down <= 480
+  is_large = across > 896 and down >= 600
+  if is_phone or is_large { return min(across, max(down - 84, 448) * 115 / 95) }
+
+  // The rest of the page is beside the map, or else above and below it.
+  if across * 8 >= down * 7 { min(across - 272, down * 115 / 95) } else { min(across, (down - 400) * 115 / 95) }
 }
 
 task follow_window {

@@ -29,7 +29,11 @@ fn map_width(across: Int, down: Int) -> Int {
   if is_phone or is_large { return min(across, max(down - 84, 448) * 115 / 95) }
 
   // The rest of the page is beside the map, or else above and below it.
-  if across * 8 >= down * 7 { min(across - 272, down * 115 / 95) } else { min(across, (down - 400) * 115 / 95) }
+  if across * 8 >= down * 7 {
+    min(across - 272, down * 115 / 95)
+  } else {
+    min(across, (down - 400) * 115 / 95)
+  }
 }
 
 task follow_window {

@@ -58,7 +58,7 @@ fn open_at(width: Int, height: Int, draft: Draft) -> BrowserTab {
 
 // Each way to bring up the map: the screen, the buttons that lead on, and what's pressed twice. The
 // window is one in which a square then lies under the pointer. A dialog also closes at a press
-// beside it, which is tried on A1.
+// beside it, which is tried over A1 and over Clear.
 test "whatever brings up the map, the rest of a double or triple press edits nothing" {
   set_time_limit(120s)
   by_touch = each(false, true)
@@ -68,6 +68,7 @@ test "whatever brings up the map, the rest of a double or triple press edits not
     ("drawing", "Reefs", "Close", 2560, 1440),
     ("drawing", "How to play", "Close", 2560, 1600),
     ("drawing", "How to play", "A1", 1920, 1200),
+    ("drawing", "How to play", "Clear", 1920, 1200),
     ("drawing", "Share", "Close", 2560, 1440),
     ("trial", "", "Back to drawing", 320, 568),
     ("trial", "Small swell from the west,Small swell from the west", "Keep drawing", 390, 560),

@@ -1,5 +1,5 @@
-// Tells the rest of a double click or tap from a press that's meant. Stet drops such a click by
-// itself, but a square is edited as soon as the pointer goes down.
+// Tells the rest of a double click or tap from a press that's meant. Stet drops most such clicks by
+// itself, but not all, and a square is edited as soon as the pointer goes down.
 import browser
 
 // In milliseconds and pixels. A finger seldom lands twice on the same spot.
@@ -7,12 +7,12 @@ const longest_gap = 500.0
 const widest_slip = 40.0
 
 // The end of the latest press, if it was off the drawing screen, and so may have brought that up.
-// Presses on squares are passed over, so that a triple click's last is dropped too.
+// Presses that could edit are passed over, so that a triple click's last is dropped too.
 var release: PointerEvent? = none
 
 pub fn note_release(event: PointerEvent) {
   pressed = browser.event_of(event.handle)?.target?.as<Element>() else return
-  if pressed.closest(".squares") is not none { return }
+  if pressed.closest(".drawing :is(.squares, .tools)") is not none { return }
   @release = if pressed.closest(".drawing") is none { event } else { none }
 }
 

@@ -57,7 +57,7 @@ fn open_at(width: Int, height: Int, draft: Draft) -> BrowserTab {
 }
 
 // Each way to bring up the map: the screen, the buttons that lead on, and what's pressed twice. The
-// window is one in which a square then lies under the pointer. A dialog also closes at a press
+// window is one in which an edit then lies under the pointer. A dialog also closes at a press
 // beside it, which is tried over A1 and over Clear.
 test "whatever brings up the map, the rest of a double or triple press edits nothing" {
   set_time_limit(120s)

@@ -2,6 +2,7 @@
 import browser
 import icons { Icon }
 import ./address
+import ./double_press
 import ./drafting { Field }
 import ./easel { Easel }
 import ./help { DepthKey }
@@ -76,21 +77,29 @@ fn is_all_selected(input: HTMLInputElement) -> Bool {
 
 view Edits() {
   <ToolRow>
-    <button disabled={not drafting.can_undo} on.click={drafting.take_back()}>
+    <EditButton disabled={not drafting.can_undo} on.press={drafting.take_back()}>
       <Icon name={icons.undo_2}/>"Undo"
-    </button>
-    <button disabled={not drafting.can_redo} on.click={drafting.redo()}>
+    </EditButton>
+    <EditButton disabled={not drafting.can_redo} on.press={drafting.redo()}>
       <Icon name={icons.redo_2}/>"Redo"
-    </button>
-    <button on.click={drafting.replace_with(Draft())}><Icon name={icons.eraser}/>"Clear"</button>
-    <button
+    </EditButton>
+    <EditButton on.press={drafting.replace_with(Draft())}>
+      <Icon name={icons.eraser}/>"Clear"
+    </EditButton>
+    <EditButton
       aria-label="Copy in {play.chart.name}"
       title="Copy in {play.chart.name}"
-      on.click={drafting.replace_with(Draft.copy_of(play.chart))}
+      on.press={drafting.replace_with(Draft.copy_of(play.chart))}
     >
       <Icon name={icons.copy_plus}/>"Copy in"
-    </button>
+    </EditButton>
   </ToolRow>
+}
+
+view EditButton(children: view(), on.press, ...button) {
+  <button on.click={if not double_press.is_blind(event) { on.press() }} ...>
+    children()
+  </button>
 }
 
 view Guide() {

@@ -1,9 +1,10 @@
-import test_tabs { BrowserTab, css, role, wait }
-import ./player { heading, open_page, send_route, tally }
+import test_tabs { css, role, wait }
+import ./player { heading, send_route, tally }
 import ./rules/charts { charts }
 import ./rules/draft { Draft }
 import ./rules/helpers { at, shared, steps, steps_with_par }
 import ./rules/reef_code { forged_codes }
+import ./tabs { open_page }
 
 with test_tabs
 

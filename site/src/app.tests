@@ -1,5 +1,6 @@
 import test_tabs { open_tab, wait }
 import ./player { send, tally }
+import ./tabs { open_page }
 
 with test_tabs
 
@@ -67,22 +68,19 @@ test "Undo calls back a swell that's still rolling" {
 }
 
 test "with reduced motion, a swell takes effect at once" {
-  tab = open_tab("/")
-  tab.set_reduced_motion(true)
+  tab = open_page("/", is_still: true)
   tab.click("Medium swell from the west")
   expect tally(tab)[0] == "3 of 3 squares"
 }
 
 test "random play never panics" {
   set_time_limit(120s)
-  tab = open_tab("/?reef={each(1, 9, 500)}")
-  tab.set_frame_rate(1)
+  tab = open_page("/?reef={each(1, 9, 500)}")
   tab.run_random_steps(60)
 }
 
 test "random drawing never panics" {
   set_time_limit(120s)
-  tab = open_tab("/?reef=1&draft=drawing")
-  tab.set_frame_rate(1)
+  tab = open_page("/?reef=1&draft=drawing")
   tab.run_random_steps(60)
 }

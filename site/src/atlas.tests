@@ -1,6 +1,7 @@
-import test_tabs { BrowserTab, css, open_blank_tab, open_tab, wait }
+import test_tabs { BrowserTab, css, open_tab, wait }
 import ./player { heading, send, tally }
 import ./rules/uncharted { chart_for }
+import ./tabs { open_page }
 import ./words { describe_row }
 
 with test_tabs
@@ -64,15 +65,8 @@ test "two tabs that play at once keep each other's results" {
   expect heading(second) == "Reef 3 Coral Garden"
 }
 
-fn open_with_logbook(saved: Str) -> BrowserTab {
-  tab = open_blank_tab()
-  tab.store(:local, "breakers-logbook", saved)
-  tab.visit("/")
-  tab
-}
-
 test "a logbook that an earlier visit saved is read" {
-  tab = open_with_logbook(`{"fewest_swells":[[2,3],[1,4],[500,6]]}`)
+  tab = open_page("/", stored: [("breakers-logbook", `{"fewest_swells":[[2,3],[1,4],[500,6]]}`)])
   expect heading(tab) == "Reef 3 Coral Garden"
   expect results(tab)[..3] == ["Best 4, par 1", "Best 3, par 2", "Par 2"]
 }
@@ -80,7 +74,7 @@ test "a logbook that an earlier visit saved is read" {
 // Each differs from the last test's logbook only in reef 1's result.
 test "a logbook with a bad number is set aside, and a new one is begun" {
   damaged = `{"fewest_swells":[[2,3],[1,` + each("-4", "0", "2.5", "1e30", "null") + `],[500,6]]}`
-  tab = open_with_logbook(damaged)
+  tab = open_page("/", stored: [("breakers-logbook", damaged)])
   expect heading(tab) == "Reef 1 First Light" and results(tab)[..2] == ["Par 1", "Par 2"]
   send(tab, "Medium", "west")
   expect tab.stored(:local, "breakers-logbook") == `{"fewest_swells":[[1,1]]}`
@@ -88,7 +82,7 @@ test "a logbook with a bad number is set aside, and a new one is begun" {
 }
 
 test "an address that makes no sense, and a logbook of the wrong shape, lead to the first reef" {
-  tab = open_with_logbook(`{"fewest_swells":{"1":-4}}`)
+  tab = open_page("/", stored: [("breakers-logbook", `{"fewest_swells":{"1":-4}}`)])
   for reef in ["0", "-3", "tern", "99999999999999999999", "1000000"] {
     tab.visit("/?reef={reef}")
     expect heading(tab) == "Reef 1 First Light"
@@ -96,8 +90,7 @@ test "an address that makes no sense, and a logbook of the wrong shape, lead to 
 }
 
 test "an uncharted reef can be shared by its address, and finished" {
-  tab = open_tab("/")
-  tab.set_frame_rate(2)
+  tab = open_page("/", frame_rate: 2)
   tab.click("Reefs")
   tab.click("Find an uncharted reef")
   expect heading(tab) != "Reef 1 First Light"

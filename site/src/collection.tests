@@ -1,9 +1,10 @@
 import test_tabs { BrowserTab, css }
 import ./address { address_of }
-import ./player { heading, open_page, send_route, tally }
+import ./player { heading, send_route, tally }
 import ./rules/charts { charts }
 import ./rules/draft { Draft }
 import ./rules/helpers { steps }
+import ./tabs { open_page }
 
 with test_tabs
 

@@ -1,7 +1,8 @@
 // These read the digits that are drawn on the map, from its pixels. Fonts differ between machines,
 // so each digit is compared with the rows' numbers, 1 to 7, which are drawn in the same font.
-import test_tabs { BrowserTab, css, open_tab, wait }
+import test_tabs { BrowserTab, css, wait }
 import ./player { send }
+import ./tabs { open_page }
 
 with test_tabs
 
@@ -29,12 +30,9 @@ fn likeness(a: Shape, b: Shape) -> F64 { List.filled_by(a.size, at => a[at] * b[
 
 data Reader { tab: BrowserTab, row_numbers: List<Shape> }
 
-// A large map, with nothing drifting over it.
-fn open_reader(address: Str) -> Reader {
-  tab = open_tab(address)
-  tab.set_frame_rate(4)
-  tab.set_reduced_motion(true)
-  tab.resize(2200, 1600)
+// It reads a large map, with nothing drifting over it.
+fn Reader.new(address: Str) -> Reader {
+  tab = open_page(address, size: (2200, 1600), is_still: true, frame_rate: 4)
   wait(1s)
   row_numbers = List.filled_by(7, row => shape_at(tab, "#seabed", -0.17, F64(row) + 0.5, 0.2))
   Reader { tab, row_numbers }
@@ -57,7 +55,7 @@ fn Reader.depths_along(self, row: Int) -> Text {
 
 test "each square has its depth printed in its corner, before a swell and after it" {
   set_time_limit(120s)
-  reader = open_reader("/")
+  reader = Reader("/")
   expect reader.depths_along(2) == "5 4 1 2 1 2 3 3 5"
   expect reader.depths_along(3) == "4 3 1 2 1 1 2 3 4"
   send(reader.tab, "Small", "west")
@@ -66,7 +64,7 @@ test "each square has its depth printed in its corner, before a swell and after 
 
 test "while a swell rolls, the depths already follow the rubble that has landed" {
   set_time_limit(120s)
-  reader = open_reader("/")
+  reader = Reader("/")
   reader.tab.set_reduced_motion(false)
   reader.tab.click("Small swell from the west")
   wait(1700ms)
@@ -76,7 +74,7 @@ test "while a swell rolls, the depths already follow the rubble that has landed"
 
 test "each arrow's badge says how many units it would throw" {
   set_time_limit(120s)
-  reader = open_reader("/?reef=2")
+  reader = Reader("/?reef=2")
 
   // C5 has three units, and its badge is on its eastern edge.
   for (size, units) in [("Small", "1"), ("Medium", "2"), ("Large", "3")] {

@@ -1,9 +1,10 @@
 // Double clicks and taps whose first half brings up the drawing screen's map. They run in Chromium.
 import json
-import test_tabs { BrowserTab, css, open_blank_tab, wait }
-import ./drawer { map_of, open_draft, shown_map, start_drawing, win_trial }
+import test_tabs { BrowserTab, css, wait }
+import ./drawer { map_of, open_draft, shown_map, win_trial }
 import ./rules/draft { Draft }
 import ./rules/helpers { steps }
+import ./tabs { open_page }
 import ./trial { status }
 
 with test_tabs
@@ -47,15 +48,6 @@ fn press_at(tab: BrowserTab, x: F64, y: F64, by_touch: Bool) {
   }
 }
 
-fn open_at(width: Int, height: Int, draft: Draft) -> BrowserTab {
-  tab = open_blank_tab()
-  tab.store(:local, "breakers-draft", json.encode(draft))
-  tab.resize(width, height)
-  tab.set_frame_rate(1)
-  tab.set_reduced_motion(true)
-  tab
-}
-
 // Each way to bring up the map: the screen, the buttons that lead on, and what's pressed twice. The
 // window is one in which an edit then lies under the pointer. A dialog also closes at a press
 // beside it, which is tried over A1 and over Clear.
@@ -76,8 +68,12 @@ test "whatever brings up the map, the rest of a double or triple press edits not
 
   // The name's many lines bring "Back to drawing" down to the map.
   draft = Draft { ..steps(name: "W".repeat(30)), par: 1 }
-  tab = open_at(width, height, draft)
-  tab.visit("/?reef=2&draft={screen}")
+  tab = open_page(
+    "/?reef=2&draft={screen}",
+    stored: [("breakers-draft", json.encode(draft))],
+    size: (width, height),
+    is_still: true,
+  )
   if leading == "Share" { win_trial(tab, "W2") }
   for label in leading.split(',') {
     if label != "" { tab.press_in(label, "enter") }

@@ -1,8 +1,9 @@
 // Steps that the tests of drawing share.
 import json
 import test_tabs { BrowserTab, css }
-import ./player { open_page, send_route }
+import ./player { send_route }
 import ./rules/draft { Draft }
+import ./tabs { open_page }
 import ./words { describe_row }
 
 pub fn start_drawing(tab: BrowserTab) {

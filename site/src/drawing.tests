@@ -3,9 +3,9 @@ import ./address { address_of }
 import ./drawer {
   map_of, name_and_goal, open_draft, open_drawing, refusal, shown_map, start_drawing, use_on,
 }
-import ./player { open_page, send_route, tally }
-import ./rules/draft { Draft }
+import ./player { send_route, tally }
 import ./rules/helpers { draft_of, steps }
+import ./tabs { open_page }
 
 with test_tabs
 

@@ -1,8 +1,9 @@
 // These need the page's layout, so they run in Chromium.
-import test_tabs { BrowserTab, open_blank_tab }
+import test_tabs { BrowserTab }
 import ./drawer { map_of, open_draft, open_drawing, refusal, shown_map, start_drawing }
 import ./rules/draft { Draft }
 import ./rules/helpers { draft_of, steps }
+import ./tabs { open_page }
 
 with test_tabs
 
@@ -58,12 +59,7 @@ test "a drag ends when it's let go off the map, or undone, and a right click dra
 
 test "Steps can be drawn by touch, on a phone either way up" {
   set_time_limit(120s)
-  (width, height) = each((390, 800), (844, 390))
-  tab = open_blank_tab()
-  tab.add_touch_screen()
-  tab.resize(width, height)
-  tab.set_frame_rate(1)
-  tab.visit("/")
+  tab = open_page("/", size: each((390, 800), (844, 390)), has_touch: true)
   start_drawing(tab)
   tab.tap("Floor 2")
   tab.finger_down("C3", 15.0, 15.0)

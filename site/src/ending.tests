@@ -2,6 +2,7 @@ import test_tabs { css, open_tab, role, wait }
 import ./player { send, send_all, tally }
 import ./rules/notation { read_route }
 import ./rules/uncharted { ReefNumber, chart_for }
+import ./tabs { open_page }
 
 with test_tabs
 
@@ -36,8 +37,7 @@ test "burying coral stops the game until the swell is taken back" {
 
 // Stet's runtime drops the second click, since the first put another control in its place.
 test "a double click on the card doesn't fall through to the swell under it" {
-  tab = open_tab("/")
-  tab.set_frame_rate(2)
+  tab = open_page("/", frame_rate: 2)
   send(tab, "Medium", "west")
   expect tab.bounding_box("Play again").overlaps(tab.bounding_box("Large swell from the south"))
   tab.double_click("Play again")
@@ -46,8 +46,7 @@ test "a double click on the card doesn't fall through to the swell under it" {
 }
 
 test "an uncharted reef's par can be beaten" {
-  tab = open_tab("/?reef=1455")
-  tab.set_frame_rate(1)
+  tab = open_page("/?reef=1455")
   send_all(tab, read_route("S1 S3 N2 E2"))
   expect tab.texts(css(".ending p")) == ["Built in 4 swells, which beats par!"]
   expect tab.is_visible(role(:img, "3 of 3 stars"))
@@ -55,8 +54,7 @@ test "an uncharted reef's par can be beaten" {
 
 test "Next reef goes on past the charts, and from the last reef to the first unfinished one" {
   (number, next) = each((12, 13), (13, 14), (999_999, 1))
-  tab = open_tab("/?reef={number}")
-  tab.set_frame_rate(1)
+  tab = open_page("/?reef={number}")
   send_all(tab, chart_for(ReefNumber(number)).route)
   tab.click("Next reef")
   expect tab.address() == "/?reef={next}"

@@ -1,14 +1,9 @@
-import test_tabs { BrowserTab, css, open_tab, role, wait }
+import test_tabs { BrowserTab, css, role, wait }
 import ./player { send_all, tally }
 import ./rules/notation { read_route }
+import ./tabs { open_page }
 
 with test_tabs
-
-fn open_reef(number: Int) -> BrowserTab {
-  tab = open_tab("/?reef={number}")
-  tab.set_frame_rate(1)
-  tab
-}
 
 fn play(tab: BrowserTab, route: Str) { send_all(tab, read_route(route)) }
 
@@ -24,7 +19,7 @@ pub fn keep_by_hand(tab: BrowserTab, reef: Int, route: Str) {
 }
 
 test "a reload keeps even a swell that's rolling, and Undo steps back, but Redo isn't kept" {
-  tab = open_reef(12)
+  tab = open_page("/?reef=12")
   play(tab, "N3 E2")
   tab.click("Medium swell from the north")
   wait(500ms)
@@ -42,7 +37,7 @@ test "a reload keeps even a swell that's rolling, and Undo steps back, but Redo 
 }
 
 test "each reef keeps its own game, in one tab or in two" {
-  first = open_reef(6)
+  first = open_page("/?reef=6")
   play(first, "E2 E1")
   first.visit("/?reef=13")
   play(first, "N2")
@@ -52,7 +47,7 @@ test "each reef keeps its own game, in one tab or in two" {
   first.reload()
   expect tally(first)[1] == "0 par 4"
 
-  second = open_reef(13)
+  second = open_page("/?reef=13")
   expect tally(second)[..2] == ["1 of 6 squares", "1 par 3"]
   for tab in [first, second] { tab.click("Medium swell from the east") }
   for tab in [first, second] { tab.reload() }
@@ -61,7 +56,7 @@ test "each reef keeps its own game, in one tab or in two" {
 }
 
 test "a look at another reef keeps the game, and Undo stops at its start" {
-  tab = open_reef(6)
+  tab = open_page("/?reef=6")
   play(tab, "E2")
   tab.click("Small swell from the east")
   choose(tab, "4. The Lee")
@@ -75,7 +70,7 @@ test "a look at another reef keeps the game, and Undo stops at its start" {
 }
 
 test "a game that buried coral comes back buried, and is still no win" {
-  tab = open_reef(3)
+  tab = open_page("/?reef=3")
   play(tab, "W3 E1")
   expect tab.count(css(".ending")) == 1 and tab.count(css(".ending.still")) == 0
   tab.visit("/?reef=1")
@@ -92,7 +87,7 @@ test "a game that buried coral comes back buried, and is still no win" {
 
 test "a won game isn't kept unless it's undone, and no key changes the logbook" {
   (keys, swells) = each(("", "0"), ("z", "1"), ("z y", "0"), ("r", "0"), ("r y", "1"))
-  tab = open_reef(2)
+  tab = open_page("/?reef=2")
   play(tab, "S1 W2")
   expect logbook(tab) == `{"fewest_swells":[[2,2]]}`
 
@@ -104,7 +99,7 @@ test "a won game isn't kept unless it's undone, and no key changes the logbook" 
 }
 
 test "a kept game that wins, goes on too long or can't be read is ignored, and harms no other" {
-  tab = open_reef(4)
+  tab = open_page("/?reef=4")
   play(tab, "N2")
   keep_by_hand(tab, 1, "W2")
   keep_by_hand(tab, 12, "W1 N3")
@@ -127,35 +122,35 @@ test "a kept game that wins, goes on too long or can't be read is ignored, and h
 }
 
 test "a game that an earlier visit saved is read" {
-  tab = open_reef(1)
+  tab = open_page("/?reef=1")
   tab.store(:local, "breakers-game-4", `{"swells":[{"side":"north","size":"medium"}]}`)
   choose(tab, "4. The Lee")
   expect tally(tab)[..2] == ["1 of 3 squares", "1 par 3"]
 }
 
 test "with one reef in two tabs, each plays on by itself, and the latest move's game is kept" {
-  (first, second) = (open_reef(12), open_reef(12))
+  (first, second) = (open_page("/?reef=12"), open_page("/?reef=12"))
   play(first, "N3 E2")
 
   // None of these is a move, since the second tab has nothing to undo or redo.
   for key in ["z", "y", "r"] { second.press(key) }
-  expect tally(second)[1] == "0 par 6" and tally(open_reef(12))[1] == "2 par 6"
+  expect tally(second)[1] == "0 par 6" and tally(open_page("/?reef=12"))[1] == "2 par 6"
   play(second, "N3")
-  expect tally(first)[1] == "2 par 6" and tally(open_reef(12))[1] == "1 par 6"
+  expect tally(first)[1] == "2 par 6" and tally(open_page("/?reef=12"))[1] == "1 par 6"
   play(first, "N2")
-  expect tally(second)[1] == "1 par 6" and tally(open_reef(12))[1] == "3 par 6"
+  expect tally(second)[1] == "1 par 6" and tally(open_page("/?reef=12"))[1] == "3 par 6"
   second.click("Undo")
-  expect tally(first)[1] == "3 par 6" and tally(open_reef(12))[1] == "0 par 6"
+  expect tally(first)[1] == "3 par 6" and tally(open_page("/?reef=12"))[1] == "0 par 6"
 }
 
 test "with full storage play goes on, and the game is kept whole once there's room" {
-  tab = open_reef(12)
+  tab = open_page("/?reef=12")
   play(tab, "N3")
   expect not tab.is_visible("Your changes couldn't be saved on this device.")
   tab.set_storage_full(true)
   play(tab, "E2")
   expect tab.is_visible("Your changes couldn't be saved on this device.")
-  expect tally(tab)[1] == "2 par 6" and tally(open_reef(12))[1] == "1 par 6"
+  expect tally(tab)[1] == "2 par 6" and tally(open_page("/?reef=12"))[1] == "1 par 6"
   tab.set_storage_full(false)
   play(tab, "N2")
   tab.reload()

@@ -1,5 +1,6 @@
 import test_tabs { css, open_tab, role, wait }
 import ./player { tally }
+import ./tabs { open_page }
 
 with test_tabs
 
@@ -81,8 +82,7 @@ test "a route that's typed quickly loses no swell" {
 test "holding Enter down sends one swell, and doesn't go on to press the ending's button" {
   (size, island, swells) =
     each(("1", "0 of 3 squares", "1 par 1"), ("2", "3 of 3 squares", "1 par 1, best 1"))
-  tab = open_tab("/?reef=1")
-  tab.set_frame_rate(1)
+  tab = open_page("/?reef=1")
   tab.press(size)
   tab.key_down("enter")
   for _ in 0..8 {

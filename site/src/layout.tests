@@ -1,6 +1,6 @@
 // These measure the page, so they run in Chromium.
 import json
-import test_tabs { BoundingBox, BrowserTab, css, open_blank_tab, wait }
+import test_tabs { BoundingBox, BrowserTab, css, wait }
 import ./address { address_of }
 import ./drawer { refusal, use_on, win_trial }
 import ./kept { keep_by_hand }
@@ -12,24 +12,14 @@ import ./rules/island { largest_island }
 import ./rules/prospect { prospect_of }
 import ./rules/swell { Swell, every_swell }
 import ./rules/uncharted { chart_for }
+import ./tabs { WindowSize, open_page }
 import ./words { describe_danger, describe_prospect, swell_title }
 
 with test_tabs
 
-data Phone { tab: BrowserTab, width: Int, height: Int }
-
-fn open_phone(width: Int, height: Int, address: Str) -> Phone {
-  tab = open_blank_tab()
-  tab.add_touch_screen()
-  tab.resize(width, height)
-  tab.set_frame_rate(1)
-  tab.visit(address)
-  Phone { tab, width, height }
-}
-
 // The map's 63 squares, from A1 to I7. The picture has a margin of 1.25 squares on each side.
-fn Phone.squares(self) -> BoundingBox {
-  map = @tab.bounding_box(css("#map"))
+fn squares_box(tab: BrowserTab) -> BoundingBox {
+  map = tab.bounding_box(css("#map"))
   square = map.width / 11.5
   BoundingBox {
     x: map.x + 1.25 * square,
@@ -41,31 +31,32 @@ fn Phone.squares(self) -> BoundingBox {
 
 // The squares, the twelve buttons and each of the targets are wholly in view, with the page not
 // scrolled, and none covers another.
-fn Phone.expect_in_view(self, targets: [Text]) {
-  buttons = @tab.bounding_boxes(css(".swells button"))
+fn expect_in_view(tab: BrowserTab, size: WindowSize, targets: [Text]) {
+  buttons = tab.bounding_boxes(css(".swells button"))
   expect buttons.size == 12
-  @expect_with_squares(buttons + targets.flat_map(target => @tab.bounding_boxes(target)))
+  expect_with_squares(tab, size, buttons + targets.flat_map(target => tab.bounding_boxes(target)))
 }
 
-fn Phone.expect_with_squares(self, others: [BoundingBox]) {
-  expect @tab.bounding_box(css(".page")).y == 0.0
-  boxes = others + [@squares()]
+fn expect_with_squares(tab: BrowserTab, size: WindowSize, others: [BoundingBox]) {
+  (width, height) = size
+  expect tab.bounding_box(css(".page")).y == 0.0
+  boxes = others + [squares_box(tab)]
   for index, box in boxes {
-    expect box.x >= 0.0 and box.x + box.width <= F64(@width)
-    expect box.y >= 0.0 and box.y + box.height <= F64(@height)
+    expect box.x >= 0.0 and box.x + box.width <= F64(width)
+    expect box.y >= 0.0 and box.y + box.height <= F64(height)
     expect boxes[..index].filter(other => other.overlaps(box)) == []
   }
 }
 
 test "a phone on its side shows the map, its buttons, a warning and Undo, and then the card" {
-  (width, height) = each((844, 390), (667, 375))
-  phone = open_phone(width, height, "/?reef=12")
-  expect phone.tab.texts(css(".forecast strong")) == ["It would bury the coral at E6!"]
-  phone.expect_in_view([css(".forecast strong"), "Undo"])
-  phone.tab.tap("Small swell from the west")
+  size = each((844, 390), (667, 375))
+  tab = open_page("/?reef=12", size: size, has_touch: true)
+  expect tab.texts(css(".forecast strong")) == ["It would bury the coral at E6!"]
+  expect_in_view(tab, size, [css(".forecast strong"), "Undo"])
+  tab.tap("Small swell from the west")
   wait(4s)
-  phone.expect_in_view([css(".ending"), "Undo"])
-  phone.expect_in_view(["Take it back"])
+  expect_in_view(tab, size, [css(".ending"), "Undo"])
+  expect_in_view(tab, size, ["Take it back"])
 }
 
 fn wordiest_swell(game: Game) -> Swell {
@@ -77,12 +68,16 @@ fn wordiest_swell(game: Game) -> Swell {
   }) else panic("there are twelve swells")
 }
 
-fn Phone.expect_play_in_view(self) {
-  @expect_in_view([css(".forecast h3, .forecast p, .ending"), css(".tally"), css(".tools button")])
-  expect not @tab.overflows_horizontally(css("html, .tally, .tools, .forecast, .ending"))
+fn expect_play_in_view(tab: BrowserTab, size: WindowSize) {
+  expect_in_view(tab, size, [
+    css(".forecast h3, .forecast p, .ending"),
+    css(".tally"),
+    css(".tools button"),
+  ])
+  expect not tab.overflows_horizontally(css("html, .tally, .tools, .forecast, .ending"))
 
   // Nor may the map be shrunk to nothing to make room.
-  expect @tab.bounding_box(css("#map")).height >= 0.75 * F64(@height)
+  expect tab.bounding_box(css("#map")).height >= 0.75 * F64(size.1)
 }
 
 // At each step of a game, it brings up a hint and the longest forecast, and any burial's card.
@@ -97,18 +92,17 @@ test "on any phone on its side, all that's needed to play stays in view through 
     (844, 390, 11),
     (956, 440, 8),
   )
-  phone = open_phone(width, height, "/?reef={number}")
-  tab = phone.tab
-  tab.set_reduced_motion(true)
+  size = (width, height)
+  tab = open_page("/?reef={number}", size: size, has_touch: true, is_still: true)
   var game = chart_for(number).new_game()
   for swell in chart_for(number).route {
     tab.press("h")
     tab.focus(swell_title(wordiest_swell(game)))
-    phone.expect_play_in_view()
+    expect_play_in_view(tab, size)
     if every_swell.first_where(it => game.after(it).outcome() == :coral_buried) is some(harmful) {
       tab.press_in(swell_title(harmful), "enter")
       expect tab.is_visible("The coral is buried")
-      phone.expect_play_in_view()
+      expect_play_in_view(tab, size)
       tab.press("z")
     }
 
@@ -117,7 +111,7 @@ test "on any phone on its side, all that's needed to play stays in view through 
   }
 
   expect tab.is_visible("Next reef")
-  phone.expect_play_in_view()
+  expect_play_in_view(tab, size)
 }
 
 // These were measured before there was a layout for a phone on its side.
@@ -129,29 +123,28 @@ test "upright phones, tablets and laptops keep their layout" {
     (1024, 600, (20, 616)),
     (1280, 720, (71, 770)),
   )
-  tab = open_phone(width, height, "/?reef=12").tab
+  tab = open_page("/?reef=12", size: (width, height), has_touch: true)
   box = tab.bounding_box(css("#map"))
   expect (box.x.round(), box.width.round()) == (F64(map.0), F64(map.1))
 }
 
 test "the tally has room for a best, however narrow the screen" {
-  (width, height) = each((320, 568), (568, 320), (667, 375), (1280, 720))
-  phone = open_phone(width, height, "/?reef=12")
-  phone.tab.store(:local, "breakers-logbook", `{"fewest_swells":[[12,104]]}`)
-  keep_by_hand(phone.tab, 12, "N3 ".repeat(200))
-  phone.tab.reload()
-  expect tally(phone.tab)[1] == "200 par 6, best 104"
-  expect not phone.tab.overflows_horizontally(css("html, .tally, .tally dd"))
-  if width > height {
-    phone.expect_in_view([css(".forecast p"), css(".tally"), "Undo"])
+  size = each((320, 568), (568, 320), (667, 375), (1280, 720))
+  tab = open_page("/?reef=12", size: size, has_touch: true)
+  tab.store(:local, "breakers-logbook", `{"fewest_swells":[[12,104]]}`)
+  keep_by_hand(tab, 12, "N3 ".repeat(200))
+  tab.reload()
+  expect tally(tab)[1] == "200 par 6, best 104"
+  expect not tab.overflows_horizontally(css("html, .tally, .tally dd"))
+  if size.0 > size.1 {
+    expect_in_view(tab, size, [css(".forecast p"), css(".tally"), "Undo"])
   }
 }
 
 // It comes back with every move, so dismissing it wouldn't do.
 test "the message about full storage covers nothing that's needed to play" {
-  (width, height) = each((844, 390), (667, 375), (390, 844), (1024, 600), (1280, 800), (1920, 1080))
-  tab = open_phone(width, height, "/?reef=12").tab
-  tab.set_reduced_motion(true)
+  size = each((844, 390), (667, 375), (390, 844), (1024, 600), (1280, 800), (1920, 1080))
+  tab = open_page("/?reef=12", size: size, has_touch: true, is_still: true)
   tab.set_storage_full(true)
   for key in ["enter", "z"] {
     tab.press(key)
@@ -163,17 +156,16 @@ test "the message about full storage covers nothing that's needed to play" {
 
 test "all that's needed to draw is in view, and each square's button is over that square" {
   set_time_limit(120s)
-  (width, height) = each((568, 320), (667, 375), (844, 390), (390, 800), (1024, 600), (1280, 800))
-  phone = open_phone(width, height, "/?reef=12&draft=drawing")
-  tab = phone.tab
+  size = each((568, 320), (667, 375), (844, 390), (390, 800), (1024, 600), (1280, 800))
+  tab = open_page("/?reef=12&draft=drawing", size: size, has_touch: true)
   tab.click("Copy in Tern Atoll")
   use_on(tab, "Add coral", "F2")
   expect refusal(tab).starts_with("F2 is unchanged")
   needed = css(".rack button, input, .tools button, .guide p, .next-steps button")
-  phone.expect_with_squares(tab.bounding_boxes(needed))
+  expect_with_squares(tab, size, tab.bounding_boxes(needed))
   expect not tab.overflows_horizontally(css("html, .tools, .rack, .rack button"))
 
-  squares = phone.squares()
+  squares = squares_box(tab)
   for (name, column, row) in [("A1", 0.0, 0.0), ("I1", 8.0, 0.0), ("H7", 7.0, 6.0)] {
     box = tab.bounding_box(name)
     expect (box.x - squares.x - column * squares.width / 9.0).abs() < 1.0
@@ -183,18 +175,18 @@ test "all that's needed to draw is in view, and each square's button is over tha
 
 test "a par can be typed with the whole map in view, and no field is too narrow for its text" {
   set_time_limit(120s)
-  (width, height) = each((568, 320), (844, 390), (390, 800))
-  phone = open_phone(width, height, "/?reef=1&draft=drawing")
-  tab = phone.tab
-  tab.set_reduced_motion(true)
+  size = each((568, 320), (844, 390), (390, 800))
+  tab = open_page("/?reef=1&draft=drawing", size: size, has_touch: true, is_still: true)
   tab.click("Copy in First Light")
   win_trial(tab, "W1 W1")
   for (text, can_share) in [("30", true), ("1", false), ("31", false)] {
     tab.tap("Par")
     tab.type("Par", text)
     expect tab.value("Par") == text and tab.is_disabled("Share") != can_share
-    phone.expect_with_squares(
-      tab.bounding_boxes(css("input, .guide p, .next-steps :is(button, p)"))
+    expect_with_squares(
+      tab,
+      size,
+      tab.bounding_boxes(css("input, .guide p, .next-steps :is(button, p)")),
     )
     expect not tab.overflows_horizontally(css("html, input"))
     tab.press("enter")
@@ -203,8 +195,8 @@ test "a par can be typed with the whole map in view, and no field is too narrow 
 
 test "the message about full storage covers nothing that's needed to draw" {
   set_time_limit(120s)
-  (width, height) = each((844, 390), (667, 375), (390, 800), (1280, 800))
-  tab = open_phone(width, height, "/?reef=1&draft=drawing").tab
+  size = each((844, 390), (667, 375), (390, 800), (1280, 800))
+  tab = open_page("/?reef=1&draft=drawing", size: size, has_touch: true)
   tab.set_storage_full(true)
   tab.press("enter")
   notice = tab.bounding_box(css("#notices"))
@@ -214,47 +206,39 @@ test "the message about full storage covers nothing that's needed to draw" {
 
 test "a trial's card fits a phone on its side" {
   set_time_limit(120s)
-  phone = open_phone(568, 320, "/?reef=1&draft=drawing")
+  size = (568, 320)
+  tab = open_page("/?reef=1&draft=drawing", size: size, has_touch: true)
   for target in ["Copy in First Light", "Try it", "Medium swell from the west"] {
-    phone.tab.click(target)
+    tab.click(target)
     wait(3s)
   }
 
-  expect phone.tab.is_visible("Share")
-  phone.expect_play_in_view()
+  expect tab.is_visible("Share")
+  expect_play_in_view(tab, size)
 }
 
 test "the widest name spills out of nothing" {
   set_time_limit(120s)
-  (width, height) = each((320, 568), (568, 320), (1280, 720))
-  tab = open_phone(width, height, address_of(steps(name: "W".repeat(30)), "W2")).tab
+  size = each((320, 568), (568, 320), (1280, 720))
+  tab = open_page(address_of(steps(name: "W".repeat(30)), "W2"), size: size, has_touch: true)
   tab.press("enter")
   tab.click("Reefs")
   expect not tab.overflows_horizontally(css("html, h2, dialog, .drawn strong"))
 }
 
-fn open_window(width: Int, height: Int, address: Str) -> Phone {
-  tab = open_blank_tab()
-  tab.resize(width, height)
-  tab.set_frame_rate(1)
-  tab.set_reduced_motion(true)
-  tab.visit(address)
-  Phone { tab, width, height }
-}
-
 test "a small window shows the whole map with all that's needed to play, or to draw" {
   set_time_limit(120s)
-  (width, height) = each((880, 600), (768, 730), (683, 650), (600, 520), (1280, 490))
-  window = open_window(width, height, "/?reef=2")
+  size = each((880, 600), (768, 730), (683, 650), (600, 520), (1280, 490))
+  tab = open_page("/?reef=2", size: size, is_still: true)
   for swell in every_swell {
-    window.expect_in_view([css(".forecast"), "Undo"])
-    window.tab.hover(swell_title(swell))
+    expect_in_view(tab, size, [css(".forecast"), "Undo"])
+    tab.hover(swell_title(swell))
   }
 
-  send_route(window.tab, "S1 W2")
-  window.expect_in_view([css(".ending"), "Undo"])
-  window.tab.visit("/?reef=2&draft=drawing")
-  window.expect_with_squares(window.tab.bounding_boxes(css(".rack button")))
+  send_route(tab, "S1 W2")
+  expect_in_view(tab, size, [css(".ending"), "Undo"])
+  tab.visit("/?reef=2&draft=drawing")
+  expect_with_squares(tab, size, tab.bounding_boxes(css(".rack button")))
 }
 
 // The least that's promised, each side of each place where the layout changes, and a large screen.
@@ -267,17 +251,17 @@ fn wordy_draft(name: Str) -> Draft {
 }
 
 // It resizes the window to each height in turn, and expects the whole map to be in view.
-fn Phone.expect_each_height(self, check: fn(Phone)) {
+fn expect_each_height(tab: BrowserTab, width: Int, check: fn(WindowSize)) {
   for height in heights {
-    @tab.resize(@width, height)
-    check(Phone { ..self, height })
+    tab.resize(width, height)
+    check((width, height))
 
     // Nor may the map be shrunk to nothing to make room.
-    map = @tab.bounding_box(css(".stage"))
-    expect map.x >= 0.0 and map.x + map.width <= F64(@width)
+    map = tab.bounding_box(css(".stage"))
+    expect map.x >= 0.0 and map.x + map.width <= F64(width)
     expect map.y >= 0.0 and map.y + map.height <= F64(height) and map.width >= 240.0
     expect (map.height - map.width * 9.5 / 11.5).abs() < 1.0
-    expect not @tab.overflows_horizontally(css("html"))
+    expect not tab.overflows_horizontally(css("html"))
   }
 }
 
@@ -285,21 +269,22 @@ test "every window from 600 by 480 has room for the map and the most that can be
   set_time_limit(120s)
   width = each(widths)
   name = each("Steps", "W\n".repeat(14) + "WW")
-  window = open_window(width, 480, address_of(wordy_draft(name), "N2"))
-  tab = window.tab
+  tab = open_page(address_of(wordy_draft(name), "N2"), size: (width, 480), is_still: true)
   tab.press("h")
   tab.focus("Small swell from the north")
   expect tab.has_text(css(".forecast"), "H2 and I2!") and tab.count(css(".advice")) == 1
-  window.expect_each_height(it => it.expect_in_view([css(".forecast"), css(".tools button")]))
+  expect_each_height(tab, width, size => expect_in_view(tab, size, [
+    css(".forecast"), css(".tools button"),
+  ]))
 
   // On a large map the card floats over the south swells, which are off by then.
   for (swell, title) in [("Small", "The coral is buried"), ("Medium", "Next reef")] {
     tab.resize(width, 480)
     tab.press_in("{swell} swell from the north", "enter")
     expect tab.is_visible(title)
-    window.expect_each_height(it => {
-      it.expect_in_view(["Undo"])
-      it.expect_with_squares(tab.bounding_boxes(css(".ending, .tools button")))
+    expect_each_height(tab, width, size => {
+      expect_in_view(tab, size, ["Undo"])
+      expect_with_squares(tab, size, tab.bounding_boxes(css(".ending, .tools button")))
     })
 
     tab.press("z")
@@ -307,17 +292,21 @@ test "every window from 600 by 480 has room for the map and the most that can be
 
   tab.store(:local, "breakers-draft", json.encode(wordy_draft(name)))
   tab.visit("/?reef=1&draft=drawing")
-  window.expect_each_height(
-    it => it.expect_with_squares(
-      tab.bounding_boxes(css(".rack button, input, .tools button, .next-steps button"))
-    )
+  expect_each_height(
+    tab,
+    width,
+    size => expect_with_squares(
+      tab,
+      size,
+      tab.bounding_boxes(css(".rack button, input, .tools button, .next-steps button")),
+    ),
   )
 }
 
 test "the map stands still under the pointer, however long the forecast grows" {
   set_time_limit(120s)
-  (width, height) = each((600, 520), (600, 686), (683, 800), (768, 900), (896, 1025), (897, 600))
-  tab = open_window(width, height, address_of(wordy_draft("Steps"), "N2")).tab
+  size = each((600, 520), (600, 686), (683, 800), (768, 900), (896, 1025), (897, 600))
+  tab = open_page(address_of(wordy_draft("Steps"), "N2"), size: size, is_still: true)
   map = tab.bounding_box(css(".stage"))
   tab.press("h")
   for swell in every_swell {

@@ -1,6 +1,7 @@
 // These read the names that are drawn on the canvases, from their pixels. Fonts differ between
 // machines, so each mark is taken for whichever of some rough pictures it's most like.
-import test_tabs { BrowserTab, css, open_tab, wait }
+import test_tabs { BrowserTab, css, wait }
+import ./tabs { open_page }
 
 with test_tabs
 
@@ -72,17 +73,10 @@ fn name_in(ink: Ink) -> Text {
   name
 }
 
-fn open_reef_12() -> BrowserTab {
-  tab = open_tab("/?reef=12")
-  tab.set_frame_rate(1)
-  tab.resize(1500, 1100)
-  wait(2s)
-  tab
-}
-
 test "the letters over the map read A to I from west to east" {
   set_time_limit(120s)
-  tab = open_reef_12()
+  tab = open_page("/?reef=12", size: (1500, 1100))
+  wait(2s)
 
   // The map is 9 squares wide, with a margin of 1.25 on each side.
   square = tab.bounding_box(css("#seabed")).width / 11.5
@@ -100,10 +94,9 @@ test "the side view names the squares of the lane that the words are about" {
     ("Small swell from the west", "Row 6", "A6 B6 C6 D6 E6 F6 G6 H6 I6"),
     ("Small swell from the south", "Column E", "E1 E2 E3 E4 E5 E6 E7"),
   )
-  tab = open_reef_12()
 
   // On a tablet the side view is at its largest.
-  tab.resize(800, 1400)
+  tab = open_page("/?reef=12", size: (800, 1400))
   tab.hover(aim)
   wait(2s)
   expect tab.texts(css(".side-view h3")) == ["{heading}, from the side"]

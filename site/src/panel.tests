@@ -1,6 +1,7 @@
 import test_tabs { css, open_tab, wait }
 import ./player { send, send_all, tally }
 import ./rules/notation { read_route }
+import ./tabs { open_page }
 
 with test_tabs
 
@@ -28,8 +29,7 @@ test "a hint says how far to go back when too much rubble is gone" {
 }
 
 test "the hints finish the last reef in par" {
-  tab = open_tab("/?reef=12")
-  tab.set_frame_rate(2)
+  tab = open_page("/?reef=12", frame_rate: 2)
   for _ in 0..6 {
     tab.click("Hint")
     tab.click(css(".hinted"))
@@ -52,8 +52,7 @@ test "a hint's route isn't carried over to another reef" {
 }
 
 test "the tally gives the best beside par, from when the ending appears" {
-  tab = open_tab("/?reef=13")
-  tab.set_frame_rate(1)
+  tab = open_page("/?reef=13")
   for (opening, before, after) in [
     ("N1 N2 E2", "3 par 3", "4 par 3, best 4"),
     ("N2 E2", "2 par 3, best 4", "3 par 3, best 3"),
@@ -77,8 +76,7 @@ test "the tally gives the best beside par, from when the ending appears" {
 test "a finished reef opens fresh with its own best, which a longer game doesn't change" {
   (number, route, par) = each((1, "W1 W1", 1), (13, "N1 N2 E2 S1", 3))
   swells = read_route(route)
-  tab = open_tab("/?reef={number}")
-  tab.set_frame_rate(1)
+  tab = open_page("/?reef={number}")
   send_all(tab, swells)
   tab.reload()
   expect tally(tab)[1] == "0 par {par}, best {swells.size}"

@@ -6,9 +6,10 @@ import ./drawer {
   map_of, name_and_goal, open_draft, open_drawing, refusal, shown_map, start_drawing, use_on,
   win_trial,
 }
-import ./player { heading, open_page, send_route, tally }
+import ./player { heading, send_route, tally }
 import ./rules/helpers { steps, steps_with_par }
 import ./sharing { share_with_friend }
+import ./tabs { open_page }
 import ./trial { status }
 
 with test_tabs

@@ -1,8 +1,9 @@
 import random { Rng }
-import test_tabs { BrowserTab, css, open_tab, wait }
+import test_tabs { css, wait }
 import ./player { send_all, tally }
 import ./rules/helpers { played }
 import ./rules/swell { every_swell }
+import ./tabs { open_page }
 import ./words { describe_row, swell_title }
 
 with test_tabs
@@ -27,8 +28,7 @@ test "whatever is pressed, the page shows what the standing swells made of the r
   (reef_number, par, supply) = each((5, 3, 12), (1, 1, 3))
   var rng = random.new(each(1..=4))
   start = charts[reef_number - 1].new_game()
-  tab = open_tab("/?reef={reef_number}")
-  tab.set_frame_rate(1)
+  tab = open_page("/?reef={reef_number}")
   var sent = List<Swell>(), standing = 0, wins = List<Int>()
   for _ in 0..50 {
     match pick_step(edit rng) {
@@ -70,8 +70,7 @@ test "whatever is pressed, the page shows what the standing swells made of the r
 test "however quickly they come, every press but a double click's second sends its swell" {
   set_time_limit(120s)
   var rng = random.new(each(1..=4))
-  tab = open_tab("/?reef=5")
-  tab.set_frame_rate(1)
+  tab = open_page("/?reef=5")
   var expected = charts[4].new_game(), clicked: Swell? = none
   for _ in 0..30 {
     // There are only a few to choose from, so that the same swell often comes twice.
@@ -97,8 +96,7 @@ test "however quickly they come, every press but a double click's second sends i
 
 test "a game of over a thousand swells is kept whole, and Restart goes right back to its start" {
   set_time_limit(120s)
-  tab = open_tab("/")
-  tab.set_frame_rate(1)
+  tab = open_page("/")
   tab.focus("Small swell from the east")
   for _ in 0..1001 {
     tab.press("enter")

@@ -1,5 +1,5 @@
 // Steps that the page's tests share.
-import test_tabs { BrowserTab, css, open_tab, wait }
+import test_tabs { BrowserTab, css, wait }
 import ./rules/notation { read_route }
 import ./rules/swell { Swell }
 import ./words { size_title }
@@ -18,12 +18,5 @@ pub fn send_all(tab: BrowserTab, route: [Swell]) {
 pub fn tally(tab: BrowserTab) -> List<Text> { tab.texts(css(".tally dd")) }
 
 pub fn heading(tab: BrowserTab) -> Text { tab.texts(css(".briefing h2"))[0] }
-
-// With few frames, a test that plays whole games runs quickly.
-pub fn open_page(address: Str, browser: Str = "tab") -> BrowserTab {
-  tab = open_tab(address, browser: browser)
-  tab.set_frame_rate(1)
-  tab
-}
 
 pub fn send_route(tab: BrowserTab, route: Str) { send_all(tab, read_route(route)) }

@@ -2,33 +2,32 @@ import test_tabs { BrowserTab, open_tab }
 import ./player { send_all, tally }
 import ./rules/notation { read_route }
 import ./rules/uncharted { ReefNumber, chart_for }
+import ./tabs { open_page }
 
 with test_tabs
 
 fn saved_text(tab: BrowserTab) -> Text? { tab.stored(:local, "breakers-logbook") }
 
 fn finish_in_par(tab: BrowserTab, number: ReefNumber) {
-  tab.set_frame_rate(1)
   tab.visit("/?reef={number}")
   send_all(tab, chart_for(number).route)
 }
 
 test "a win is saved under its reef's number, whether that's charted or not" {
   number = ReefNumber(each(2, 12, 13, 14, 100, 65_537, 999_999))
-  tab = open_tab("/")
+  tab = open_page("/")
   finish_in_par(tab, number)
   expect saved_text(tab) == "\{\"fewest_swells\":[[{number},{chart_for(number).par()}]]}"
 }
 
 test "charted and uncharted results are kept side by side, from one visit to the next" {
-  tab = open_tab("/")
+  tab = open_page("/")
   for number in [13, 12, 999_999, 1] { finish_in_par(tab, ReefNumber(number)) }
   expect saved_text(tab) == `{"fewest_swells":[[13,3],[12,6],[999999,4],[1,1]]}`
 }
 
 test "an uncharted reef's best is improved by a shorter game, and outlasts a longer one" {
-  tab = open_tab("/?reef=13")
-  tab.set_frame_rate(1)
+  tab = open_page("/?reef=13")
   for (route, best) in [("N1 N2 E2 S1", 4), ("N2 E2 S1", 3), ("E1 N2 E2 S1", 3)] {
     send_all(tab, read_route(route))
     expect saved_text(tab) == "\{\"fewest_swells\":[[13,{best}]]}"

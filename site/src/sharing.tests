@@ -1,8 +1,9 @@
-import test_tabs { BrowserTab, css }
+import test_tabs { BrowserTab }
 import ./collection { listed }
 import ./drawer { map_of, open_draft, open_drawing, shown_map, use_on, win_trial }
-import ./player { heading, open_page, send_route, tally }
+import ./player { heading, send_route, tally }
 import ./rules/helpers { draft_of, steps, steps_with_par }
+import ./tabs { open_page }
 
 with test_tabs
 

@@ -6,6 +6,7 @@ import ./rules/grid { column_of, row_of }
 import ./rules/notation { read_route }
 import ./rules/swell { every_swell }
 import ./rules/uncharted { chart_for }
+import ./tabs { open_page }
 import ./words { swell_title }
 
 with test_tabs
@@ -135,8 +136,7 @@ fn show_row(tab: BrowserTab, row: Int) {
 }
 
 test "a heap that stands five meters above the water is shown whole" {
-  tab = open_tab("/?reef=12")
-  tab.set_frame_rate(2)
+  tab = open_page("/?reef=12", frame_rate: 2)
   send_all(tab, read_route("W3 N2 S2"))
   tab.hover("Small swell from the east")
   show_row(tab, 3)
@@ -157,8 +157,7 @@ test "however high a heap grows, the side view has room for it and for the arrow
   set_time_limit(120s)
   number = each(5, 12, 13)
   var game = chart_for(number).new_game()
-  tab = open_tab("/?reef={number}")
-  tab.set_frame_rate(1)
+  tab = open_page("/?reef={number}")
   for _ in 0..5 {
     safe = every_swell.filter(swell => game.after(swell).outcome() == :building)
     piling = safe.min_by(swell => least_depth(game.after(swell))) else panic("no swell is safe")

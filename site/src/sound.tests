@@ -1,11 +1,11 @@
-import test_tabs { open_tab }
+import test_tabs
 import ./player { send, tally }
+import ./tabs { open_page }
 
 with test_tabs
 
 test "sound is off until it's asked for, and then stays on through a game and a reload" {
-  tab = open_tab("/")
-  tab.set_frame_rate(2)
+  tab = open_page("/", frame_rate: 2)
   expect tab.attribute("Sound", "aria-pressed") == "false"
   tab.click("Sound")
   tab.reload()
@@ -27,8 +27,7 @@ Listener is Speaker {
 }
 
 test "sound starts only for a swell that's sent while it's on" with Speaker = Listener {} {
-  tab = open_tab("/?reef=1")
-  tab.set_frame_rate(1)
+  tab = open_page("/?reef=1")
   send(tab, "Medium", "west")
   expect Speaker.play.calls.size == 0
   tab.click("Sound")

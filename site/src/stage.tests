@@ -2,6 +2,7 @@
 import test_tabs { BrowserTab, css, open_tab, wait }
 import ./player { send, send_all }
 import ./rules/notation { read_route }
+import ./tabs { open_page }
 
 with test_tabs
 
@@ -44,15 +45,6 @@ test "the map is drawn again when the window changes size, and fits a phone" {
   expect not tab.overflows_horizontally(css("html"))
 }
 
-// With reduced motion nothing drifts over the points that are read.
-fn open_still(address: Str) -> BrowserTab {
-  tab = open_tab(address)
-  tab.set_frame_rate(10)
-  tab.set_reduced_motion(true)
-  wait(200ms)
-  tab
-}
-
 fn is_near(color: Color, wanted: Color) -> Bool {
   (color.0 - wanted.0).abs() + (color.1 - wanted.1).abs() + (color.2 - wanted.2).abs() < 40
 }
@@ -68,7 +60,7 @@ const rubble: Color = (253, 245, 225)
 const gold: Color = (255, 201, 77)
 
 test "the seabed and the rubble are redrawn after a swell, and after Undo" {
-  tab = open_still("/")
+  tab = open_page("/", is_still: true, frame_rate: 10)
   send(tab, "Small", "west")
   tab.hover("Small swell from the east")
   wait(200ms)
@@ -81,7 +73,7 @@ test "the seabed and the rubble are redrawn after a swell, and after Undo" {
 }
 
 test "a heap shows each of its units" {
-  tab = open_still("/?reef=2")
+  tab = open_page("/?reef=2", is_still: true, frame_rate: 10)
   tab.hover("Small swell from the east")
   wait(200ms)
 
@@ -99,14 +91,14 @@ test "a heap shows each of its units" {
 }
 
 test "each depth is printed on a patch of its own color, rubble included" {
-  tab = open_still("/")
+  tab = open_page("/", is_still: true, frame_rate: 10)
   tab.hover("Small swell from the east")
   wait(200ms)
   expect columns_with(tab, (132, 220, 207), 4, 0.32, 0.21) == [2, 4]
 }
 
 test "the forecast marks each break, rings each landing, and turns red over coral" {
-  tab = open_still("/?reef=3")
+  tab = open_page("/?reef=3", is_still: true, frame_rate: 10)
   tab.hover("Medium swell from the west")
   wait(200ms)
   expect columns_with(tab, (255, 255, 255), 3, 0.09, 0.5) == [2]
@@ -117,7 +109,7 @@ test "the forecast marks each break, rings each landing, and turns red over cora
 }
 
 test "the forecast tints only the landings that would dry" {
-  tab = open_still("/")
+  tab = open_page("/", is_still: true, frame_rate: 10)
   for (size, tinted) in [("Small", List<Int>()), ("Medium", [4])] {
     tab.hover("{size} swell from the west")
     wait(200ms)
@@ -126,7 +118,7 @@ test "the forecast tints only the landings that would dry" {
 }
 
 test "a dry square's number is written in its own corner" {
-  tab = open_still("/?reef=12")
+  tab = open_page("/?reef=12", is_still: true, frame_rate: 10)
   send_all(tab, read_route("N3 E2 N2 W1"))
 
   // D4 reads 0 and E4 reads +1. Only the numbers for 2 m or less are in dark ink.
@@ -140,7 +132,7 @@ fn has_dark_ink(tab: BrowserTab, column: Int, row: Int) -> Bool {
 }
 
 test "buried coral turns gray" {
-  tab = open_still("/")
+  tab = open_page("/", is_still: true, frame_rate: 10)
   send(tab, "Small", "west")
   expect gray_points_on_d6(tab) == 0
   send(tab, "Large", "north")
@@ -158,7 +150,7 @@ fn gray_points_on_d6(tab: BrowserTab) -> Int {
 }
 
 test "a finished island is sand, and has a tern on each square" {
-  tab = open_still("/")
+  tab = open_page("/", is_still: true, frame_rate: 10)
   send(tab, "Medium", "west")
   expect depths_along(tab, 3) == [4, 3, 2, 2, 0, 1, 2, 3, 4]
   for row in 1..=5 {
@@ -169,7 +161,8 @@ test "a finished island is sand, and has a tern on each square" {
 
 test "the draft is painted as a reef in play is, and again after each edit" {
   set_time_limit(120s)
-  tab = open_still("/?reef=1&draft=drawing")
+  tab = open_page("/?reef=1&draft=drawing", is_still: true, frame_rate: 10)
+  wait(200ms)
   expect depths_along(tab, 3) == [5, 5, 5, 5, 5, 5, 5, 5, 5]
   for target in ["Copy in First Light", "Add rubble", "H4"] { tab.click(target) }
   wait(200ms)

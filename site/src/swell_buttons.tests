@@ -1,5 +1,6 @@
-import test_tabs { BrowserTab, css, open_blank_tab, open_tab, wait }
+import test_tabs { BrowserTab, css, open_tab, wait }
 import ./player { send, tally }
+import ./tabs { open_page }
 
 with test_tabs
 
@@ -55,16 +56,8 @@ test "the forecast counts the rubble that would leave the map" {
   expect forecast(tab)[1] == "It would move 1 unit of rubble, 1 off the map."
 }
 
-fn open_phone() -> BrowserTab {
-  tab = open_blank_tab()
-  tab.add_touch_screen()
-  tab.set_frame_rate(4)
-  tab.visit("/")
-  tab
-}
-
 test "a first tap shows the forecast, and a second sends the swell" {
-  tab = open_phone()
+  tab = open_page("/", has_touch: true, frame_rate: 4)
   tab.tap("Large swell from the north")
   tab.tap("Small swell from the north")
   wait(3s)
@@ -75,7 +68,7 @@ test "a first tap shows the forecast, and a second sends the swell" {
 }
 
 test "a touch that's interrupted sends nothing, and doesn't swallow the next press" {
-  tab = open_phone()
+  tab = open_page("/", has_touch: true, frame_rate: 4)
   tab.finger_down("Small swell from the north", 5.0, 5.0)
   tab.cancel_touch()
   wait(3s)
@@ -86,7 +79,7 @@ test "a touch that's interrupted sends nothing, and doesn't swallow the next pre
 }
 
 test "a third tap in a hurry doesn't send the swell again" {
-  tab = open_phone()
+  tab = open_page("/", has_touch: true, frame_rate: 4)
   for _ in 0..3 { tab.tap("Small swell from the north") }
   wait(3s)
   expect tally(tab)[1] == "1 par 1"

@@ -1,7 +1,8 @@
 import test_tabs { BrowserTab, css }
 import ./drawer { map_of, open_draft, open_drawing, shown_map, start_drawing, use_on, win_trial }
-import ./player { heading, open_page, send_route, tally }
+import ./player { heading, send_route, tally }
 import ./rules/helpers { steps }
+import ./tabs { open_page }
 
 with test_tabs
 

@@ -4,10 +4,11 @@ import test_tabs { BrowserTab, css }
 import ./address { address_of }
 import ./collection { listed }
 import ./drawer { map_of, open_draft, open_drawing, shown_map, use_on, win_trial }
-import ./player { heading, open_page, send_route, tally }
+import ./player { heading, send_route, tally }
 import ./rules/draft { Draft }
 import ./rules/helpers { steps, steps_with_par }
 import ./sharing { share_with_friend }
+import ./tabs { open_page }
 import ./trial { status }
 
 with test_tabs

@@ -3,9 +3,9 @@
 import json
 import test_tabs { BrowserTab, wait }
 import ./drawer { name_and_goal, open_draft, refusal, win_trial }
-import ./player { open_page }
 import ./rules/draft { Draft }
 import ./rules/helpers { steps }
+import ./tabs { open_page }
 import ./trial { status }
 
 with test_tabs

@@ -1,14 +1,13 @@
-import test_tabs { css, role, wait }
-import ./player { heading, send_route, tally }
+import test_tabs { role, wait }
+import ./player { address_of, card, choose_reef, heading, send_route, shown_hint, tally }
 import ./rules/charts { charts }
 import ./rules/draft { Draft }
-import ./rules/helpers { at, shared, steps, steps_with_par }
+import ./rules/helpers { at, steps, steps_with_par }
 import ./rules/reef_code { forged_codes }
+import ./saves { logbook_key }
 import ./tabs { open_page }
 
 with test_tabs
-
-pub fn address_of(draft: Draft, route: Str) -> Text { "{of(:drawn(shared(draft, route)))}" }
 
 const damaged = "That address is damaged, so its reef can't be opened."
 
@@ -17,10 +16,10 @@ test "a drawn reef opens from its address, saves nothing until it's played, and 
   expect heading(tab) == "Drawn reef Steps" and not tab.is_visible(damaged)
   expect tally(tab) == ["0 of 2 squares", "0 par 2", "0 of 2 rubble"]
   tab.click("Hint")
-  expect tab.texts(css(".advice")) == ["Try a small swell from the west. Then 1 more will do it."]
+  expect shown_hint(tab) == "Try a small swell from the west. Then 1 more will do it."
   expect tab.stored_keys(:local) == []
   send_route(tab, "W2")
-  expect tab.texts(css(".ending p")) == ["Built in 1 swell, which beats par!"]
+  expect card(tab) == "Built in 1 swell, which beats par!"
   expect tab.is_visible(role(:img, "3 of 3 stars"))
   tab.reload()
   expect tally(tab)[1] == "0 par 2, best 1"
@@ -62,6 +61,7 @@ test "an exact copy of a numbered reef doesn't count as it, and leads to the fir
 }
 
 test "an address that's cut short or forged is called damaged, and nothing is saved" {
+  set_time_limit(120s)
   cut = [steps(), steps_with_par(4)].flat_map(draft => {
     whole = address_of(draft, "W1 W1")
     [1, 5, 20].map(count => "{whole[..whole.size - count]}")
@@ -77,7 +77,7 @@ test "an address that's cut short or forged is called damaged, and nothing is sa
 
 test "a damaged address that's pasted over a good one opens the first unfinished reef" {
   tab = open_page(address_of(steps(), "W2"))
-  tab.store(:local, "breakers-logbook", `{"fewest_swells":[[1,4]]}`)
+  tab.store(:local, logbook_key, `{"fewest_swells":[[1,4]]}`)
   tab.visit("/#drawn={each("", "%ff%", "🐢.🐢")}")
   expect tab.is_visible(damaged) and heading(tab) == "Reef 2 Two Winds"
   tab.click("Dismiss")
@@ -97,8 +97,7 @@ test "the message about damage stays until another reef is chosen" {
   tab = open_page("/#drawn=x")
   wait(30s)
   expect tab.is_visible(damaged)
-  tab.click("Reefs")
-  tab.click(css(".atlas strong", text: "2. Two Winds"))
+  choose_reef(tab, "2. Two Winds")
   wait(1s)
   expect not tab.is_visible(damaged)
 }

@@ -1,23 +1,15 @@
-import test_tabs { BrowserTab, css, open_tab, wait }
-import ./player { heading, send, tally }
+import test_tabs { css, open_tab, wait }
+import ./player { choose_reef, heading, results, rows_of, send, shown_map, tally }
 import ./rules/uncharted { chart_for }
+import ./saves { logbook_key, saved_logbook }
 import ./tabs { open_page }
-import ./words { describe_row }
 
 with test_tabs
-
-fn results(tab: BrowserTab) -> List<Text> {
-  tab.click("Reefs")
-  texts = tab.texts(css(".atlas small"))
-  tab.click("Close")
-  texts
-}
 
 test "a reef that's chosen starts afresh, even in the middle of a swell, and Back leaves it" {
   tab = open_tab("/")
   tab.click("Small swell from the west")
-  tab.click("Reefs")
-  tab.click(css(".atlas strong", text: "5. Ring Reef"))
+  choose_reef(tab, "5. Ring Reef")
   expect heading(tab) == "Reef 5 Ring Reef" and tab.count(css("dialog")) == 0
   wait(3s)
   expect tally(tab) == ["0 of 4 squares", "0 par 3", "0 of 12 rubble"] and tab.is_disabled("Undo")
@@ -28,8 +20,7 @@ test "a reef that's chosen starts afresh, even in the middle of a swell, and Bac
 test "choosing the reef that's open keeps the game" {
   tab = open_tab("/")
   send(tab, "Small", "west")
-  tab.click("Reefs")
-  tab.click(css(".atlas strong", text: "1. First Light"))
+  choose_reef(tab, "1. First Light")
   expect tally(tab)[1] == "1 par 1" and tab.count(css("dialog")) == 0
 }
 
@@ -66,7 +57,7 @@ test "two tabs that play at once keep each other's results" {
 }
 
 test "a logbook that an earlier visit saved is read" {
-  tab = open_page("/", stored: [("breakers-logbook", `{"fewest_swells":[[2,3],[1,4],[500,6]]}`)])
+  tab = open_page("/", stored: [(logbook_key, `{"fewest_swells":[[2,3],[1,4],[500,6]]}`)])
   expect heading(tab) == "Reef 3 Coral Garden"
   expect results(tab)[..3] == ["Best 4, par 1", "Best 3, par 2", "Par 2"]
 }
@@ -74,15 +65,15 @@ test "a logbook that an earlier visit saved is read" {
 // Each differs from the last test's logbook only in reef 1's result.
 test "a logbook with a bad number is set aside, and a new one is begun" {
   damaged = `{"fewest_swells":[[2,3],[1,` + each("-4", "0", "2.5", "1e30", "null") + `],[500,6]]}`
-  tab = open_page("/", stored: [("breakers-logbook", damaged)])
+  tab = open_page("/", stored: [(logbook_key, damaged)])
   expect heading(tab) == "Reef 1 First Light" and results(tab)[..2] == ["Par 1", "Par 2"]
   send(tab, "Medium", "west")
-  expect tab.stored(:local, "breakers-logbook") == `{"fewest_swells":[[1,1]]}`
+  expect saved_logbook(tab) == `{"fewest_swells":[[1,1]]}`
   expect tab.stored(:local, "breakers-logbook.unread") == damaged
 }
 
 test "an address that makes no sense, and a logbook of the wrong shape, lead to the first reef" {
-  tab = open_page("/", stored: [("breakers-logbook", `{"fewest_swells":{"1":-4}}`)])
+  tab = open_page("/", stored: [(logbook_key, `{"fewest_swells":{"1":-4}}`)])
   for reef in ["0", "-3", "tern", "99999999999999999999", "1000000"] {
     tab.visit("/?reef={reef}")
     expect heading(tab) == "Reef 1 First Light"
@@ -113,5 +104,5 @@ test "an address opens the reef that's published under its number" {
   tab = open_tab("/?reef={number}")
   expect heading(tab) == "Reef {number} {chart.name}"
   expect tally(tab)[..2] == ["0 of {chart.goal} squares", "0 par {chart.par()}"]
-  expect tab.texts(css(".stage li")) == List.filled_by(7, row => describe_row(chart.reef, row))
+  expect shown_map(tab) == rows_of(chart.reef)
 }

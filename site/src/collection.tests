@@ -1,19 +1,11 @@
-import test_tabs { BrowserTab, css }
-import ./address { address_of }
-import ./player { heading, send_route, tally }
+import test_tabs { css }
+import ./player { address_of, heading, listed, send_route, tally }
 import ./rules/charts { charts }
 import ./rules/draft { Draft }
 import ./rules/helpers { steps }
 import ./tabs { open_page }
 
 with test_tabs
-
-pub fn listed(tab: BrowserTab) -> List<Text> {
-  tab.click("Reefs")
-  texts = tab.texts(css(".drawn li"))
-  tab.click("Close")
-  texts
-}
 
 test "a reef is listed once, as it was at its last swell, and removing it keeps its best and game" {
   (first, second) = (address_of(steps(), "W1 W1"), address_of(steps(name: "Stairs"), "W2"))

@@ -1,11 +1,12 @@
 // Double clicks and taps whose first half brings up the drawing screen's map. They run in Chromium.
 import json
 import test_tabs { BrowserTab, css, wait }
-import ./drawer { map_of, open_draft, shown_map, win_trial }
+import ./drawer { map_of, open_draft, status, win_trial }
+import ./player { shown_map }
 import ./rules/draft { Draft }
 import ./rules/helpers { steps }
+import ./saves { draft_key }
 import ./tabs { open_page }
-import ./trial { status }
 
 with test_tabs
 
@@ -70,7 +71,7 @@ test "whatever brings up the map, the rest of a double or triple press edits not
   draft = Draft { ..steps(name: "W".repeat(30)), par: 1 }
   tab = open_page(
     "/?reef=2&draft={screen}",
-    stored: [("breakers-draft", json.encode(draft))],
+    stored: [(draft_key, json.encode(draft))],
     size: (width, height),
     is_still: true,
   )
@@ -88,7 +89,7 @@ test "whatever brings up the map, the rest of a double or triple press edits not
   }
 
   expect tab.count(css("dialog")) == 0 and tab.is_disabled("Undo")
-  expect tab.stored(:local, "breakers-draft") == json.encode(draft)
+  expect tab.stored(:local, draft_key) == json.encode(draft)
 
   // The same press does edit, once the map has been seen.
   wait(500ms)

@@ -1,10 +1,9 @@
-// Steps that the tests of drawing share.
-import json
+// Steps in drawing and sharing a reef, and ways to read what the page then shows.
 import test_tabs { BrowserTab, css }
-import ./player { send_route }
+import ./player { only_text, rows_of, send_route }
 import ./rules/draft { Draft }
+import ./saves { store_draft }
 import ./tabs { open_page }
-import ./words { describe_row }
 
 pub fn start_drawing(tab: BrowserTab) {
   tab.click("Reefs")
@@ -19,7 +18,7 @@ pub fn open_drawing() -> BrowserTab {
 
 pub fn open_draft(draft: Draft) -> BrowserTab {
   tab = open_drawing()
-  tab.store(:local, "breakers-draft", json.encode(draft))
+  store_draft(tab, draft)
   tab
 }
 
@@ -28,13 +27,12 @@ pub fn use_on(tab: BrowserTab, tool: Str, squares: Str) {
   for square in squares.words() { tab.click(square) }
 }
 
-pub fn shown_map(tab: BrowserTab) -> List<Text> { tab.texts(css(".stage li")) }
-
-pub fn map_of(draft: Draft) -> List<Text> {
-  List.filled_by(7, row => describe_row(draft.design.new_game().reef, row))
-}
+pub fn map_of(draft: Draft) -> List<Text> { rows_of(draft.design.new_game().reef) }
 
 pub fn refusal(tab: BrowserTab) -> Text { tab.texts(css("main strong")).join(" ") }
+
+// What the drawing screen says about sharing the draft.
+pub fn status(tab: BrowserTab) -> Text { only_text(tab, ".next-steps p") }
 
 pub fn name_and_goal(tab: BrowserTab) -> (Text, Text) { (tab.value("Name"), tab.value("Goal")) }
 
@@ -43,4 +41,15 @@ pub fn win_trial(tab: BrowserTab, route: Str) {
   send_route(tab, route)
   expect tab.is_visible("The terns are nesting")
   tab.click("Back to drawing")
+}
+
+// Copies the address, and opens it in another browser.
+pub fn share_with_friend(tab: BrowserTab) -> BrowserTab {
+  tab.click("Share")
+  tab.click("Copy address")
+  copied = tab.copied() else panic("nothing was copied")
+  expect copied == tab.value("Address") and tab.is_visible("Copied.")
+  tab.click("Close")
+  after_scheme = copied.cut_text("://").1 else panic("the address has no site")
+  open_page("/{after_scheme.cut('/').1 else ""}", browser: "friend")
 }

@@ -1,10 +1,8 @@
 import test_tabs
-import ./address { address_of }
-import ./drawer {
-  map_of, name_and_goal, open_draft, open_drawing, refusal, shown_map, start_drawing, use_on,
-}
-import ./player { send_route, tally }
+import ./drawer { map_of, name_and_goal, open_draft, open_drawing, refusal, start_drawing, use_on }
+import ./player { address_of, send_route, shown_map, tally }
 import ./rules/helpers { draft_of, steps }
+import ./saves { draft_key, logbook_key }
 import ./tabs { open_page }
 
 with test_tabs
@@ -20,7 +18,7 @@ test "the first draft is bare, what's clicked is drawn, and a reload keeps it" {
   use_on(tab, "Remove rubble", "A1 A1")
   use_on(tab, "Remove coral", "I7")
   tab.reload()
-  expect shown_map(tab) == map_of(steps()) and tab.stored_keys(:local) == ["breakers-draft"]
+  expect shown_map(tab) == map_of(steps()) and tab.stored_keys(:local) == [draft_key]
 }
 
 test "a refused edit names its square, says why, and isn't a step" {
@@ -139,7 +137,7 @@ test "a drawn reef can be copied too, even after a reload" {
 
 test "old results, kept games and the draft all outlast a win on someone else's reef" {
   tab = open_drawing()
-  tab.store(:local, "breakers-logbook", `{"fewest_swells":[[13,4]]}`)
+  tab.store(:local, logbook_key, `{"fewest_swells":[[13,4]]}`)
   tab.store(
     :local,
     "breakers-game-12",

@@ -1,6 +1,7 @@
 // These need the page's layout, so they run in Chromium.
 import test_tabs { BrowserTab }
-import ./drawer { map_of, open_draft, open_drawing, refusal, shown_map, start_drawing }
+import ./drawer { map_of, open_draft, open_drawing, refusal, start_drawing }
+import ./player { shown_map }
 import ./rules/draft { Draft }
 import ./rules/helpers { draft_of, steps }
 import ./tabs { open_page }

@@ -1,6 +1,5 @@
 import test_tabs { css, open_tab, role, wait }
-import ./player { send, send_all, tally }
-import ./rules/notation { read_route }
+import ./player { card, send, send_all, send_route, tally }
 import ./rules/uncharted { ReefNumber, chart_for }
 import ./tabs { open_page }
 
@@ -9,7 +8,7 @@ with test_tabs
 test "an island built in par earns three stars, and ends the game" {
   tab = open_tab("/")
   send(tab, "Medium", "west")
-  expect tab.texts(css(".ending p")) == ["Built in 1 swell, which is par."]
+  expect card(tab) == "Built in 1 swell, which is par."
   expect tab.is_visible(role(:img, "3 of 3 stars")) and tab.count(css(".ending .earned")) == 3
   expect tab.is_disabled("Small swell from the north")
   tab.click("Play again")
@@ -20,7 +19,7 @@ test "a swell that moves nothing still counts against the score" {
   tab = open_tab("/")
   for _ in 0..3 { send(tab, "Small", "east") }
   send(tab, "Medium", "west")
-  expect tab.texts(css(".ending p")) == ["Built in 4 swells. It can be done in 1."]
+  expect card(tab) == "Built in 4 swells. It can be done in 1."
   expect tab.is_visible(role(:img, "1 of 3 stars")) and tab.count(css(".ending .earned")) == 1
 }
 
@@ -32,7 +31,7 @@ test "burying coral stops the game until the swell is taken back" {
   tab.click("Take it back")
   expect not tab.is_visible("The coral is buried")
   send(tab, "Small", "west")
-  expect tab.texts(css(".ending p")) == ["Built in 2 swells. It can be done in 1."]
+  expect card(tab) == "Built in 2 swells. It can be done in 1."
 }
 
 // Stet's runtime drops the second click, since the first put another control in its place.
@@ -47,8 +46,8 @@ test "a double click on the card doesn't fall through to the swell under it" {
 
 test "an uncharted reef's par can be beaten" {
   tab = open_page("/?reef=1455")
-  send_all(tab, read_route("S1 S3 N2 E2"))
-  expect tab.texts(css(".ending p")) == ["Built in 4 swells, which beats par!"]
+  send_route(tab, "S1 S3 N2 E2")
+  expect card(tab) == "Built in 4 swells, which beats par!"
   expect tab.is_visible(role(:img, "3 of 3 stars"))
 }
 

@@ -1,5 +1,5 @@
 import test_tabs { css, open_tab, role, wait }
-import ./player { tally }
+import ./player { card, shown_map, tally }
 import ./tabs { open_page }
 
 with test_tabs
@@ -15,7 +15,7 @@ test "two reefs can be played by the keyboard alone" {
   wait(3s)
   for key in ["left", "2", "enter"] { tab.press(key) }
   wait(3s)
-  expect tab.texts(css(".ending p")) == ["Built in 2 swells, which is par."]
+  expect card(tab) == "Built in 2 swells, which is par."
 }
 
 test "each key does what the help says" {
@@ -57,7 +57,7 @@ test "a screen reader is told what's on each square" {
   tab = open_tab("/")
   tab.press("enter")
   wait(3s)
-  expect tab.texts(css(".stage li"))[2]
+  expect shown_map(tab)[2]
     == "A3 5 deep; B3 4 deep; C3 2 deep; D3 1 deep, 1 rubble; E3 1 deep; F3 2 deep; G3 3 deep; H3 3 deep, coral; I3 5 deep"
 }
 

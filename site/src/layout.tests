@@ -1,10 +1,7 @@
 // These measure the page, so they run in Chromium.
-import json
 import test_tabs { BoundingBox, BrowserTab, css, wait }
-import ./address { address_of }
 import ./drawer { refusal, use_on, win_trial }
-import ./kept { keep_by_hand }
-import ./player { send_route, tally }
+import ./player { address_of, send_route, tally }
 import ./rules/draft { Draft }
 import ./rules/game { Game }
 import ./rules/helpers { draft_of, steps }
@@ -12,6 +9,7 @@ import ./rules/island { largest_island }
 import ./rules/prospect { prospect_of }
 import ./rules/swell { Swell, every_swell }
 import ./rules/uncharted { chart_for }
+import ./saves { keep_by_hand, logbook_key, store_draft }
 import ./tabs { WindowSize, open_page }
 import ./words { describe_danger, describe_prospect, swell_title }
 
@@ -131,7 +129,7 @@ test "upright phones, tablets and laptops keep their layout" {
 test "the tally has room for a best, however narrow the screen" {
   size = each((320, 568), (568, 320), (667, 375), (1280, 720))
   tab = open_page("/?reef=12", size: size, has_touch: true)
-  tab.store(:local, "breakers-logbook", `{"fewest_swells":[[12,104]]}`)
+  tab.store(:local, logbook_key, `{"fewest_swells":[[12,104]]}`)
   keep_by_hand(tab, 12, "N3 ".repeat(200))
   tab.reload()
   expect tally(tab)[1] == "200 par 6, best 104"
@@ -290,7 +288,7 @@ test "every window from 600 by 480 has room for the map and the most that can be
     tab.press("z")
   }
 
-  tab.store(:local, "breakers-draft", json.encode(wordy_draft(name)))
+  store_draft(tab, wordy_draft(name))
   tab.visit("/?reef=1&draft=drawing")
   expect_each_height(
     tab,

@@ -1,5 +1,5 @@
 import test_tabs { css, open_tab, wait }
-import ./player { send, send_all, tally }
+import ./player { card, choose_reef, send, send_all, send_route, shown_hint, tally }
 import ./rules/notation { read_route }
 import ./tabs { open_page }
 
@@ -8,14 +8,13 @@ with test_tabs
 test "a hint names a swell and aims it, without sending it" {
   tab = open_tab("/?reef=2")
   tab.click("Hint")
-  expect tab.texts(css(".advice")) == ["Try a small swell from the south. Then 1 more will do it."]
+  expect shown_hint(tab) == "Try a small swell from the south. Then 1 more will do it."
   expect tab.is_focused("Small swell from the south") and tally(tab)[1] == "0 par 2"
   tab.press("enter")
   expect tab.count(css(".advice")) == 0 and tab.is_disabled("Hint")
   wait(3s)
   tab.click("Hint")
-  expect tab.texts(css(".advice"))
-    == ["Try a medium swell from the west. That finishes the island."]
+  expect shown_hint(tab) == "Try a medium swell from the west. That finishes the island."
   tab.click("Undo")
   expect tab.count(css(".advice, .hinted")) == 0
 }
@@ -25,7 +24,7 @@ test "a hint says how far to go back when too much rubble is gone" {
   send(tab, "Large", "north")
   send(tab, "Large", "east")
   tab.click("Hint")
-  expect tab.texts(css(".advice")) == ["No way on is in sight. Undo 2 swells, and ask again."]
+  expect shown_hint(tab) == "No way on is in sight. Undo 2 swells, and ask again."
 }
 
 test "the hints finish the last reef in par" {
@@ -36,19 +35,17 @@ test "the hints finish the last reef in par" {
     wait(3s)
   }
 
-  expect tab.texts(css(".ending p")) == ["Built in 6 swells, which is par."]
+  expect card(tab) == "Built in 6 swells, which is par."
 }
 
 test "a hint's route isn't carried over to another reef" {
   tab = open_tab("/")
   send(tab, "Small", "west")
   tab.click("Hint")
-  tab.click("Reefs")
-  tab.click(css(".atlas strong", text: "2. Two Winds"))
+  choose_reef(tab, "2. Two Winds")
   send(tab, "Small", "west")
   tab.click("Hint")
-  [advice] = tab.texts(css(".advice")) else panic("there should be one hint")
-  expect advice != "Try a small swell from the west. That finishes the island."
+  expect shown_hint(tab) != "Try a small swell from the west. That finishes the island."
 }
 
 test "the tally gives the best beside par, from when the ending appears" {
@@ -58,7 +55,7 @@ test "the tally gives the best beside par, from when the ending appears" {
     ("N2 E2", "2 par 3, best 4", "3 par 3, best 3"),
   ] {
     tab.reload()
-    send_all(tab, read_route(opening))
+    send_route(tab, opening)
     tab.click("Small swell from the south")
     while tab.count(css(".ending")) == 0 {
       expect tally(tab)[1] == before

@@ -1,23 +1,20 @@
 // The par that a drawn reef's maker chooses.
 import test_tabs { BrowserTab, css, role }
-import ./address { address_of }
-import ./collection { listed }
 import ./drawer {
-  map_of, name_and_goal, open_draft, open_drawing, refusal, shown_map, start_drawing, use_on,
-  win_trial,
+  map_of, name_and_goal, open_draft, open_drawing, refusal, share_with_friend, start_drawing,
+  status, use_on, win_trial,
 }
-import ./player { heading, send_route, tally }
+import ./player {
+  address_of, card, heading, listed, note, send_route, shown_hint, shown_map, tally,
+}
 import ./rules/helpers { steps, steps_with_par }
-import ./sharing { share_with_friend }
+import ./saves { draft_key }
 import ./tabs { open_page }
-import ./trial { status }
 
 with test_tabs
 
 const from_win = "Par is its maker's shortest win, so you might beat it."
 const chosen = "Its maker chose the par."
-
-fn note(tab: BrowserTab) -> Text { tab.texts(css(".briefing p"))[0] }
 
 // Enter ends the spell of typing.
 fn type_par(tab: BrowserTab, text: Str) {
@@ -47,7 +44,7 @@ test "a par outlasts trials, edits and reloads, and an empty one is the shortest
   tab.click("Try it")
   expect tally(tab)[1] == "0"
   send_route(tab, "W1 W1")
-  expect tab.texts(css(".ending p")) == ["Built in 2 swells. It's ready to share."]
+  expect card(tab) == "Built in 2 swells. It's ready to share."
   expect tab.count(css(".stars")) == 0 and tally(share_with_friend(tab))[1] == "0 par 5"
   tab.click("Back to drawing")
   expect status(tab) == "It's ready to share, with par 5. Your shortest win is 2 swells."
@@ -112,12 +109,11 @@ test "a par below the shortest win can't be shared until it's been made, and los
   tab.type("Par", "1")
   tab.click("Try it")
   send_route(tab, "E1 W1 W1")
-  expect tab.texts(css(".ending p"))
-    == ["Built in 3 swells. To share it, win in 1 or raise the par."]
+  expect card(tab) == "Built in 3 swells. To share it, win in 1 or raise the par."
   expect not tab.is_visible("Share")
   tab.click("Play again")
   tab.click("Hint")
-  expect tab.texts(css(".advice")) == ["Try a small swell from the east. Then 2 more will do it."]
+  expect shown_hint(tab) == "Try a small swell from the east. Then 2 more will do it."
   tab.click("Back to drawing")
   type_par(tab, "3")
   expect not tab.is_disabled("Share")
@@ -145,7 +141,7 @@ test "the tally, the stars and the card use a chosen par, and hints follow the m
   tab = open_page(address_of(steps_with_par(4), "W1 W1"))
   expect tally(tab)[1] == "0 par 4" and note(tab) == chosen
   tab.click("Hint")
-  expect tab.texts(css(".advice")) == ["Try a small swell from the west. Then 1 more will do it."]
+  expect shown_hint(tab) == "Try a small swell from the west. Then 1 more will do it."
   for (wasted, stars, score) in [
     (5, 1, "Built in 7 swells. It can be done in 4."),
     (4, 2, "Built in 6 swells. It can be done in 4."),
@@ -154,7 +150,7 @@ test "the tally, the stars and the card use a chosen par, and hints follow the m
   ] {
     send_route(tab, "E1 ".repeat(wasted) + "W1 W1")
     expect tab.is_visible(role(:img, "{stars} of 3 stars"))
-    expect tab.texts(css(".ending p")) == [score]
+    expect card(tab) == score
     tab.click("Play again")
   }
 }
@@ -199,7 +195,7 @@ test "a draft, win, list and address from before par could be chosen are as they
   route = `[{"side":"west","size":"small"},{"side":"west","size":"small"}]`
 
   tab = open_drawing()
-  tab.store(:local, "breakers-draft", draft)
+  tab.store(:local, draft_key, draft)
   tab.store(:local, "breakers-draft-wins", `{"routes":{"` + id + `":` + route + `}}`)
   tab.store(
     :local,

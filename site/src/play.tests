@@ -1,10 +1,10 @@
 import random { Rng }
-import test_tabs { css, wait }
-import ./player { send_all, tally }
+import test_tabs { wait }
+import ./player { rows_of, send_all, shown_map, tally }
 import ./rules/helpers { played }
 import ./rules/swell { every_swell }
 import ./tabs { open_page }
-import ./words { describe_row, swell_title }
+import ./words { swell_title }
 
 with test_tabs
 
@@ -62,7 +62,7 @@ test "whatever is pressed, the page shows what the standing swells made of the r
     fewest = wins.min().map(swells => ", best {swells}") else ""
     expect tally(tab)[1..]
       == ["{standing} par {par}{fewest}", "{supply - on_map} of {supply} rubble"]
-    expect tab.texts(css(".stage li")) == List.filled_by(7, row => describe_row(reef, row))
+    expect shown_map(tab) == rows_of(reef)
   }
 }
 
@@ -91,7 +91,7 @@ test "however quickly they come, every press but a double click's second sends i
 
   wait(3s)
   expect expected.swells.size >= 10 and tally(tab)[1] == "{expected.swells.size} par 3"
-  expect tab.texts(css(".stage li")) == List.filled_by(7, row => describe_row(expected.reef, row))
+  expect shown_map(tab) == rows_of(expected.reef)
 }
 
 test "a game of over a thousand swells is kept whole, and Restart goes right back to its start" {

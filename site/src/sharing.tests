@@ -1,22 +1,10 @@
-import test_tabs { BrowserTab }
-import ./collection { listed }
-import ./drawer { map_of, open_draft, open_drawing, shown_map, use_on, win_trial }
-import ./player { heading, send_route, tally }
+import test_tabs
+import ./drawer { map_of, open_draft, open_drawing, share_with_friend, use_on, win_trial }
+import ./player { heading, listed, send_route, shown_map, tally }
 import ./rules/helpers { draft_of, steps, steps_with_par }
-import ./tabs { open_page }
+import ./saves { saved_logbook }
 
 with test_tabs
-
-// Copies the address, and opens it in another browser.
-pub fn share_with_friend(tab: BrowserTab) -> BrowserTab {
-  tab.click("Share")
-  tab.click("Copy address")
-  copied = tab.copied() else panic("nothing was copied")
-  expect copied == tab.value("Address") and tab.is_visible("Copied.")
-  tab.click("Close")
-  after_scheme = copied.cut_text("://").1 else panic("the address has no site")
-  open_page("/{after_scheme.cut('/').1 else ""}", browser: "friend")
-}
 
 test "a friend gets exactly the map, name, goal and par that were shared" {
   name = each("Steps", "Île <b>&#%?+ 🐢")
@@ -29,7 +17,7 @@ test "a friend gets exactly the map, name, goal and par that were shared" {
   friend = share_with_friend(tab)
   expect heading(friend) == "Drawn reef {name}" and shown_map(friend) == map_of(steps())
   expect tally(friend) == ["0 of 2 squares", "0 par 2", "0 of 2 rubble"]
-  expect listed(tab) == ["{name} Par 2"] and tab.stored(:local, "breakers-logbook") is none
+  expect listed(tab) == ["{name} Par 2"] and saved_logbook(tab) is none
   use_on(tab, "Add coral", "D4")
   expect tab.is_disabled("Share")
 }

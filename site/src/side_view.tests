@@ -1,9 +1,8 @@
 import test_tabs { BrowserTab, css, open_tab, wait }
 import ./keys
-import ./player { send_all }
+import ./player { send_all, send_route }
 import ./rules/game { Game }
 import ./rules/grid { column_of, row_of }
-import ./rules/notation { read_route }
 import ./rules/swell { every_swell }
 import ./rules/uncharted { chart_for }
 import ./tabs { open_page }
@@ -137,7 +136,7 @@ fn show_row(tab: BrowserTab, row: Int) {
 
 test "a heap that stands five meters above the water is shown whole" {
   tab = open_page("/?reef=12", frame_rate: 2)
-  send_all(tab, read_route("W3 N2 S2"))
+  send_route(tab, "W3 N2 S2")
   tab.hover("Small swell from the east")
   show_row(tab, 3)
   expect tab.has_text(css(".stage li"), "D4 dry, 6 rubble") and blocks_at(tab, 3) == 6

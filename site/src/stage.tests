@@ -1,7 +1,6 @@
 // These read the canvases' pixels, so they run in Chromium.
 import test_tabs { BrowserTab, css, open_tab, wait }
-import ./player { send, send_all }
-import ./rules/notation { read_route }
+import ./player { send, send_route }
 import ./tabs { open_page }
 
 with test_tabs
@@ -119,7 +118,7 @@ test "the forecast tints only the landings that would dry" {
 
 test "a dry square's number is written in its own corner" {
   tab = open_page("/?reef=12", is_still: true, frame_rate: 10)
-  send_all(tab, read_route("N3 E2 N2 W1"))
+  send_route(tab, "N3 E2 N2 W1")
 
   // D4 reads 0 and E4 reads +1. Only the numbers for 2 m or less are in dark ink.
   inked = [1, 2, 3, 4, 5, 6].filter(column => has_dark_ink(tab, column, 3))

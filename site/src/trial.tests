@@ -1,7 +1,8 @@
-import test_tabs { BrowserTab, css }
-import ./drawer { map_of, open_draft, open_drawing, shown_map, start_drawing, use_on, win_trial }
-import ./player { heading, send_route, tally }
+import test_tabs { css }
+import ./drawer { map_of, open_draft, open_drawing, start_drawing, status, use_on, win_trial }
+import ./player { card, heading, send_route, shown_hint, shown_map, tally }
 import ./rules/helpers { steps }
+import ./saves { draft_key }
 import ./tabs { open_page }
 
 with test_tabs
@@ -9,8 +10,6 @@ with test_tabs
 const not_yet = "To share it, first win a trial in at most 30 swells."
 
 fn ready(par: Int) -> Text { "It's ready to share. Your shortest win makes it par {par}." }
-
-pub fn status(tab: BrowserTab) -> Text { tab.texts(css(".next-steps p"))[0] }
 
 test "a trial has no par or stars, and its shortest win is kept, and nothing else" {
   tab = open_draft(steps())
@@ -22,7 +21,7 @@ test "a trial has no par or stars, and its shortest win is kept, and nothing els
   expect tab.is_visible("The coral is buried") and status(open_drawing()) == not_yet
   tab.click("Take it back")
   send_route(tab, "W1 W1")
-  expect tab.texts(css(".ending p")) == ["Built in 2 swells. It's ready to share."]
+  expect card(tab) == "Built in 2 swells. It's ready to share."
   expect tab.count(css(".stars")) == 0 and tally(tab)[1] == "2"
   tab.click("Play again")
   send_route(tab, "E1 W1 W1")
@@ -32,7 +31,7 @@ test "a trial has no par or stars, and its shortest win is kept, and nothing els
   expect status(tab) == ready(2)
   win_trial(tab, "W2")
   expect status(tab) == ready(1)
-  expect tab.stored_keys(:local) == ["breakers-draft", "breakers-draft-wins"]
+  expect tab.stored_keys(:local) == [draft_key, "breakers-draft-wins"]
 }
 
 test "a win counts just while the map and goal are as they were" {
@@ -54,8 +53,7 @@ test "a win counts just while the map and goal are as they were" {
   expect status(tab) == not_yet
   tab.click("Try it")
   tab.click("Hint")
-  expect tab.texts(css(".advice"))
-    == ["The hint finds no way to build this island, though there may be one."]
+  expect shown_hint(tab) == "The hint finds no way to build this island, though there may be one."
 }
 
 test "an edit that the old swells would still win needs a new trial" {
@@ -73,12 +71,12 @@ test "a win of 31 swells doesn't count, but one of 30 does, and hints then follo
   tab = open_draft(steps())
   tab.click("Try it")
   send_route(tab, "E1 ".repeat(30) + "W2")
-  expect tab.texts(css(".ending p")) == ["Built in 31 swells. {not_yet}"]
+  expect card(tab) == "Built in 31 swells. {not_yet}"
   for _ in 0..2 { tab.press("z") }
   send_route(tab, "W2")
   tab.click("Play again")
   tab.click("Hint")
-  expect tab.texts(css(".advice")) == ["Try a small swell from the east. Then 29 more will do it."]
+  expect shown_hint(tab) == "Try a small swell from the east. Then 29 more will do it."
   tab.click("Back to drawing")
   expect status(tab) == ready(30)
 }

@@ -1,19 +1,13 @@
 // What a trial shows and shares while another tab edits the draft.
-import json
-import test_tabs { BrowserTab, css }
-import ./address { address_of }
-import ./collection { listed }
-import ./drawer { map_of, open_draft, open_drawing, shown_map, use_on, win_trial }
-import ./player { heading, send_route, tally }
+import test_tabs { css }
+import ./drawer { map_of, open_draft, open_drawing, share_with_friend, status, use_on, win_trial }
+import ./player { address_of, card, heading, listed, send_route, shown_map, tally }
 import ./rules/draft { Draft }
 import ./rules/helpers { steps, steps_with_par }
-import ./sharing { share_with_friend }
+import ./saves { store_draft }
 import ./tabs { open_page }
-import ./trial { status }
 
 with test_tabs
-
-fn card(tab: BrowserTab) -> Text { tab.texts(css(".ending p"))[0] }
 
 test "a trial takes up the draft's new name and par, and goes on" {
   (trial, other) = (open_draft(steps_with_par(1)), open_drawing())
@@ -58,7 +52,7 @@ test "whatever another tab does, a trial's heading, card and Share give the one 
 ) {
   set_time_limit(120s)
   other = open_page("/?reef=1&draft=drawing")
-  other.store(:local, "breakers-draft", json.encode(steps_with_par(3)))
+  store_draft(other, steps_with_par(3))
   trial = open_page("/?reef=1&draft=trial")
   send_route(trial, "W1 W1")
   var name = "Steps", par: Int? = 3, has_coral = false, has_goal = true, is_offered = false

@@ -1,12 +1,10 @@
 // Spells of typing in the draft's fields. `type` selects all of a field's text, and types over it a
 // key at a time, with no Enter.
-import json
 import test_tabs { BrowserTab, wait }
-import ./drawer { name_and_goal, open_draft, refusal, win_trial }
-import ./rules/draft { Draft }
+import ./drawer { name_and_goal, open_draft, refusal, status, win_trial }
 import ./rules/helpers { steps }
+import ./saves { saved_draft }
 import ./tabs { open_page }
-import ./trial { status }
 
 with test_tabs
 
@@ -120,10 +118,6 @@ fn open_after_trial(browser: Str) -> BrowserTab {
   tab.click("Try it")
   tab.back()
   tab
-}
-
-fn saved_draft(tab: BrowserTab) -> Draft {
-  json.decode<Draft>(tab.stored(:local, "breakers-draft") else return Draft())
 }
 
 fn expect_page_gives_saved_draft(tab: BrowserTab) {

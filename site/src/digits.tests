@@ -1,7 +1,8 @@
 // These read the digits that are drawn on the map, from its pixels. Fonts differ between machines,
 // so each digit is compared with the rows' numbers, 1 to 7, which are drawn in the same font.
-import test_tabs { BrowserTab, css, wait }
+import test_tabs { BrowserTab, wait }
 import ./player { send }
+import ./ruler { Ruler }
 import ./tabs { open_page }
 
 with test_tabs
@@ -10,13 +11,13 @@ with test_tabs
 // have a mean of 0 and a length of 1, so that the colors of the ink and the ground don't matter.
 type Shape = List<F64>
 
-// The middle and the height are in squares. The map has a margin of 1.25 on each side.
+// The middle and the height are in squares.
 fn shape_at(tab: BrowserTab, canvas: Str, x: F64, y: F64, height: F64) -> Shape {
-  square = tab.bounding_box(css(canvas)).width / 11.5
+  ruler = Ruler(tab)
   reds = List.filled_by(6 * 8, point => {
     across = x + 0.09 * height * (F64(point % 6) - 2.5)
     down = y + 0.1 * height * (F64(point / 6) - 3.5)
-    color = tab.color_at(css(canvas), (across + 1.25) * square, (down + 1.25) * square)
+    color = ruler.color_at(canvas, across, down)
     F64(color.r * color.a)
   })
 

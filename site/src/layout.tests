@@ -2,6 +2,7 @@
 import test_tabs { BoundingBox, BrowserTab, css, wait }
 import ./drawer { refusal, use_on, win_trial }
 import ./player { address_of, send_route, tally }
+import ./ruler { Ruler, height_over_width }
 import ./rules/draft { Draft }
 import ./rules/game { Game }
 import ./rules/helpers { draft_of, steps }
@@ -15,18 +16,6 @@ import ./words { describe_danger, describe_prospect, swell_title }
 
 with test_tabs
 
-// The map's 63 squares, from A1 to I7. The picture has a margin of 1.25 squares on each side.
-fn squares_box(tab: BrowserTab) -> BoundingBox {
-  map = tab.bounding_box(css("#map"))
-  square = map.width / 11.5
-  BoundingBox {
-    x: map.x + 1.25 * square,
-    y: map.y + 1.25 * square,
-    width: 9.0 * square,
-    height: 7.0 * square,
-  }
-}
-
 // The squares, the twelve buttons and each of the targets are wholly in view, with the page not
 // scrolled, and none covers another.
 fn expect_in_view(tab: BrowserTab, size: WindowSize, targets: [Text]) {
@@ -38,7 +27,7 @@ fn expect_in_view(tab: BrowserTab, size: WindowSize, targets: [Text]) {
 fn expect_with_squares(tab: BrowserTab, size: WindowSize, others: [BoundingBox]) {
   (width, height) = size
   expect tab.bounding_box(css(".page")).y == 0.0
-  boxes = others + [squares_box(tab)]
+  boxes = others + [Ruler(tab).all_squares()]
   for index, box in boxes {
     expect box.x >= 0.0 and box.x + box.width <= F64(width)
     expect box.y >= 0.0 and box.y + box.height <= F64(height)
@@ -163,7 +152,7 @@ test "all that's needed to draw is in view, and each square's button is over tha
   expect_with_squares(tab, size, tab.bounding_boxes(needed))
   expect not tab.overflows_horizontally(css("html, .tools, .rack, .rack button"))
 
-  squares = squares_box(tab)
+  squares = Ruler(tab).all_squares()
   for (name, column, row) in [("A1", 0.0, 0.0), ("I1", 8.0, 0.0), ("H7", 7.0, 6.0)] {
     box = tab.bounding_box(name)
     expect (box.x - squares.x - column * squares.width / 9.0).abs() < 1.0
@@ -258,7 +247,7 @@ fn expect_each_height(tab: BrowserTab, width: Int, check: fn(WindowSize)) {
     map = tab.bounding_box(css(".stage"))
     expect map.x >= 0.0 and map.x + map.width <= F64(width)
     expect map.y >= 0.0 and map.y + map.height <= F64(height) and map.width >= 240.0
-    expect (map.height - map.width * 9.5 / 11.5).abs() < 1.0
+    expect (map.height - map.width * height_over_width).abs() < 1.0
     expect not tab.overflows_horizontally(css("html"))
   }
 }

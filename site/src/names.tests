@@ -1,6 +1,7 @@
 // These read the names that are drawn on the canvases, from their pixels. Fonts differ between
 // machines, so each mark is taken for whichever of some rough pictures it's most like.
 import test_tabs { BrowserTab, css, wait }
+import ./ruler { Ruler }
 import ./tabs { open_page }
 
 with test_tabs
@@ -77,12 +78,11 @@ test "the letters over the map read A to I from west to east" {
   set_time_limit(120s)
   tab = open_page("/?reef=12", size: (1500, 1100))
   wait(2s)
-
-  // The map is 9 squares wide, with a margin of 1.25 on each side.
-  square = tab.bounding_box(css("#seabed")).width / 11.5
+  ruler = Ruler(tab)
+  side = 0.2 * ruler.square()
   names = List.filled_by(9, column => {
-    x = (F64(column) + 1.75) * square
-    name_in(ink_at(tab, "#seabed", x, 1.08 * square, 0.2 * square, 0.2 * square))
+    (x, y) = (ruler.pixels_to(F64(column) + 0.5), ruler.pixels_to(-0.17))
+    name_in(ink_at(tab, "#seabed", x, y, side, side))
   })
 
   expect names.join(" ") == "A B C D E F G H I"

@@ -1,6 +1,7 @@
 import test_tabs { BrowserTab, css, open_tab, wait }
 import ./keys
 import ./player { send_all, send_route }
+import ./ruler { Ruler }
 import ./rules/game { Game }
 import ./rules/grid { column_of, row_of }
 import ./rules/swell { every_swell }
@@ -53,8 +54,7 @@ test "the last column isn't taken for a row when the aim turns" {
 
 test "pointing at the map shows that lane, with its rubble stacked to the right depth" {
   tab = open_tab("/?reef=3")
-  square = tab.bounding_box(css("#map")).width / 11.5
-  tab.point_at(css("#map"), 8.5 * square, 5.4 * square)
+  Ruler(tab).point_at(7.25, 4.15)
   wait(100ms)
   expect side_view(tab)[0] == "Row 5, from the side"
 

@@ -1,18 +1,16 @@
 // These read the canvases' pixels, so they run in Chromium.
 import test_tabs { BrowserTab, css, open_tab, wait }
 import ./player { send, send_route }
+import ./ruler { Ruler }
 import ./tabs { open_page }
 
 with test_tabs
 
 type Color = (Int, Int, Int)
 
-// The color at a point of the map, which is 9 squares wide with a margin of 1.25 on each side.
-fn color_at(tab: BrowserTab, canvas: Str, x: F64, y: F64) -> Color {
-  square = tab.bounding_box(css(canvas)).width / 11.5
-  color = tab.color_at(css(canvas), (x + 1.25) * square, (y + 1.25) * square)
-
-  // A faint glint mustn't pass for solid white, so the color is dimmed by its opacity.
+// A faint glint mustn't pass for solid white, so the color is dimmed by its opacity.
+fn dimmed_color_at(tab: BrowserTab, canvas: Str, x: F64, y: F64) -> Color {
+  color = Ruler(tab).color_at(canvas, x, y)
   (color.r * color.a / 255, color.g * color.a / 255, color.b * color.a / 255)
 }
 
@@ -22,7 +20,7 @@ fn depths_along(tab: BrowserTab, row: Int) -> List<Int> {
     (241, 220, 170), (132, 220, 207), (44, 173, 192), (23, 127, 171), (16, 87, 138), (11, 58, 99),
   ]
   List.filled_by(9, column => {
-    (r, g, b) = color_at(tab, "#seabed", F64(column) + 0.5, F64(row) + 0.5)
+    (r, g, b) = dimmed_color_at(tab, "#seabed", F64(column) + 0.5, F64(row) + 0.5)
     gaps =
       by_depth.map(((red, green, blue)) => (r - red).abs() + (g - green).abs() + (b - blue).abs())
     gaps.find(gaps.min() else 0) else -1
@@ -51,7 +49,7 @@ fn is_near(color: Color, wanted: Color) -> Bool {
 // The columns of a row where the front canvas has this color, at one point of each square.
 fn columns_with(tab: BrowserTab, wanted: Color, row: Int, x: F64, y: F64) -> List<Int> {
   [0, 1, 2, 3, 4, 5, 6, 7, 8].filter(
-    column => is_near(color_at(tab, "#map", F64(column) + x, F64(row) + y), wanted)
+    column => is_near(dimmed_color_at(tab, "#map", F64(column) + x, F64(row) + y), wanted)
   )
 }
 
@@ -80,7 +78,7 @@ test "a heap shows each of its units" {
   // Rubble's sides, top and pores all have more red in them than anything else there.
   circle = List.filled_by(36, turn => {
     angle = F64(turn * 10).to_radians()
-    color_at(tab, "#map", 2.53 + 0.27 * angle.cos(), 4.55 + 0.27 * angle.sin()).0 > 170
+    dimmed_color_at(tab, "#map", 2.53 + 0.27 * angle.cos(), 4.55 + 0.27 * angle.sin()).0 > 170
   })
 
   expect List
@@ -127,7 +125,7 @@ test "a dry square's number is written in its own corner" {
 
 fn has_dark_ink(tab: BrowserTab, column: Int, row: Int) -> Bool {
   across = List.filled_by(20, step => F64(column) + 0.11 + 0.01 * F64(step))
-  across.any(x => is_near(color_at(tab, "#map", x, F64(row) + 0.21), (8, 58, 82)))
+  across.any(x => is_near(dimmed_color_at(tab, "#map", x, F64(row) + 0.21), (8, 58, 82)))
 }
 
 test "buried coral turns gray" {
@@ -142,7 +140,7 @@ fn gray_points_on_d6(tab: BrowserTab) -> Int {
   angles = List.filled_by(24, turn => F64(turn) * 0.26)
   angles.count(
     angle => is_near(
-      color_at(tab, "#map", 3.53 + 0.23 * angle.cos(), 5.54 + 0.23 * angle.sin()),
+      dimmed_color_at(tab, "#map", 3.53 + 0.23 * angle.cos(), 5.54 + 0.23 * angle.sin()),
       (119, 120, 124),
     )
   )

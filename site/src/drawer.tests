@@ -53,3 +53,9 @@ pub fn share_with_friend(tab: BrowserTab) -> BrowserTab {
   after_scheme = copied.cut_text("://").1 else panic("the address has no site")
   open_page("/{after_scheme.cut('/').1 else ""}", browser: "friend")
 }
+
+// Enter ends the spell of typing.
+pub fn type_and_enter(tab: BrowserTab, field: Str, text: Str) {
+  tab.type(field, text)
+  tab.press("enter")
+}

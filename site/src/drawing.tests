@@ -1,3 +1,4 @@
+// Drawing the draft by clicks and keys, with its Undo, Redo, Clear and Copy in.
 import test_tabs
 import ./drawer { map_of, name_and_goal, open_draft, open_drawing, refusal, start_drawing, use_on }
 import ./player { address_of, send_route, shown_map, tally }
@@ -72,38 +73,6 @@ test "Steps can be drawn by keys alone" {
   expect shown_map(tab) == map_of(steps())
   for key in "up left ".repeat(9).words() { tab.press(key) }
   expect tab.is_focused("A1")
-}
-
-test "a name and a goal are saved as they're typed, and each is one step" {
-  tab = open_drawing()
-  expect name_and_goal(tab) == ("My Reef", "3")
-
-  // These letters and digits are shortcuts outside a field.
-  tab.type("Name", "  crazy 1 ")
-  tab.type("Goal", "63")
-  expect name_and_goal(open_drawing()) == ("crazy 1", "63")
-  tab.click("Undo")
-  expect name_and_goal(tab) == ("crazy 1", "3")
-  tab.click("Undo")
-  expect name_and_goal(tab) == ("My Reef", "3") and tab.is_disabled("Undo")
-}
-
-test "a name or a goal that breaks its limit is refused whole" {
-  bad_name = "The name is back to “My Reef”, since it has to be 1 to 30 characters."
-  bad_goal = "The goal is back to 3, since it has to be 1 to 63 squares."
-  tab = open_drawing()
-  for (field, text) in [
-    ("Name", " "),
-    ("Name", "🐢".repeat(31)),
-    ("Goal", "0"),
-    ("Goal", "64"),
-    ("Goal", "2.5"),
-  ] {
-    tab.type(field, text)
-    tab.press("enter")
-    expect refusal(tab) == if field == "Name" { bad_name } else { bad_goal }
-    expect name_and_goal(tab) == ("My Reef", "3") and tab.is_disabled("Undo")
-  }
 }
 
 test "a clear is one step" {

@@ -1,4 +1,4 @@
-// These need the page's layout, so they run in Chromium.
+// Drawing by drags and by touch. These need the page's layout, so they run in Chromium.
 import test_tabs { BrowserTab }
 import ./drawer { map_of, open_draft, open_drawing, refusal, start_drawing }
 import ./player { shown_map }

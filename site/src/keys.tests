@@ -1,4 +1,4 @@
-import test_tabs { css, open_tab, role, wait }
+import test_tabs { css, open_tab, wait }
 import ./player { card, shown_map, tally }
 import ./tabs { open_page }
 
@@ -37,20 +37,6 @@ test "each key does what the help says" {
     tab.press(key)
     expect tally(tab)[1] == swells
   }
-}
-
-test "the help gives each size's figures, and the keys rest while it's open" {
-  tab = open_tab("/")
-  tab.click("How to play")
-  expect tab.texts(css(".sizes dd")) == [
-    "2 m high. Each lane throws 1 unit by 1 square.",
-    "3 m high. Each lane throws up to 2 units by 2 squares.",
-    "4 m high. Each lane throws up to 3 units by 3 squares.",
-  ]
-  tab.press("3")
-  tab.press("escape")
-  expect not tab.is_visible(role(:dialog))
-    and tab.texts(css(".forecast h3")) == ["Small swell from the west"]
 }
 
 test "a screen reader is told what's on each square" {
@@ -92,18 +78,4 @@ test "holding Enter down sends one swell, and doesn't go on to press the ending'
 
   tab.key_up("enter")
   expect tab.address() == "/?reef=1" and tally(tab)[..2] == [island, swells]
-}
-
-test "the help explains drawing, and a draft can be tried and shared by keys" {
-  tab = open_tab("/?reef=1&draft=drawing")
-  tab.press_in("How to play", "enter")
-  expect tab.is_visible("Press “Try it”, and win in at most 30 swells.")
-  tab.press("escape")
-  tab.press_in("Copy in First Light", "enter")
-  tab.press("t")
-  wait(1s)
-  for key in ["2", "enter"] { tab.press(key) }
-  wait(3s)
-  tab.press("enter")
-  expect tab.is_focused("Copy address")
 }

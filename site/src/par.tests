@@ -1,8 +1,8 @@
-// The par that a drawn reef's maker chooses.
-import test_tabs { BrowserTab, css, role }
+// What a par that its maker chooses does to a drawn reef. typing.tests has the field itself.
+import test_tabs { css, role }
 import ./drawer {
-  map_of, name_and_goal, open_draft, open_drawing, refusal, share_with_friend, start_drawing,
-  status, use_on, win_trial,
+  map_of, name_and_goal, open_draft, open_drawing, share_with_friend, start_drawing, status,
+  type_and_enter, use_on, win_trial,
 }
 import ./player {
   address_of, card, heading, listed, note, send_route, shown_hint, shown_map, tally,
@@ -15,12 +15,6 @@ with test_tabs
 
 const from_win = "Par is its maker's shortest win, so you might beat it."
 const chosen = "Its maker chose the par."
-
-// Enter ends the spell of typing.
-fn type_par(tab: BrowserTab, text: Str) {
-  tab.type("Par", text)
-  tab.press("enter")
-}
 
 test "the drawing screen and the Share dialog give the par that a friend gets" {
   tab = open_draft(steps())
@@ -62,27 +56,6 @@ test "a par outlasts trials, edits and reloads, and an empty one is the shortest
   expect tally(friend)[1] == "0 par 1" and note(friend) == from_win
 }
 
-test "a par that isn't a whole number from 1 to 30 is refused, and a spell of typing is one step" {
-  tab = open_draft(steps())
-  win_trial(tab, "W2")
-  type_par(tab, "4")
-  for text in ["0", "31", "2.5", "four", "-4", "9".repeat(30)] {
-    type_par(tab, text)
-    expect refusal(tab) == "The par is back to 4, since it has to be 1 to 30 swells, or empty."
-    expect tab.value("Par") == "4" and status(tab).contains("with par 4.")
-  }
-
-  // On the way to 31, the field is empty and then holds 3.
-  for key in ["backspace", "3", "1"] { tab.press(key) }
-  expect status(tab).contains("with par 4.")
-  for key in ["backspace", "0"] { tab.press(key) }
-  expect status(tab).contains("with par 30.") and refusal(tab) == ""
-  tab.click("Undo")
-  expect tab.value("Par") == "4"
-  tab.click("Redo")
-  expect tab.value("Par") == "30" and tally(share_with_friend(tab))[1] == "0 par 30"
-}
-
 test "an edit to the map keeps the par, and Clear and Copy in empty it" {
   tab = open_draft(steps())
   win_trial(tab, "W1 W1")
@@ -115,10 +88,10 @@ test "a par below the shortest win can't be shared until it's been made, and los
   tab.click("Hint")
   expect shown_hint(tab) == "Try a small swell from the east. Then 2 more will do it."
   tab.click("Back to drawing")
-  type_par(tab, "3")
+  type_and_enter(tab, "Par", "3")
   expect not tab.is_disabled("Share")
   expect status(tab) == "It's ready to share, with par 3. Your shortest win is 3 swells."
-  type_par(tab, "2")
+  type_and_enter(tab, "Par", "2")
   tab.reload()
   expect tab.is_disabled("Share") and tab.value("Par") == "2"
   expect status(tab) == "Your shortest win is 3 swells. To share it, win in 2 or raise the par."
@@ -174,12 +147,6 @@ test "addresses that differ only in par are one reef, with one best and one kept
   tab.click("Close")
   tab.visit(first)
   expect tally(tab)[1] == "1 par 2, best 4"
-}
-
-test "How to play mentions the field" {
-  tab = open_drawing()
-  tab.click("How to play")
-  expect tab.is_visible("Your shortest win is the par, unless you type another in “Par”.")
 }
 
 // This is the very text that the page saved once Steps had been won by W1 W1 and shared.

@@ -1,6 +1,7 @@
-import test_tabs
+// The Share button and its dialog.
+import test_tabs { css }
 import ./drawer { map_of, open_draft, open_drawing, share_with_friend, use_on, win_trial }
-import ./player { heading, listed, send_route, shown_map, tally }
+import ./player { address_of, heading, listed, send_route, shown_map, tally }
 import ./rules/helpers { draft_of, steps, steps_with_par }
 import ./saves { saved_logbook }
 
@@ -63,4 +64,20 @@ test "with full storage, drawing and sharing still work" {
   friend = share_with_friend(tab)
   expect shown_map(friend) == map_of(steps()) and tally(friend)[1] == "0 par 2"
   expect listed(tab) == ["My Reef Par 2"]
+}
+
+test "the drawing screen's Share dialog follows the draft too, and what's copied is listed" {
+  (first, second) = (open_draft(steps()), open_drawing())
+  win_trial(first, "W2")
+  first.click("Share")
+  first.click("Copy address")
+  expect first.is_visible("Copied.")
+  second.type("Name", "Stairs")
+  expect not first.is_visible("Copied.")
+  first.click("Copy address")
+  expect (first.copied() else "").ends_with(address_of(steps(name: "Stairs"), "W2"))
+  expect listed(second) == ["Stairs Par 1"]
+  use_on(second, "Add coral", "A1")
+  second.click("Undo")
+  expect first.count(css("dialog")) == 0
 }

@@ -1,12 +1,68 @@
-// Spells of typing in the draft's fields. `type` selects all of a field's text, and types over it a
-// key at a time, with no Enter.
+// Typing in Name, Goal and Par: what each refuses, and where a spell of typing begins and ends.
+// `type` selects all of a field's text, and types over it a key at a time, with no Enter.
 import test_tabs { BrowserTab, wait }
-import ./drawer { name_and_goal, open_draft, refusal, status, win_trial }
+import ./drawer {
+  name_and_goal, open_draft, open_drawing, refusal, share_with_friend, status, type_and_enter,
+  win_trial,
+}
+import ./player { tally }
 import ./rules/helpers { steps }
 import ./saves { saved_draft }
 import ./tabs { open_page }
 
 with test_tabs
+
+test "a name and a goal are saved as they're typed, and each is one step" {
+  tab = open_drawing()
+  expect name_and_goal(tab) == ("My Reef", "3")
+
+  // These letters and digits are shortcuts outside a field.
+  tab.type("Name", "  crazy 1 ")
+  tab.type("Goal", "63")
+  expect name_and_goal(open_drawing()) == ("crazy 1", "63")
+  tab.click("Undo")
+  expect name_and_goal(tab) == ("crazy 1", "3")
+  tab.click("Undo")
+  expect name_and_goal(tab) == ("My Reef", "3") and tab.is_disabled("Undo")
+}
+
+test "a name or a goal that breaks its limit is refused whole" {
+  bad_name = "The name is back to “My Reef”, since it has to be 1 to 30 characters."
+  bad_goal = "The goal is back to 3, since it has to be 1 to 63 squares."
+  tab = open_drawing()
+  for (field, text) in [
+    ("Name", " "),
+    ("Name", "🐢".repeat(31)),
+    ("Goal", "0"),
+    ("Goal", "64"),
+    ("Goal", "2.5"),
+  ] {
+    type_and_enter(tab, field, text)
+    expect refusal(tab) == if field == "Name" { bad_name } else { bad_goal }
+    expect name_and_goal(tab) == ("My Reef", "3") and tab.is_disabled("Undo")
+  }
+}
+
+test "a par that isn't a whole number from 1 to 30 is refused, and a spell of typing is one step" {
+  tab = open_draft(steps())
+  win_trial(tab, "W2")
+  type_and_enter(tab, "Par", "4")
+  for text in ["0", "31", "2.5", "four", "-4", "9".repeat(30)] {
+    type_and_enter(tab, "Par", text)
+    expect refusal(tab) == "The par is back to 4, since it has to be 1 to 30 swells, or empty."
+    expect tab.value("Par") == "4" and status(tab).contains("with par 4.")
+  }
+
+  // On the way to 31, the field is empty and then holds 3.
+  for key in ["backspace", "3", "1"] { tab.press(key) }
+  expect status(tab).contains("with par 4.")
+  for key in ["backspace", "0"] { tab.press(key) }
+  expect status(tab).contains("with par 30.") and refusal(tab) == ""
+  tab.click("Undo")
+  expect tab.value("Par") == "4"
+  tab.click("Redo")
+  expect tab.value("Par") == "30" and tally(share_with_friend(tab))[1] == "0 par 30"
+}
 
 test "a refused par leaves the one that it was typed over, and each typing over is a step" {
   tab = open_draft(steps())

@@ -1,15 +1,54 @@
-import test_tabs { role, wait }
-import ./player { address_of, card, choose_reef, heading, send_route, shown_hint, tally }
+// Which reef an address opens, and which addresses are one reef.
+import test_tabs { css, open_tab, role, wait }
+import ./player {
+  address_of, card, choose_reef, heading, listed, rows_of, send_route, shown_hint, shown_map, tally,
+}
 import ./rules/charts { charts }
 import ./rules/draft { Draft }
 import ./rules/helpers { at, steps, steps_with_par }
 import ./rules/reef_code { forged_codes }
+import ./rules/uncharted { chart_for }
 import ./saves { logbook_key }
 import ./tabs { open_page }
 
 with test_tabs
 
 const damaged = "That address is damaged, so its reef can't be opened."
+
+// published.tests pins the reefs as native code grows them, and the page grows them in JavaScript.
+test "an address opens the reef that's published under its number" {
+  number = each(1, 12, 13, 93, 1252, 1388, 999_999)
+  chart = chart_for(number)
+  tab = open_tab("/?reef={number}")
+  expect heading(tab) == "Reef {number} {chart.name}"
+  expect tally(tab)[..2] == ["0 of {chart.goal} squares", "0 par {chart.par()}"]
+  expect shown_map(tab) == rows_of(chart.reef)
+}
+
+test "an uncharted reef can be shared by its address, and finished" {
+  tab = open_page("/", frame_rate: 2)
+  tab.click("Reefs")
+  tab.click("Find an uncharted reef")
+  expect heading(tab) != "Reef 1 First Light"
+  friend = open_tab(tab.address(), browser: "friend")
+  expect heading(friend) == heading(tab) and tally(friend) == tally(tab)
+  friend.close()
+  while tab.is_enabled("Hint") {
+    tab.click("Hint")
+    tab.click(css(".hinted"))
+    wait(3s)
+  }
+
+  expect tab.has_text(css(".ending p"), "which is par.")
+}
+
+test "an address that makes no sense, and a logbook of the wrong shape, lead to the first reef" {
+  tab = open_page("/", stored: [(logbook_key, `{"fewest_swells":{"1":-4}}`)])
+  for reef in ["0", "-3", "tern", "99999999999999999999", "1000000"] {
+    tab.visit("/?reef={reef}")
+    expect heading(tab) == "Reef 1 First Light"
+  }
+}
 
 test "a drawn reef opens from its address, saves nothing until it's played, and par can be beaten" {
   tab = open_page(address_of(steps(), "W1 W1"))
@@ -44,6 +83,22 @@ test "the same map and goal are one reef, and any other difference makes another
 
   tab.visit(address_of(steps(), "W1 W1"))
   expect heading(tab) == "Drawn reef Steps" and tally(tab)[1] == "1 par 2, best 4"
+}
+
+test "addresses that differ only in par are one reef, with one best and one kept game" {
+  (first, second) = (address_of(steps(), "W1 W1"), address_of(steps_with_par(4), "W1 W1"))
+  tab = open_page(first)
+  send_route(tab, "E1 E1 W1 W1")
+  expect tab.is_visible(role(:img, "2 of 3 stars"))
+  tab.visit(second)
+  expect tally(tab)[1] == "0 par 4, best 4"
+  send_route(tab, "W1")
+  expect listed(tab) == ["Steps Best 4, par 4"]
+  tab.click("Reefs")
+  expect tab.count(css(".drawn .earned")) == 3
+  tab.click("Close")
+  tab.visit(first)
+  expect tally(tab)[1] == "1 par 2, best 4"
 }
 
 test "an exact copy of a numbered reef doesn't count as it, and leads to the first unfinished" {
@@ -82,15 +137,6 @@ test "a damaged address that's pasted over a good one opens the first unfinished
   expect tab.is_visible(damaged) and heading(tab) == "Reef 2 Two Winds"
   tab.click("Dismiss")
   expect not tab.is_visible(damaged)
-}
-
-test "a drawn reef's best and game that an earlier visit saved are read" {
-  id = "05".repeat(20) + "0c0201" + "05".repeat(6) + "0c020169" + "05".repeat(30) + "02"
-  tab = open_page("/")
-  tab.store(:local, "breakers-drawn-bests", `{"fewest_swells":{"` + id + `":5}}`)
-  tab.store(:local, "breakers-game-drawn-{id}", `{"swells":[{"side":"west","size":"small"}]}`)
-  tab.visit(address_of(steps(), "W2"))
-  expect tally(tab)[1] == "1 par 1, best 5"
 }
 
 test "the message about damage stays until another reef is chosen" {

@@ -1,14 +1,72 @@
-// Double clicks and taps whose first half brings up the drawing screen's map. They run in Chromium.
+// Double clicks and taps: on a swell, on the ending's card, and on whatever brings up the draft's
+// map.
 import json
-import test_tabs { BrowserTab, css, wait }
+import random
+import test_tabs { BrowserTab, css, open_tab, wait }
 import ./drawer { map_of, open_draft, status, win_trial }
-import ./player { shown_map }
+import ./player { rows_of, send, shown_map, tally }
+import ./rules/charts { charts }
 import ./rules/draft { Draft }
 import ./rules/helpers { steps }
+import ./rules/swell { Swell, every_swell }
 import ./saves { draft_key }
 import ./tabs { open_page }
+import ./words { swell_title }
 
 with test_tabs
+
+test "a double click sends one swell, but a later click needn't wait for the wave" {
+  tab = open_tab("/")
+  tab.double_click("Small swell from the west")
+  wait(600ms)
+  send(tab, "Small", "west")
+  expect tally(tab)[..2] == ["3 of 3 squares", "2 par 1, best 2"]
+}
+
+test "a third tap in a hurry doesn't send the swell again" {
+  tab = open_page("/", has_touch: true, frame_rate: 4)
+  for _ in 0..3 { tab.tap("Small swell from the north") }
+  wait(3s)
+  expect tally(tab)[1] == "1 par 1"
+}
+
+// A double click is two clicks in a row on one button. Any other press is meant.
+test "however quickly they come, every press but a double click's second sends its swell" {
+  set_time_limit(120s)
+  var rng = random.new(each(1..=4))
+  tab = open_page("/?reef=5")
+  var expected = charts[4].new_game(), clicked: Swell? = none
+  for _ in 0..30 {
+    // There are only a few to choose from, so that the same swell often comes twice.
+    swell = every_swell[3 * rng.below(4)]
+    press = ["click", "enter", "space"][rng.below(3)]
+    is_double_click = press == "click" and clicked == swell
+    if is_double_click or expected.after(swell).outcome() != :building { continue }
+    if press == "click" {
+      tab.click(swell_title(swell))
+      clicked = swell
+    } else {
+      tab.press_in(swell_title(swell), press)
+    }
+
+    expected.send(swell)
+    wait(Duration.from_ms(rng.below(300)))
+  }
+
+  wait(3s)
+  expect expected.swells.size >= 10 and tally(tab)[1] == "{expected.swells.size} par 3"
+  expect shown_map(tab) == rows_of(expected.reef)
+}
+
+// Stet's runtime drops the second click, since the first put another control in its place.
+test "a double click on the card doesn't fall through to the swell under it" {
+  tab = open_page("/", frame_rate: 2)
+  send(tab, "Medium", "west")
+  expect tab.bounding_box("Play again").overlaps(tab.bounding_box("Large swell from the south"))
+  tab.double_click("Play again")
+  wait(3s)
+  expect tally(tab)[1] == "0 par 1, best 1"
+}
 
 fn click_twice(tab: BrowserTab, target: Str) {
   tab.hover(target)

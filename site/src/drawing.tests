@@ -3,7 +3,7 @@ import test_tabs
 import ./drawer { map_of, name_and_goal, open_draft, open_drawing, refusal, start_drawing, use_on }
 import ./player { address_of, send_route, shown_map, tally }
 import ./rules/helpers { draft_of, steps }
-import ./saves { draft_key, logbook_key }
+import ./saves { draft_key }
 import ./tabs { open_page }
 
 with test_tabs
@@ -102,24 +102,4 @@ test "a drawn reef can be copied too, even after a reload" {
   tab.reload()
   tab.click("Copy in Steps")
   expect name_and_goal(tab) == ("Steps", "2") and shown_map(tab) == map_of(steps())
-}
-
-test "old results, kept games and the draft all outlast a win on someone else's reef" {
-  tab = open_drawing()
-  tab.store(:local, logbook_key, `{"fewest_swells":[[13,4]]}`)
-  tab.store(
-    :local,
-    "breakers-game-12",
-    `{"swells":[{"side":"north","size":"large"},{"side":"east","size":"medium"}]}`,
-  )
-  use_on(tab, "Add coral", "A1")
-  tab.visit(address_of(steps(), "W1 W1"))
-  send_route(tab, "W2")
-  expect tally(tab)[1] == "1 par 2, best 1"
-  tab.visit("/?reef=13")
-  expect tally(tab)[1] == "0 par 3, best 4"
-  tab.visit("/?reef=12")
-  expect tally(tab)[..2] == ["1 of 7 squares", "2 par 6"]
-  start_drawing(tab)
-  expect shown_map(tab) == map_of(draft_of("x", 3, "5*"))
 }

@@ -1,4 +1,4 @@
-import test_tabs { css, open_tab, role, wait }
+import test_tabs { css, open_tab, role }
 import ./player { card, send, send_all, send_route, tally }
 import ./rules/uncharted { ReefNumber, chart_for }
 import ./tabs { open_page }
@@ -32,16 +32,6 @@ test "burying coral stops the game until the swell is taken back" {
   expect not tab.is_visible("The coral is buried")
   send(tab, "Small", "west")
   expect card(tab) == "Built in 2 swells. It can be done in 1."
-}
-
-// Stet's runtime drops the second click, since the first put another control in its place.
-test "a double click on the card doesn't fall through to the swell under it" {
-  tab = open_page("/", frame_rate: 2)
-  send(tab, "Medium", "west")
-  expect tab.bounding_box("Play again").overlaps(tab.bounding_box("Large swell from the south"))
-  tab.double_click("Play again")
-  wait(3s)
-  expect tally(tab)[1] == "0 par 1, best 1"
 }
 
 test "an uncharted reef's par can be beaten" {

@@ -1,5 +1,5 @@
 import test_tabs { css, open_tab, wait }
-import ./player { card, shown_map, tally }
+import ./player { card, tally }
 import ./tabs { open_page }
 
 with test_tabs
@@ -37,20 +37,6 @@ test "each key does what the help says" {
     tab.press(key)
     expect tally(tab)[1] == swells
   }
-}
-
-test "a screen reader is told what's on each square" {
-  tab = open_tab("/")
-  tab.press("enter")
-  wait(3s)
-  expect shown_map(tab)[2]
-    == "A3 5 deep; B3 4 deep; C3 2 deep; D3 1 deep, 1 rubble; E3 1 deep; F3 2 deep; G3 3 deep; H3 3 deep, coral; I3 5 deep"
-}
-
-test "Redo with nothing to redo lets a swell roll on" {
-  tab = open_tab("/")
-  for key in ["enter", "y"] { tab.press(key) }
-  expect tab.is_visible("Here it comes…")
 }
 
 test "a route that's typed quickly loses no swell" {

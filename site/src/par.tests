@@ -8,7 +8,7 @@ import ./player {
   address_of, card, heading, listed, note, send_route, shown_hint, shown_map, tally,
 }
 import ./rules/helpers { steps, steps_with_par }
-import ./saves { draft_key }
+import ./saves { draft_key, steps_id }
 import ./tabs { open_page }
 
 with test_tabs
@@ -133,26 +133,9 @@ test "a chosen par that's the length of the maker's win is described as that win
   expect tally(tab)[1] == "0 par 2" and note(tab) == from_win
 }
 
-test "addresses that differ only in par are one reef, with one best and one kept game" {
-  (first, second) = (address_of(steps(), "W1 W1"), address_of(steps_with_par(4), "W1 W1"))
-  tab = open_page(first)
-  send_route(tab, "E1 E1 W1 W1")
-  expect tab.is_visible(role(:img, "2 of 3 stars"))
-  tab.visit(second)
-  expect tally(tab)[1] == "0 par 4, best 4"
-  send_route(tab, "W1")
-  expect listed(tab) == ["Steps Best 4, par 4"]
-  tab.click("Reefs")
-  expect tab.count(css(".drawn .earned")) == 3
-  tab.click("Close")
-  tab.visit(first)
-  expect tally(tab)[1] == "1 par 2, best 4"
-}
-
 // This is the very text that the page saved once Steps had been won by W1 W1 and shared.
 test "a draft, win, list and address from before par could be chosen are as they were" {
   code = "hPEG3zAZfiPkWD8FBQUFBQUFBQUFBQUFBQUFBQUFBQwCAQUFBQUFBQwCAWkFBQUFBQUFBQUFBQUFBQUFBQUFBQUFBQUFBQUFBQVFU3RlcHMCQgkJ.3801275804"
-  id = "05".repeat(20) + "0c0201" + "05".repeat(6) + "0c020169" + "05".repeat(30) + "02"
   deep = `{"floor":5,"rubble":0,"has_coral":false},`
   coral = `{"floor":5,"rubble":0,"has_coral":true},`
   stair = `{"floor":2,"rubble":1,"has_coral":false},{"floor":2,"rubble":0,"has_coral":false},`
@@ -163,11 +146,11 @@ test "a draft, win, list and address from before par could be chosen are as they
 
   tab = open_drawing()
   tab.store(:local, draft_key, draft)
-  tab.store(:local, "breakers-draft-wins", `{"routes":{"` + id + `":` + route + `}}`)
+  tab.store(:local, "breakers-draft-wins", `{"routes":{"` + steps_id + `":` + route + `}}`)
   tab.store(
     :local,
     "breakers-drawn-list",
-    `{"listings":[{"id":"` + id + `","code":"` + code + `"}]}`,
+    `{"listings":[{"id":"` + steps_id + `","code":"` + code + `"}]}`,
   )
   tab.reload()
   expect name_and_goal(tab) == ("Steps", "2") and shown_map(tab) == map_of(steps())

@@ -1,12 +1,79 @@
+// Sending swells, and Undo, Redo and Restart.
 import random { Rng }
-import test_tabs { wait }
-import ./player { rows_of, send_all, shown_map, tally }
+import test_tabs { open_tab, wait }
+import ./player { rows_of, send_all, send_route, shown_map, tally }
 import ./rules/helpers { played }
 import ./rules/swell { every_swell }
 import ./tabs { open_page }
-import ./words { swell_title }
 
 with test_tabs
+
+test "two small swells wash the first reef's rubble onto its shoal" {
+  tab = open_tab("/")
+  expect tally(tab) == ["0 of 3 squares", "0 par 1", "0 of 3 rubble"]
+  send_route(tab, "W1")
+  expect tally(tab) == ["0 of 3 squares", "1 par 1", "0 of 3 rubble"]
+  send_route(tab, "W1")
+  expect tally(tab) == ["3 of 3 squares", "2 par 1, best 2", "0 of 3 rubble"]
+}
+
+test "rubble that's swept off the map is counted, and Undo brings it back" {
+  tab = open_tab("/")
+
+  // The heap on C3 goes south to C6, and then west over the edge.
+  send_route(tab, "N3")
+  expect tally(tab) == ["0 of 3 squares", "1 par 1", "0 of 3 rubble"]
+  send_route(tab, "E3")
+  expect tally(tab) == ["0 of 3 squares", "2 par 1", "1 of 3 rubble"]
+  tab.click("Undo")
+  expect tally(tab) == ["0 of 3 squares", "1 par 1", "0 of 3 rubble"]
+}
+
+test "Restart goes back to the start, and Redo replays the swells until a new one is sent" {
+  tab = open_tab("/")
+  expect tab.is_disabled("Undo") and tab.is_disabled("Redo") and tab.is_disabled("Restart")
+  send_route(tab, "W1")
+  send_route(tab, "N1")
+  tab.click("Restart")
+  expect tally(tab)[1] == "0 par 1" and tab.is_disabled("Undo")
+  tab.click("Redo")
+  expect tally(tab)[1] == "1 par 1" and tab.is_enabled("Redo")
+  send_route(tab, "S1")
+  expect tab.is_disabled("Redo")
+}
+
+test "the tally waits for the wave to pass" {
+  tab = open_tab("/")
+  tab.click("Medium swell from the west")
+  wait(500ms)
+  expect tab.is_visible("Here it comes…") and tally(tab)[0] == "0 of 3 squares"
+  wait(2s)
+  expect not tab.is_visible("Here it comes…") and tally(tab)[0] == "3 of 3 squares"
+}
+
+test "Undo calls back a swell that's still rolling" {
+  tab = open_tab("/")
+  tab.click("Medium swell from the west")
+  wait(800ms)
+  tab.click("Undo")
+  expect not tab.is_visible("Here it comes…")
+  wait(3s)
+
+  // That swell would have won, and a win is saved as it's sent.
+  expect tally(tab)[..2] == ["0 of 3 squares", "0 par 1, best 1"]
+}
+
+test "Redo with nothing to redo lets a swell roll on" {
+  tab = open_tab("/")
+  for key in ["enter", "y"] { tab.press(key) }
+  expect tab.is_visible("Here it comes…")
+}
+
+test "with reduced motion, a swell takes effect at once" {
+  tab = open_page("/", is_still: true)
+  tab.click("Medium swell from the west")
+  expect tally(tab)[0] == "3 of 3 squares"
+}
 
 type Step = send(Swell) | undo | redo | restart | reload
 
@@ -64,34 +131,6 @@ test "whatever is pressed, the page shows what the standing swells made of the r
       == ["{standing} par {par}{fewest}", "{supply - on_map} of {supply} rubble"]
     expect shown_map(tab) == rows_of(reef)
   }
-}
-
-// A double click is two clicks in a row on one button. Any other press is meant.
-test "however quickly they come, every press but a double click's second sends its swell" {
-  set_time_limit(120s)
-  var rng = random.new(each(1..=4))
-  tab = open_page("/?reef=5")
-  var expected = charts[4].new_game(), clicked: Swell? = none
-  for _ in 0..30 {
-    // There are only a few to choose from, so that the same swell often comes twice.
-    swell = every_swell[3 * rng.below(4)]
-    press = ["click", "enter", "space"][rng.below(3)]
-    is_double_click = press == "click" and clicked == swell
-    if is_double_click or expected.after(swell).outcome() != :building { continue }
-    if press == "click" {
-      tab.click(swell_title(swell))
-      clicked = swell
-    } else {
-      tab.press_in(swell_title(swell), press)
-    }
-
-    expected.send(swell)
-    wait(Duration.from_ms(rng.below(300)))
-  }
-
-  wait(3s)
-  expect expected.swells.size >= 10 and tally(tab)[1] == "{expected.swells.size} par 3"
-  expect shown_map(tab) == rows_of(expected.reef)
 }
 
 test "a game of over a thousand swells is kept whole, and Restart goes right back to its start" {

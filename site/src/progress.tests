@@ -1,7 +1,10 @@
-import test_tabs { BrowserTab, open_tab }
-import ./player { send_all, send_route, tally }
+// The bests that the browser saves.
+import test_tabs { BrowserTab, css, open_tab }
+import ./drawer { map_of, open_drawing, start_drawing, use_on }
+import ./player { address_of, heading, results, send, send_all, send_route, shown_map, tally }
+import ./rules/helpers { draft_of, steps }
 import ./rules/uncharted { ReefNumber, chart_for }
-import ./saves { saved_logbook }
+import ./saves { logbook_key, saved_logbook, steps_id }
 import ./tabs { open_page }
 
 with test_tabs
@@ -49,4 +52,80 @@ test "a win that can't be saved is reported, and is saved with the next one" {
   tab.click("Next reef")
   send_route(tab, "S1 W2")
   expect saved_logbook(tab) == `{"fewest_swells":[[1,1],[2,2]]}`
+}
+
+test "the best result is kept, and a later visit opens the first unfinished reef" {
+  tab = open_tab("/")
+  for _ in 0..2 { send(tab, "Small", "west") }
+  expect results(tab)[..2] == ["Best 2, par 1", "Par 2"]
+  tab.click("Reefs")
+  expect tab.count(css(".atlas .earned")) == 2
+  tab.click("Close")
+  tab.click("Play again")
+  send(tab, "Medium", "west")
+  tab.click("Play again")
+  for _ in 0..2 { send(tab, "Small", "west") }
+  tab.visit("/")
+  expect heading(tab) == "Reef 2 Two Winds" and results(tab)[0] == "Best 1, par 1"
+}
+
+test "a game that buried coral isn't recorded" {
+  tab = open_tab("/")
+  send(tab, "Small", "west")
+  send(tab, "Large", "north")
+  expect results(tab)[0] == "Par 1"
+}
+
+test "two tabs that play at once keep each other's results" {
+  (first, second) = (open_tab("/?reef=1"), open_tab("/?reef=2"))
+  send(second, "Small", "south")
+  first.click("Medium swell from the west")
+  send(second, "Medium", "west")
+  expect results(first)[..3] == ["Best 1, par 1", "Best 2, par 2", "Par 2"]
+  second.click("Next reef")
+  expect heading(second) == "Reef 3 Coral Garden"
+}
+
+test "a logbook that an earlier visit saved is read" {
+  tab = open_page("/", stored: [(logbook_key, `{"fewest_swells":[[2,3],[1,4],[500,6]]}`)])
+  expect heading(tab) == "Reef 3 Coral Garden"
+  expect results(tab)[..3] == ["Best 4, par 1", "Best 3, par 2", "Par 2"]
+}
+
+// Each differs from the last test's logbook only in reef 1's result.
+test "a logbook with a bad number is set aside, and a new one is begun" {
+  damaged = `{"fewest_swells":[[2,3],[1,` + each("-4", "0", "2.5", "1e30", "null") + `],[500,6]]}`
+  tab = open_page("/", stored: [(logbook_key, damaged)])
+  expect heading(tab) == "Reef 1 First Light" and results(tab)[..2] == ["Par 1", "Par 2"]
+  send(tab, "Medium", "west")
+  expect saved_logbook(tab) == `{"fewest_swells":[[1,1]]}`
+  expect tab.stored(:local, "breakers-logbook.unread") == damaged
+}
+
+test "a drawn reef's best and game that an earlier visit saved are read" {
+  tab = open_page("/")
+  tab.store(:local, "breakers-drawn-bests", `{"fewest_swells":{"` + steps_id + `":5}}`)
+  tab.store(:local, "breakers-game-drawn-{steps_id}", `{"swells":[{"side":"west","size":"small"}]}`)
+  tab.visit(address_of(steps(), "W2"))
+  expect tally(tab)[1] == "1 par 1, best 5"
+}
+
+test "old results, kept games and the draft all outlast a win on someone else's reef" {
+  tab = open_drawing()
+  tab.store(:local, logbook_key, `{"fewest_swells":[[13,4]]}`)
+  tab.store(
+    :local,
+    "breakers-game-12",
+    `{"swells":[{"side":"north","size":"large"},{"side":"east","size":"medium"}]}`,
+  )
+  use_on(tab, "Add coral", "A1")
+  tab.visit(address_of(steps(), "W1 W1"))
+  send_route(tab, "W2")
+  expect tally(tab)[1] == "1 par 2, best 1"
+  tab.visit("/?reef=13")
+  expect tally(tab)[1] == "0 par 3, best 4"
+  tab.visit("/?reef=12")
+  expect tally(tab)[..2] == ["1 of 7 squares", "2 par 6"]
+  start_drawing(tab)
+  expect shown_map(tab) == map_of(draft_of("x", 3, "5*"))
 }

@@ -9,6 +9,10 @@ import ./rules/notation { read_route }
 pub const logbook_key = "breakers-logbook"
 pub const draft_key = "breakers-draft"
 
+// What's saved about the reef that's called Steps is filed under this.
+pub const steps_id =
+  "05".repeat(20) + "0c0201" + "05".repeat(6) + "0c020169" + "05".repeat(30) + "02"
+
 pub fn saved_logbook(tab: BrowserTab) -> Text? { tab.stored(:local, logbook_key) }
 
 pub fn saved_draft(tab: BrowserTab) -> Draft {

@@ -1,6 +1,6 @@
-// These read the canvases' pixels, so they run in Chromium.
+// What the map shows. The tests that read the canvases' pixels run in Chromium.
 import test_tabs { BrowserTab, css, open_tab, wait }
-import ./player { send, send_route }
+import ./player { send, send_route, shown_map }
 import ./ruler { Ruler }
 import ./tabs { open_page }
 
@@ -165,4 +165,12 @@ test "the draft is painted as a reef in play is, and again after each edit" {
   wait(200ms)
   expect depths_along(tab, 3) == [4, 3, 1, 2, 1, 1, 2, 2, 4]
   expect columns_with(tab, rubble, 3, 0.52, 0.52) == [2, 7]
+}
+
+test "a screen reader is told what's on each square" {
+  tab = open_tab("/")
+  tab.press("enter")
+  wait(3s)
+  expect shown_map(tab)[2]
+    == "A3 5 deep; B3 4 deep; C3 2 deep; D3 1 deep, 1 rubble; E3 1 deep; F3 2 deep; G3 3 deep; H3 3 deep, coral; I3 5 deep"
 }

@@ -77,10 +77,3 @@ test "a touch that's interrupted sends nothing, and doesn't swallow the next pre
   wait(3s)
   expect tally(tab)[1] == "1 par 1"
 }
-
-test "a third tap in a hurry doesn't send the swell again" {
-  tab = open_page("/", has_touch: true, frame_rate: 4)
-  for _ in 0..3 { tab.tap("Small swell from the north") }
-  wait(3s)
-  expect tally(tab)[1] == "1 par 1"
-}

@@ -1,5 +1,6 @@
 // Which reef an address opens, and which addresses are one reef.
 import test_tabs { css, open_tab, role, wait }
+import ./drawer { open_draft }
 import ./player {
   address_of, card, choose_reef, heading, listed, rows_of, send_route, shown_hint, shown_map, tally,
 }
@@ -48,6 +49,13 @@ test "an address that makes no sense, and a logbook of the wrong shape, lead to 
     tab.visit("/?reef={reef}")
     expect heading(tab) == "Reef 1 First Light"
   }
+}
+
+test "an address that names a screen but no reef opens the first reef for play" {
+  tab = open_draft(steps())
+  tab.visit(each("/?draft=trial", "/?draft=drawing", "/#draw"))
+  expect heading(tab) == "Reef 1 First Light" and tab.address() == "/?reef=1"
+  expect not tab.is_visible(damaged)
 }
 
 test "a drawn reef opens from its address, saves nothing until it's played, and par can be beaten" {

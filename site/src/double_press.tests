@@ -93,6 +93,11 @@ test "a double click on Draw a reef edits nothing, but two quick clicks on a squ
   expect shown_map(tab)[0].starts_with("A1 3 deep, 2 rubble;")
 }
 
+fn middle_of(tab: BrowserTab, target: Str) -> (F64, F64) {
+  box = tab.bounding_box(target)
+  (box.x + box.width / 2.0, box.y + box.height / 2.0)
+}
+
 // Presses a point of the window, whatever is there.
 fn press_at(tab: BrowserTab, x: F64, y: F64, by_touch: Bool) {
   layer = css(if tab.count(css("dialog")) > 0 { "dialog" } else { "body" })
@@ -139,8 +144,7 @@ test "whatever brings up the map, the rest of a double or triple press edits not
   }
 
   wait(1s)
-  box = tab.bounding_box(last)
-  (x, y) = (box.x + box.width / 2.0, box.y + box.height / 2.0)
+  (x, y) = middle_of(tab, last)
   for slip in [0.0, 2.0, -2.0] {
     press_at(tab, x + if by_touch { 5.0 * slip } else { slip }, y, by_touch)
     wait(150ms)
@@ -153,4 +157,28 @@ test "whatever brings up the map, the rest of a double or triple press edits not
   wait(500ms)
   press_at(tab, x, y, by_touch)
   expect tab.is_enabled("Undo")
+}
+
+test "a quick click on a square counts, if it's away from the one that brought up the map" {
+  set_time_limit(120s)
+  tab = open_page("/?reef=2", size: (1920, 1200))
+  tab.click("Reefs")
+  tab.click("Draw a reef")
+  wait(150ms)
+  tab.click("A7")
+  expect shown_map(tab)[6].starts_with("A7 2 deep;")
+}
+
+test "a press on a tool shows that the map has been seen, so the next counts wherever it is" {
+  set_time_limit(120s)
+  tab = open_page("/?reef=2&draft=drawing", size: (1920, 1200))
+  tab.click("How to play")
+  wait(1s)
+  for target in ["A1", "Floor 3", "A1"] {
+    (x, y) = middle_of(tab, target)
+    press_at(tab, x, y, false)
+    wait(100ms)
+  }
+
+  expect shown_map(tab)[0].starts_with("A1 3 deep;")
 }

@@ -1,6 +1,9 @@
 // Drawing the draft by clicks and keys, with its Undo, Redo, Clear and Copy in.
 import test_tabs
-import ./drawer { map_of, name_and_goal, open_draft, open_drawing, refusal, start_drawing, use_on }
+import ./drawer {
+  map_of, name_and_goal, open_draft, open_drawing, refusal, start_drawing, status, use_on,
+  win_trial,
+}
 import ./player { address_of, send_route, shown_map, tally }
 import ./rules/helpers { draft_of, steps }
 import ./saves { draft_key }
@@ -38,6 +41,22 @@ test "a refused edit names its square, says why, and isn't a step" {
 
   tab.click("A1")
   expect refusal(tab) == ""
+}
+
+test "a tool that changes nothing isn't refused, isn't a step, and keeps the win" {
+  tab = open_draft(steps())
+  win_trial(tab, "W2")
+  tab.reload()
+  for (tool, square) in [
+    ("Add coral", "F4"),
+    ("Floor 2", "C3"),
+    ("Remove rubble", "D3"),
+    ("Remove coral", "C3"),
+  ] {
+    use_on(tab, tool, square)
+    expect shown_map(tab) == map_of(steps()) and refusal(tab) == "" and tab.is_disabled("Undo")
+    expect status(tab) == "It's ready to share. Your shortest win makes it par 1."
+  }
 }
 
 test "Undo and Redo step through the edits, and one that changes nothing leaves Redo" {

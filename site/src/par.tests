@@ -99,6 +99,17 @@ test "a par below the shortest win can't be shared until it's been made, and los
   expect tally(share_with_friend(tab))[1] == "0 par 2"
 }
 
+test "once a par has been made, a longer win is ready to share too" {
+  tab = open_draft(steps_with_par(1))
+  tab.click("Try it")
+  send_route(tab, "W2")
+  tab.click("Play again")
+  send_route(tab, "W1 W1")
+  expect card(tab) == "Built in 2 swells. It's ready to share."
+  friend = share_with_friend(tab)
+  expect heading(friend) == "Drawn reef Steps" and tally(friend)[1] == "0 par 1"
+}
+
 test "two tabs share the one par, and a win in one counts under the other's par" {
   (first, second) = (open_draft(steps_with_par(1)), open_drawing())
   first.click("Try it")

@@ -1,10 +1,12 @@
 // The bests that the browser saves.
 import test_tabs { BrowserTab, css, open_tab }
-import ./drawer { map_of, open_drawing, start_drawing, use_on }
-import ./player { address_of, heading, results, send, send_all, send_route, shown_map, tally }
+import ./drawer { map_of, name_and_goal, open_drawing, start_drawing, use_on }
+import ./player {
+  address_of, heading, listed, results, send, send_all, send_route, shown_map, tally,
+}
 import ./rules/helpers { draft_of, steps }
 import ./rules/uncharted { ReefNumber, chart_for }
-import ./saves { logbook_key, saved_logbook, steps_id }
+import ./saves { draft_key, logbook_key, saved_logbook, steps_id }
 import ./tabs { open_page }
 
 with test_tabs
@@ -100,6 +102,22 @@ test "a logbook with a bad number is set aside, and a new one is begun" {
   send(tab, "Medium", "west")
   expect saved_logbook(tab) == `{"fewest_swells":[[1,1]]}`
   expect tab.stored(:local, "breakers-logbook.unread") == damaged
+}
+
+test "drawn reefs' bests that can't be read are set aside, as are a draft and a list" {
+  storage_keys: List<Text> = [draft_key, "breakers-drawn-list", "breakers-drawn-bests"]
+  tab = open_page("/?reef=1&draft=drawing", stored: storage_keys.map(it => (it, "nonsense")))
+  expect name_and_goal(tab) == ("My Reef", "3")
+  tab.click("A1")
+  tab.reload()
+  expect shown_map(tab) == map_of(draft_of("x", 3, "2"))
+  tab.visit(address_of(steps(), "W1 W1"))
+  send_route(tab, "W2")
+  tab.reload()
+  expect listed(tab) == ["Steps Best 1, par 2"]
+  for storage_key in storage_keys {
+    expect tab.stored(:local, "{storage_key}.unread") == "nonsense"
+  }
 }
 
 test "a drawn reef's best and game that an earlier visit saved are read" {

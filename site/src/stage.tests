@@ -94,6 +94,28 @@ test "each depth is printed on a patch of its own color, rubble included" {
   expect columns_with(tab, (132, 220, 207), 4, 0.32, 0.21) == [2, 4]
 }
 
+test "the window's size sets the canvas's pixels, and the size of the print" {
+  set_time_limit(120s)
+  (size, pixels, patch_width) = each(
+    ((390, 800), 690, 0.4),
+    ((683, 650), 690, 0.4),
+    ((768, 730), 690, 0.4),
+    ((880, 600), 690, 0.27),
+    ((897, 700), 745, 0.27),
+    ((768, 1024), 755, 0.27),
+    ((1280, 800), 866, 0.27),
+    ((2560, 1440), 1641, 0.27),
+  )
+  tab = open_page("/?reef=12", size: size, is_still: true)
+  wait(1s)
+  expect tab.attribute(css("#map"), "width") == "{pixels}"
+
+  // Nothing else is solid on this line through B1's patch. It's read every hundredth of a square.
+  ruler = Ruler(tab)
+  line = List.filled_by(60, step => ruler.color_at("#map", 0.91 + 0.01 * F64(step), 0.21))
+  expect (0.01 * F64(line.count(color => color.a > 160)) - patch_width).abs() < 0.03
+}
+
 test "the forecast marks each break, rings each landing, and turns red over coral" {
   tab = open_page("/?reef=3", is_still: true, frame_rate: 10)
   tab.hover("Medium swell from the west")

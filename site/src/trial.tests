@@ -3,7 +3,7 @@ import test_tabs { css }
 import ./drawer {
   map_of, open_draft, open_drawing, share_with_friend, start_drawing, status, use_on, win_trial,
 }
-import ./player { address_of, card, heading, send_route, shown_hint, shown_map, tally }
+import ./player { address_of, card, heading, only_text, send_route, shown_hint, shown_map, tally }
 import ./rules/draft { Draft }
 import ./rules/helpers { steps, steps_with_par }
 import ./saves { draft_key, store_draft }
@@ -36,6 +36,14 @@ test "a trial has no par or stars, and its shortest win is kept, and nothing els
   win_trial(tab, "W2")
   expect status(tab) == ready(1)
   expect tab.stored_keys(:local) == [draft_key, "breakers-draft-wins"]
+}
+
+test "a reload begins the trial again" {
+  tab = open_draft(steps())
+  tab.click("Try it")
+  send_route(tab, "W1")
+  tab.reload()
+  expect heading(tab) == "Trial Steps" and tally(tab)[1] == "0" and tab.is_disabled("Undo")
 }
 
 test "a win counts just while the map and goal are as they were" {
@@ -134,6 +142,15 @@ test "a trial takes up the draft's new name and par, and goes on" {
   expect card(trial) == "Built in 2 swells. To share it, win in 1 or raise the par."
   trial.click("Keep drawing")
   expect trial.value("Par") == "1"
+}
+
+test "a new name leaves a trial's hint and side view as they were" {
+  (trial, other) = (open_draft(steps()), open_drawing())
+  for target in ["Try it", "Hint", "Previous lane"] { trial.click(target) }
+  (hint, lane) = (shown_hint(trial), only_text(trial, ".side-view h3"))
+  other.type("Name", "Stairs")
+  expect heading(trial) == "Trial Stairs" and shown_hint(trial) == hint
+  expect only_text(trial, ".side-view h3") == lane
 }
 
 test "a trial whose map has changed shares what it began with" {

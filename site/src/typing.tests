@@ -3,9 +3,9 @@
 import test_tabs { BrowserTab, wait }
 import ./drawer {
   name_and_goal, open_draft, open_drawing, refusal, share_with_friend, status, type_and_enter,
-  win_trial,
+  use_on, win_trial,
 }
-import ./player { tally }
+import ./player { shown_map, tally }
 import ./rules/helpers { steps }
 import ./saves { saved_draft }
 import ./tabs { open_page }
@@ -109,6 +109,35 @@ test "a spell goes on through a field that's been emptied, and through typing ov
   tab.type("Goal", "12")
   for key in ["shift+left", "5", "5"] { tab.press(key) }
   expect tab.value("Goal") == "155" and refusal(tab).starts_with("The goal is back to 2,")
+}
+
+test "a refused spell in an empty field leaves it empty, and its sentence outlasts Enter" {
+  back_to_empty = "The par is back to empty, since it has to be 1 to 30 swells, or empty."
+  tab = open_draft(steps())
+  tab.reload()
+  for key in ["4", "backspace", "3", "1"] { tab.press_in("Par", key) }
+  expect tab.value("Par") == "31" and tab.attribute("Par", "aria-invalid") == "true"
+  expect tab.is_disabled("Undo") and refusal(tab) == back_to_empty
+  tab.press("enter")
+  expect tab.value("Par") == "" and tab.attribute("Par", "aria-invalid") == "false"
+  expect refusal(tab) == back_to_empty
+}
+
+test "a field's refusal and a square's each last until the next step, in this tab or another" {
+  (tab, other) = (open_draft(steps()), open_drawing())
+  tab.type("Goal", "64")
+  use_on(tab, "Add rubble", "C3")
+  expect refusal(tab) == "C3 is unchanged, since no square can start dry."
+  tab.type("Goal", "5")
+  expect refusal(tab) == ""
+  tab.type("Goal", "64")
+  expect refusal(tab).starts_with("The goal is back to 5,")
+  use_on(other, "Add coral", "A1")
+  expect refusal(tab) == "" and tab.value("Goal") == "5"
+
+  // Nor does the next key start from a draft that the other tab has replaced.
+  tab.press_in("Goal", "4")
+  expect tab.value("Goal") == "54" and shown_map(tab)[0].starts_with("A1 5 deep, coral;")
 }
 
 test "typing over a name is noticed, whatever its characters take to store" {

@@ -1,4 +1,5 @@
 @import "stet/look";
+@import "./layouts.css";
 
 @palette { color: #0f6f95; gray: warm }
 
@@ -58,7 +59,7 @@ bdi { display: inline-block; max-width: 100% }
 
 .essentials { display: contents }
 
-@media (max-width: 56rem) {
+@variant narrow {
   .page { padding: 0 0.6rem 1rem }
   .masthead { gap: 0; min-height: 3.25rem }
   .masthead h1 { font-size: 1.15rem }
@@ -67,9 +68,8 @@ bdi { display: inline-block; max-width: 100% }
   .game { grid-template: "briefing" "stage" "forecast" "tools" "section" "key" / minmax(0, 1fr); gap: 0.7rem }
 }
 
-/* In an upright window that's wider than a phone, the map gives up height until the tools are in view.
-   The forecast's row has room for a long one, so that the map doesn't move under the pointer. */
-@media (37.5rem <= width <= 56rem) and (aspect-ratio < 7/8) {
+/* The forecast's row has room for a long one, so that the map doesn't move under the pointer. */
+@variant tablet {
   .game { container-type: inline-size; grid-template: "essentials" "section" "key" / minmax(0, 1fr) }
 
   .essentials {
@@ -86,9 +86,8 @@ bdi { display: inline-block; max-width: 100% }
   }
 }
 
-/* In a small window, or on a phone on its side, the map stays put at the left, and all the rest scrolls
-   beside it. The views' own sheets repeat this query. */
-@media (orientation: landscape) and (height < 37.5rem), (37.5rem <= width <= 56rem) and (aspect-ratio >= 7/8) {
+/* The page's padding leaves room at the left for the map, which stage.css fixes there. */
+@variant small-window {
   .page {
     --map-width: min((100svh - 0.5rem) * 11.5 / 9.5, 100vw - 17rem);
     padding: 0 0.6rem 1rem calc(var(--map-width) + 0.85rem);
@@ -102,7 +101,7 @@ bdi { display: inline-block; max-width: 100% }
 }
 
 /* With full storage a message comes with every move, so it's kept to the panel, clear of the swells. */
-@media (min-width: 56rem), (orientation: landscape) and (height < 37.5rem), (37.5rem <= width <= 56rem) and (aspect-ratio >= 7/8) {
+@variant panel-at-right {
   #notices { inset: auto 0.5rem 0.25rem auto; width: 16rem; margin: 0; translate: none; transform: none; font-size: 0.8rem }
   .toasts { --toasts-inset: auto 0.5rem 0.25rem auto; width: 16rem }
 }

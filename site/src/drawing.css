@@ -17,20 +17,23 @@ input { width: 100%; min-width: 0; background: var(--paper-light); font-size: 1r
 .next-steps { grid-area: section; display: grid; grid-template-columns: 1fr 1fr; gap: 0.4rem; padding-top: 0.8rem; border-top: 1px solid var(--rule) }
 .next-steps :is(p, small) { grid-column: 1 / -1; min-width: 0 }
 
-@media (max-width: 56rem), (height < 37.5rem) {
+@variant cramped {
   .guide header { display: flex; flex-wrap: wrap; align-items: baseline; column-gap: 0.5rem }
   .next-steps { gap: 0.25rem; padding-top: 0; border-top: none }
 }
 
 /* In a small window, the fields stand where the tally does, and the heading gives way. */
-@media (orientation: landscape) and (height < 37.5rem), (37.5rem <= width <= 56rem) and (aspect-ratio >= 7/8) {
+@variant small-window {
   .particulars { grid-area: tally; grid-template-columns: minmax(0, 1fr) 3rem 3rem }
   h2 { position: absolute; clip-path: inset(50%) }
   label { gap: 0.1rem }
   label span { font-size: 0.62rem; line-height: 1 }
   input { padding-inline: 0.5rem }
   .guide, .next-steps { font-size: 0.875rem; line-height: 1.3 }
-  bdi { line-height: 1.43 }
   h3 { font-size: 1rem }
   small { font-size: 0.75rem }
+
+  /* A name's own line is a little higher. At 1.3, the room that style.css gives its accents would
+     reach the text on the next lines, as test/name_ink.mjs finds. */
+  bdi { line-height: 1.43 }
 }

@@ -30,13 +30,13 @@ h3 { font-family: var(--font-heading); font-size: 1.35rem }
 @keyframes surface { from { opacity: 0; translate: 0 1rem } }
 
 /* On a small map the card would hide squares, so it takes the forecast's place. */
-@media (max-width: 76rem), (max-height: 46rem) {
+@variant small-map {
   .ending { grid-area: forecast; place-self: stretch; margin: 0; box-shadow: 0 0 0 1px var(--rule) }
   .ending > div { flex-basis: 100% }
 }
 
 /* Beside the map in a small window, there's little room to spare. */
-@media (orientation: landscape) and (height < 37.5rem), (37.5rem <= width <= 56rem) and (aspect-ratio >= 7/8) {
+@variant small-window {
   .ending { padding: 0.5rem 0.7rem; font-size: 0.875rem }
   .ending > div { margin-right: 0 }
   h3 { font-size: 1.1rem }

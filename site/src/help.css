@@ -15,5 +15,5 @@ h3 { margin-top: 0.8rem; font-family: var(--font-heading); font-size: 1.15rem }
 .depth-key span { flex: auto; padding: 0.25rem 0.5rem; color: #083a52; text-align: center }
 .depth-key .on-dark { color: #fff }
 
-@media (min-width: 56rem) and (max-height: 46rem) { .depth-key { display: none } }
+@variant short-panel { .depth-key { display: none } }
 @media (hover: none) { .keys { display: none } }

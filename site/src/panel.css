@@ -37,12 +37,12 @@
 .tools :global(button:hover:enabled) { background: #fff }
 
 /* A name with very many lines scrolls, or it would push Undo and the forecast out of the window. */
-@media (min-width: 37.5rem) and (min-height: 37.5rem) {
+@variant roomy {
   .briefing h2 { max-height: clamp(5rem, 100svh - 38rem, 12rem); overflow-y: auto }
 }
 
 /* In a small window, the reef's name and note give way to what's needed for the next swell. */
-@media (orientation: landscape) and (height < 37.5rem), (37.5rem <= width <= 56rem) and (aspect-ratio >= 7/8) {
+@variant small-window {
   .briefing { display: contents }
   .briefing h2 { grid-area: title; font-size: 1.35rem }
   .briefing h2 small { margin-top: 0.3rem }

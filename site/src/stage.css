@@ -13,19 +13,19 @@ canvas { display: block; width: 100%; aspect-ratio: 11.5 / 9.5 }
 #map { position: absolute; inset: 0 }
 
 /* On a phone the map runs from edge to edge. */
-@media (max-width: 36rem) {
+@variant very-narrow {
   .stage { margin-inline: -0.6rem; border-radius: 0; box-shadow: none }
 }
 
-/* In a wider upright window, it fills the width, unless style.css leaves it too little height. */
-@media (37.5rem <= width <= 56rem) and (aspect-ratio < 7/8) {
+/* On a tablet it fills the width, unless style.css leaves it too little height. */
+@variant tablet {
   .stage { justify-self: center; height: calc(100cqw * 9.5 / 11.5); max-height: 100%; aspect-ratio: 11.5 / 9.5 }
 }
 
 /* In a small window, it stands in the room that style.css leaves for it. */
-@media (orientation: landscape) and (height < 37.5rem), (37.5rem <= width <= 56rem) and (aspect-ratio >= 7/8) {
+@variant small-window {
   .stage { position: fixed; inset: 50% auto auto 0.25rem; translate: 0 -50%; width: var(--map-width); margin: 0; border-radius: 12px }
 
   /* If there's height to spare, it stays level with the tally. */
-  @media (height > 30rem) { .stage { top: 0.25rem; translate: none } }
+  @variant over-phone-height { .stage { top: 0.25rem; translate: none } }
 }

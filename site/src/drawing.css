@@ -33,7 +33,7 @@ input { width: 100%; min-width: 0; background: var(--paper-light); font-size: 1r
   h3 { font-size: 1rem }
   small { font-size: 0.75rem }
 
-  /* A name's own line is a little higher. At 1.3, the room that style.css gives its accents would
+  /* A name keeps the look's usual line height. At 1.3, the room that style.css gives its accents would
      reach the text on the next lines, as test/name_ink.mjs finds. */
   bdi { line-height: 1.43 }
 }

@@ -228,6 +228,28 @@ test "a small window shows the whole map with all that's needed to play, or to d
   expect_with_squares(tab, size, tab.bounding_boxes(css(".rack button")))
 }
 
+fn looks_like(tab: BrowserTab, size: WindowSize, layout: Layout) -> Bool {
+  (map, tools) = (tab.bounding_box(css(".stage")), tab.bounding_box(css(".tools")))
+  is_masthead_beside = tab.bounding_box(css(".masthead")).x >= map.x + map.width
+  is_one_column = tools.y >= map.y + map.height and tools.x < map.x + map.width
+  match layout {
+    :wide => tools.x >= map.x + map.width and not is_masthead_beside
+    :small_window => is_masthead_beside
+    :tablet => is_one_column and tools.y + tools.height <= F64(size.1)
+    :phone => is_one_column and map.width >= F64(size.0 - 20)
+  }
+}
+
+test "layouts.css and layout.stet agree about which layout each window has" {
+  set_time_limit(120s)
+  width = each(390, 599, 600, 768, 896, 897, 1280)
+  tab = open_page("/?reef=1", is_still: true)
+  for height in [390, 391, 598, 599, 600, 685, 686, 877, 878, 1024, 1025] {
+    tab.resize(width, height)
+    expect looks_like(tab, (width, height), layout_of(width, height))
+  }
+}
+
 // The least that's promised, each side of each place where the layout changes, and a large screen.
 const widths = [600, 601, 683, 768, 896, 897, 1216, 1217, 1920]
 const heights = [480, 481, 599, 600, 685, 686, 736, 737, 877, 878, 1024, 1025]

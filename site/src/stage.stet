@@ -2,6 +2,7 @@
 import browser
 import ./address
 import ./drafting
+import ./layout { height_for, nominal_map_width }
 import ./picture/geometry { Point, margin, picture_width, place_under }
 import ./picture/map { Scene, draw_map, map_pen }
 import ./picture/seabed { draw_grid, draw_seabed }
@@ -11,28 +12,20 @@ import ./rules/grid { rows }
 import ./side_view
 import ./words { describe_row }
 
-// How wide the map is, in the page's pixels and in the screen's own. The style sheet has the last
-// word on the first, so these only need to be close.
-data Fit { width: Int, pixels: Int }
+// A map whose nominal width is less than this has its numbers in large print.
+const least_width_for_small_print = 560
+
+// `pixels` is how many the canvas has across. The style sheets stretch it to the map's real width.
+data Fit { pixels: Int, print_size: F64 }
 
 var fit = measure()
 
 fn measure() -> Fit {
   (across, down) = Window.size()
-  width = map_width(across, down)
-  Fit { width, pixels: (F64(width) * window.device_pixel_ratio).to_int_clamped(690, 1840) }
-}
-
-fn map_width(across: Int, down: Int) -> Int {
-  is_phone = across < 600 or down <= 480
-  is_large = across > 896 and down >= 600
-  if is_phone or is_large { return min(across, max(down - 84, 448) * 115 / 95) }
-
-  // The rest of the page is beside the map, or else above and below it.
-  if across * 8 >= down * 7 {
-    min(across - 272, down * 115 / 95)
-  } else {
-    min(across, (down - 400) * 115 / 95)
+  width = nominal_map_width(across, down)
+  Fit {
+    pixels: (F64(width) * window.device_pixel_ratio).to_int_clamped(690, 1840),
+    print_size: if width < least_width_for_small_print { 1.5 } else { 1.0 },
   }
 }
 
@@ -51,7 +44,7 @@ var drawn_depths: List<F64>? = none
 
 // Its children are the buttons that lie over the map.
 pub view Stage(children: view()) {
-  live height = @fit.pixels * 95 / 115
+  live height = height_for(@fit.pixels)
 
   <div class="stage">
     // A canvas is wiped when its size changes, so the key starts the drawing afresh.
@@ -117,8 +110,14 @@ fn animate(canvas: HTMLCanvasElement) {
 
 fn scene_at(clock: F64, nesting_time: F64) -> Scene {
   colony = Colony { terns: @shown.goal, time: nesting_time }
-  var scene = Scene { reef: @shown.reef, prospect: none, colony, clock }
-  if @fit.width < 560 { scene.print_size = 1.5 }
+  var scene = Scene {
+    reef: @shown.reef,
+    prospect: none,
+    colony,
+    clock,
+    print_size: @fit.print_size,
+  }
+
   if @is_drawing { return scene }
 
   scene.prospect = play.prospect

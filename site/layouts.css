@@ -17,8 +17,10 @@
    src/layout.stet has the same four, since a canvas needs its size in numbers. A test checks that the
    two files agree. */
 
-/* This brings `@custom-variant` and `@variant`, with none of Tailwind's classes or base styles. */
+/* Tailwind is here only for `@custom-variant` and `@variant`. Its theme is emptied, or it would
+   replace the look's fonts and shadows. */
 @import "tailwindcss/theme";
+@theme { --*: initial; }
 
 @custom-variant narrow { @media (max-width: 56rem) { @slot; } }
 

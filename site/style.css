@@ -105,3 +105,31 @@ bdi { display: inline-block; max-width: 100% }
   #notices { inset: auto 0.5rem 0.25rem auto; width: 16rem; margin: 0; translate: none; transform: none; font-size: 0.8rem }
   .toasts { --toasts-inset: auto 0.5rem 0.25rem auto; width: 16rem }
 }
+
+/* A rack is a row of buttons that float in the sea round the map: the swells in play, and the tools in
+   drawing. They're sized by the stage's width. */
+.rack { position: absolute; display: flex; justify-content: center; gap: 1cqw }
+
+:where(.rack) button {
+  display: flex;
+  align-items: center;
+  justify-content: center;
+  width: 14cqw;
+  height: 5.6cqw;
+  min-height: 0;
+  padding: 0;
+  border: 1px solid rgb(190 225 245 / 0.35);
+  border-radius: 1.8cqw;
+  color: #dff1fb;
+  font-size: 1.75cqw;
+  font-weight: 600;
+  touch-action: manipulation;
+  transition: background 0.15s, color 0.15s, opacity 0.3s;
+}
+
+.rack .chosen:enabled { border-color: var(--gold); background: var(--gold); color: var(--deep) }
+.rack :focus-visible { outline: 2px solid #fff; outline-offset: 2px }
+
+@container (max-width: 36rem) {
+  :where(.rack) button { height: 7.4cqw }
+}

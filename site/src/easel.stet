@@ -84,6 +84,7 @@ pub view Easel() {
 view ToolButton(tool: Tool, children: view()) {
   <button
     class="plain"
+    class.chosen={drafting.tool == tool}
     aria-label={tool_title(tool)}
     aria-pressed={drafting.tool == tool}
     on.click={drafting.pick(tool)}

@@ -6,7 +6,7 @@ import ./words { size_title, swell_title }
 
 pub view SwellButtons() {
   for side in Side.all {
-    <div class="swells from-{side.name}" role="group" aria-label="From the {side.name}">
+    <div class="rack swells from-{side.name}" role="group" aria-label="From the {side.name}">
       for size in Strength.all { <SwellButton swell={Swell { side, size }}/> }
     </div>
   }
@@ -53,7 +53,7 @@ view SwellButton(swell: Swell) {
   <button
     id={id_of(swell)}
     class="plain"
-    class.aimed={play.aim == swell}
+    class.chosen={play.aim == swell}
     class.hinted={play.hinted_swell == swell}
     aria-label={swell_title(swell)}
     disabled={play.outcome != :building}

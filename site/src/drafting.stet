@@ -1,8 +1,9 @@
 // The state of drawing: the one draft, the tool in hand, and the steps that can be undone.
 import storage
 import extra/undo
-import ./rules/design { Goal, Refusal, Tool }
-import ./rules/draft { Draft, Par, name_from }
+import ./rules/design { Refusal, Tool }
+import ./rules/draft { Draft }
+import ./rules/field { Field }
 import ./rules/grid { Place }
 
 live saved = storage.slot("breakers-draft", Draft(), on.outside_change: forget_steps())
@@ -14,8 +15,6 @@ pub var tool = Tool.floor(2)
 // The squares that the latest press or drag has reached, and those of them that were refused.
 var stroke = List<Place>()
 pub var refusals = List<Refusal>()
-
-pub type Field = name | goal | par
 
 // What's being typed, which may be untrimmed, or not fit for the draft at all.
 data Typing { field: Field, text: Text }
@@ -96,11 +95,7 @@ pub fn replace_with(draft: Draft) {
 
 pub fn text_in(field: Field) -> Text {
   if @typing is some(typing) and typing.field == field { return typing.text }
-  match field {
-    :name => @draft.name
-    :goal => "{@draft.design.goal}"
-    :par => @draft.par.map(par => "{par}") else ""
-  }
+  field.text_for(@draft)
 }
 
 // Each key starts again from the draft as it was when the spell of typing began, so 64 doesn't
@@ -109,7 +104,7 @@ pub fn type_in(field: Field, text: Str, replaces_all: Bool) {
   if replaces_all or @typing?.field != field { begin_step() }
   @typing = Typing { field, text }
   start = @step_start else panic("typing ends with its step")
-  edited = with_field(start, field, text)
+  edited = field.read_into(start, text)
   @refused_field = if edited is none { field } else { none }
   save(edited else start)
 }
@@ -117,13 +112,3 @@ pub fn type_in(field: Field, text: Str, replaces_all: Bool) {
 pub fn is_refusing(field: Field) -> Bool { @typing is not none and @refused_field == field }
 
 pub fn stop_typing() { @typing = none }
-
-fn with_field(take draft: Draft, field: Field, text: Str) -> Draft? {
-  match field {
-    :name => draft.name = try name_from(text)
-    :goal => draft.design.goal = try Goal.of(try text.trim().to_int())
-    :par => draft.par = if text.is_blank() { none } else { try Par.of(try text.trim().to_int()) }
-  }
-
-  draft
-}

@@ -3,17 +3,20 @@ import browser
 import icons { Icon }
 import ./address
 import ./double_press
-import ./drafting { Field }
+import ./drafting
 import ./easel { Easel }
 import ./help { DepthKey }
 import ./panel { ToolRow }
 import ./play
 import ./progress
-import ./rules/draft { Draft, highest_par, longest_name }
-import ./rules/grid { square_count }
+import ./rules/draft { Draft }
+import ./rules/field { Field }
 import ./sharing { ShareButton }
 import ./stage { Stage }
-import ./words { describe_ground, describe_refusals, describe_sharing, tool_title }
+import ./words {
+  Sentence, describe_ground, describe_refused_field, describe_refused_squares, describe_sharing,
+  field_title, tool_title,
+}
 
 pub view Drawing() {
   <main class="game drawing">
@@ -32,13 +35,11 @@ view Particulars() {
   // A field gets no blur if it's removed while it's being typed in, as by Back.
   <section class="particulars" on.mount={drafting.stop_typing()}>
     <h2>"Draw a reef"</h2>
-    <DraftField field={:name} title="Name"/>
-    <DraftField field={:goal} title="Goal"/>
-    <DraftField field={:par} title="Par"/>
+    for field in Field.all { <DraftField field={field}/> }
   </section>
 }
 
-view DraftField(field: Field, title: Str) {
+view DraftField(field: Field) {
   // The selection is gone by the time that the field has its new text, so it's noted just before.
   var replaces_all = false
 
@@ -51,7 +52,7 @@ view DraftField(field: Field, title: Str) {
   }
 
   <label>
-    <span>{title}</span>
+    <span>{field_title(field)}</span>
     <input
       dir="auto"
       autocomplete="off"
@@ -110,30 +111,19 @@ view Guide() {
     </header>
     <p role="status">
       if drafting.refused_field is some(field) {
-        <FieldRefusal field={field} draft={drafting.draft}/>
+        Sentence { opening, name, ending } = describe_refused_field(field, drafting.draft)
+        <strong>
+          {opening}
+          if name is some(quoted) { <bdi>{quoted}</bdi> }
+          {ending}
+        </strong>
       } else if drafting.refusals.is_empty() {
         "Pick a tool, and then press a square or drag across several."
       } else {
-        <strong>{describe_refusals(drafting.refusals)}</strong>
+        <strong>{describe_refused_squares(drafting.refusals)}</strong>
       }
     </p>
   </section>
-}
-
-view FieldRefusal(field: Field, draft: Draft) {
-  <strong>
-    "The {field.name} is back to "
-    match field {
-      :name => {
-        "“" <bdi>{draft.name}</bdi> "”, since it has to be 1 to {longest_name} characters."
-      }
-      :goal => "{draft.design.goal}, since it has to be 1 to {square_count} squares."
-      :par => {
-        if draft.par is some(par) { "{par}" } else { "empty" }
-        ", since it has to be 1 to {highest_par} swells, or empty."
-      }
-    }
-  </strong>
 }
 
 view NextSteps() {

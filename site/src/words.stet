@@ -1,7 +1,8 @@
 // What the page says about the game.
 import ./rules/design { Flaw, Refusal, Tool }
-import ./rules/draft { Draft }
-import ./rules/grid { Place, Side, column_of, columns, place_at, row_of }
+import ./rules/draft { Draft, highest_par, longest_name }
+import ./rules/field { Field }
+import ./rules/grid { Place, Side, column_of, columns, place_at, row_of, square_count }
 import ./rules/pilot { Advice }
 import ./rules/prospect { Prospect }
 import ./rules/reef { Reef, Square }
@@ -148,7 +149,7 @@ pub fn describe_ground(place: Place, square: Square) -> Text {
   text + "."
 }
 
-pub fn describe_refusals(refusals: [Refusal]) -> Text {
+pub fn describe_refused_squares(refusals: [Refusal]) -> Text {
   var sentences = List<Text>()
   for flaw in Flaw.all {
     names = refusals.filter(it => it.flaw == flaw).map(it => square_name(it.place))
@@ -159,4 +160,33 @@ pub fn describe_refusals(refusals: [Refusal]) -> Text {
   }
 
   sentences.join(" ")
+}
+
+pub table field_title(field: Field) -> Str {
+  :name => "Name"
+  :goal => "Goal"
+  :par  => "Par"
+}
+
+// A reef's name needs an element of its own, so a sentence that may quote one comes in parts.
+pub data Sentence { opening: Text, name: Text? = none, ending: Text }
+
+pub fn describe_refused_field(field: Field, draft: Draft) -> Sentence {
+  back = "The {field.name} is back to"
+  since = "since it has to be 1 to"
+  match field {
+    :name => Sentence {
+      opening: "{back} “",
+      name: draft.name,
+      ending: "”, {since} {longest_name} characters.",
+    }
+    :goal => Sentence {
+      opening: "{back} {draft.design.goal}",
+      ending: ", {since} {square_count} squares.",
+    }
+    :par => Sentence {
+      opening: "{back} {draft.par.map(par => "{par}") else "empty"}",
+      ending: ", {since} {highest_par} swells, or empty.",
+    }
+  }
 }

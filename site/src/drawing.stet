@@ -13,6 +13,8 @@ import ./rules/draft { Draft }
 import ./rules/field { Field }
 import ./sharing { ShareButton }
 import ./stage { Stage }
+import ./strokes
+import ./typing
 import ./words {
   Sentence, describe_ground, describe_refused_field, describe_refused_squares, describe_sharing,
   field_title, tool_title,
@@ -33,7 +35,7 @@ pub view Drawing() {
 
 view Particulars() {
   // A field gets no blur if it's removed while it's being typed in, as by Back.
-  <section class="particulars" on.mount={drafting.stop_typing()}>
+  <section class="particulars" on.mount={typing.stop()}>
     <h2>"Draw a reef"</h2>
     for field in Field.all { <DraftField field={field}/> }
   </section>
@@ -57,15 +59,15 @@ view DraftField(field: Field) {
       dir="auto"
       autocomplete="off"
       inputmode={if field == :name { "text" } else { "numeric" }}
-      aria-invalid={drafting.is_refusing(field)}
-      value={drafting.text_in(field)}
+      aria-invalid={typing.is_invalid(field)}
+      value={typing.text_in(field)}
       on.mount={watch_selection(element)}
       on.input={
-        drafting.type_in(field, value, @replaces_all)
+        typing.type_in(field, value, @replaces_all)
         @replaces_all = false
       }
-      on.keydown.enter={drafting.stop_typing()}
-      on.blur={drafting.stop_typing()}
+      on.keydown.enter={typing.stop()}
+      on.blur={typing.stop()}
     />
   </label>
 }
@@ -106,21 +108,21 @@ view EditButton(children: view(), on.press, ...button) {
 view Guide() {
   <section class="guide">
     <header>
-      <h3>{tool_title(drafting.tool)}</h3>
+      <h3>{tool_title(strokes.tool)}</h3>
       <small>{describe_ground(easel.cursor, drafting.draft.design.squares[easel.cursor])}</small>
     </header>
     <p role="status">
-      if drafting.refused_field is some(field) {
+      if typing.refused_field is some(field) {
         Sentence { opening, name, ending } = describe_refused_field(field, drafting.draft)
         <strong>
           {opening}
           if name is some(quoted) { <bdi>{quoted}</bdi> }
           {ending}
         </strong>
-      } else if drafting.refusals.is_empty() {
+      } else if strokes.refusals.is_empty() {
         "Pick a tool, and then press a square or drag across several."
       } else {
-        <strong>{describe_refused_squares(drafting.refusals)}</strong>
+        <strong>{describe_refused_squares(strokes.refusals)}</strong>
       }
     </p>
   </section>

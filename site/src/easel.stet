@@ -7,6 +7,7 @@ import ./picture/geometry { Point, center_of, places_between }
 import ./picture/seabed { band_at, deep_water }
 import ./rules/design { Tool, deepest_floor }
 import ./rules/grid { Place, Side, column_of, columns, place_at, row_of, rows, square_count }
+import ./strokes
 import ./words { describe_ground, square_name, tool_title }
 
 // The square that Enter edits. It's the only one that Tab stops at.
@@ -24,7 +25,7 @@ pub fn move_cursor(toward: Side) {
 
 // The focus goes to the map, so that Enter uses the tool.
 pub fn pick_and_focus(tool: Tool) {
-  drafting.pick(tool)
+  strokes.pick(tool)
   Window.focus(id_of(@cursor))
 }
 
@@ -38,7 +39,7 @@ pub view Easel() {
     if event.button != 0 or double_press.is_blind(event) { return }
     @drag = Drag { pointer: event.id, at: center_of(place) }
     @cursor = place
-    drafting.begin_stroke(place)
+    strokes.begin(place)
   }
 
   // A quick drag is reported only here and there, so the squares between are filled in.
@@ -46,7 +47,7 @@ pub view Easel() {
     last = @drag else return
     if last.pointer != event.id { return }
     at = Point { x: event.x / event.width * F64(columns), y: event.y / event.height * F64(rows) }
-    for place in places_between(last.at, at) { drafting.extend_stroke(place) }
+    for place in places_between(last.at, at) { strokes.extend(place) }
     @drag = Drag { ..last, at }
   }
 
@@ -84,10 +85,10 @@ pub view Easel() {
 view ToolButton(tool: Tool, children: view()) {
   <button
     class="plain"
-    class.chosen={drafting.tool == tool}
+    class.chosen={strokes.tool == tool}
     aria-label={tool_title(tool)}
-    aria-pressed={drafting.tool == tool}
-    on.click={drafting.pick(tool)}
+    aria-pressed={strokes.tool == tool}
+    on.click={strokes.pick(tool)}
   >
     children()
   </button>
@@ -106,6 +107,6 @@ view SquareButton(place: Place, on.grab: PointerEvent) {
     // With this, it follows a drag even off the map.
     on.pointermove={}
     // Enter and Space have no count of clicks.
-    on.click={if event.click_count == 0 { drafting.begin_stroke(place) }}
+    on.click={if event.click_count == 0 { strokes.begin(place) }}
   ></button>
 }

@@ -8,7 +8,6 @@ import ./easel { Easel }
 import ./help { DepthKey }
 import ./panel { ToolRow }
 import ./play
-import ./progress
 import ./rules/draft { Draft }
 import ./rules/field { Field }
 import ./sharing { ShareButton }
@@ -129,14 +128,12 @@ view Guide() {
 }
 
 view NextSteps() {
-  live shortest_win = progress.shortest_win(drafting.draft)
-
   <section class="next-steps">
     <button class="primary" on.click={address.go_to(:trial)}>
       <Icon name={icons.play}/>"Try it"
     </button>
     <ShareButton/>
-    <p role="status">{describe_sharing(drafting.draft, @shortest_win)}</p>
+    <p role="status">{describe_sharing(sharing.readiness)}</p>
     <small>"“Copy in” replaces your draft with " <bdi>{play.chart.name}</bdi>"."</small>
   </section>
 }

@@ -4,7 +4,6 @@ import router
 import ./address
 import ./play
 import ./progress
-import ./rules/draft { Draft }
 import ./rules/game { Stars, stars_for }
 import ./sharing { ShareButton }
 import ./words { describe_score, describe_trial_win }
@@ -12,7 +11,7 @@ import ./words { describe_score, describe_trial_win }
 pub view Ending() {
   match play.outcome {
     :building => {}
-    :nesting => if play.venue is :trial(draft) { <TrialWon draft={draft}/> } else { <Nesting/> }
+    :nesting => if play.venue is :trial(_) { <TrialWon/> } else { <Nesting/> }
     :coral_buried => <CoralBuried/>
   }
 }
@@ -37,17 +36,17 @@ fn next_reef() -> Int {
   if play.venue is :numbered(number) { number + 1 } else { progress.logbook.first_unfinished() }
 }
 
-view TrialWon(draft: Draft) {
+view TrialWon() {
   <section class="ending" role="status">
     <div>
       <h3>"The terns are nesting"</h3>
-      <p>{describe_trial_win(play.shown.swells.size, draft, progress.shortest_win(draft))}</p>
+      <p>{describe_trial_win(play.shown.swells.size, sharing.readiness)}</p>
     </div>
     <button on.click={play.start_over()}>"Play again"</button>
-    if sharing.shareable is none {
-      <button class="primary" autofocus on.click={address.go_to(:drawing)}>"Keep drawing"</button>
-    } else {
+    if sharing.readiness is :ready(_) {
       <ShareButton class="primary" autofocus/>
+    } else {
+      <button class="primary" autofocus on.click={address.go_to(:drawing)}>"Keep drawing"</button>
     }
   </section>
 }

@@ -4,9 +4,9 @@ import ./rules/draft { Draft }
 import ./rules/drawn_bests { DrawnBests }
 import ./rules/game { Game }
 import ./rules/logbook { Logbook }
-import ./rules/shared_reef { SharedReef, counts_as_win }
+import ./rules/shared_reef { counts_as_win }
 import ./rules/swell { Swell }
-import ./rules/trial_wins { TrialWins }
+import ./rules/trial_wins { Readiness, TrialWins }
 import ./rules/venue { Venue }
 
 live saved = storage.slot("breakers-logbook", Logbook())
@@ -25,7 +25,7 @@ pub fn best_at(venue: Venue) -> Size? {
 
 pub fn shortest_win(draft: Draft) -> List<Swell>? { @trial_wins.value.shortest(draft.design) }
 
-pub fn shareable(draft: Draft) -> SharedReef? { @trial_wins.value.shareable(draft) }
+pub fn readiness(draft: Draft) -> Readiness { @trial_wins.value.readiness(draft) }
 
 pub fn record(venue: Venue, won: Game) {
   proved require won.outcome() == :nesting

@@ -9,9 +9,11 @@ import ./progress
 import ./rules/shared_reef { SharedReef }
 import ./sheet { Sheet }
 
-// The reef that's being tried or drawn. It's none until that has been won in its par.
-pub live shareable =
-  progress.shareable(if play.venue is :trial(draft) { draft } else { drafting.draft })
+// Whether the reef that's being tried or drawn can be shared.
+pub live readiness =
+  progress.readiness(if play.venue is :trial(draft) { draft } else { drafting.draft })
+
+live shareable: SharedReef? = if @readiness is :ready(shared) { shared } else { none }
 
 var is_offering = false
 

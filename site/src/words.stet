@@ -6,8 +6,8 @@ import ./rules/grid { Place, Side, column_of, columns, place_at, row_of, square_
 import ./rules/pilot { Advice }
 import ./rules/prospect { Prospect }
 import ./rules/reef { Reef, Square }
-import ./rules/shared_reef { longest_win }
 import ./rules/swell { Strength, Swell }
+import ./rules/trial_wins { Readiness }
 import ./rules/venue { Venue }
 
 pub fn venue_title(venue: Venue) -> Text {
@@ -92,27 +92,34 @@ pub fn describe_score(swells: Int, par: Int) -> Text {
   if swells == par { "{built}, which is par." } else { "{built}, which beats par!" }
 }
 
-pub fn describe_sharing(draft: Draft, shortest_win: List<Swell>?) -> Text {
-  swells = shortest_win?.size else return ask_for_win(draft)
-  par = draft.par else return "It's ready to share. Your shortest win makes it par {swells}."
-  win = "Your shortest win is {swells.with_noun("swell", "swells")}."
-  if swells > par {
-    "{win} {ask_for_par(par)}"
-  } else {
-    "It's ready to share, with par {par}. {win}"
+pub fn describe_sharing(readiness: Readiness) -> Text {
+  match readiness {
+    :ready(shared) => if shared.draft.par is some(par) {
+      "It's ready to share, with par {par}. {describe_shortest_win(shared.route.size)}"
+    } else {
+      "It's ready to share. Your shortest win makes it par {shared.par()}."
+    }
+    :not_won(most_swells) => ask_for_win(most_swells)
+    :over_par(shortest_win, par) => "{describe_shortest_win(shortest_win)} {ask_for_par(par)}"
   }
 }
 
-pub fn describe_trial_win(swells: Int, draft: Draft, shortest_win: List<Swell>?) -> Text {
-  built = "Built in {swells.with_noun("swell", "swells")}."
-  fewest = shortest_win?.size else return "{built} {ask_for_win(draft)}"
-  if draft.par is some(par) and fewest > par { return "{built} {ask_for_par(par)}" }
-  "{built} It's ready to share."
+pub fn describe_trial_win(swells: Int, readiness: Readiness) -> Text {
+  next_step = match readiness {
+    :ready(_) => "It's ready to share."
+    :not_won(most_swells) => ask_for_win(most_swells)
+    :over_par(_, par) => ask_for_par(par)
+  }
+
+  "Built in {swells.with_noun("swell", "swells")}. {next_step}"
 }
 
-fn ask_for_win(draft: Draft) -> Text {
-  most: Int = draft.par else longest_win
-  "To share it, first win a trial in at most {most.with_noun("swell", "swells")}."
+fn describe_shortest_win(swells: Int) -> Text {
+  "Your shortest win is {swells.with_noun("swell", "swells")}."
+}
+
+fn ask_for_win(most_swells: Int) -> Text {
+  "To share it, first win a trial in at most {most_swells.with_noun("swell", "swells")}."
 }
 
 fn ask_for_par(par: Int) -> Text { "To share it, win in {par} or raise the par." }

@@ -3,7 +3,7 @@
 import json { Json }
 import ./design { Design }
 import ./draft { Draft, Par }
-import ./shared_reef { SharedReef, counts_as_win }
+import ./shared_reef { SharedReef, counts_as_win, longest_win }
 import ./swell { Swell }
 
 // `routes` is keyed by the design's id.
@@ -31,6 +31,28 @@ pub fn TrialWins.shareable(self, draft: Draft) -> SharedReef? {
     == (@shortest(draft.design) is some(route) and route.size <= (draft.par else 30))
 
   SharedReef.checked(draft, try @shortest(draft.design))
+}
+
+// `most_swells` is how long a win may be for the draft to be shared.
+pub type Readiness =
+  | ready(SharedReef)
+  | not_won(most_swells: Int)
+  | over_par(shortest_win: Size, par: Int)
+
+// The answer of `shareable`, with the reason if that's no. The Share button and each sentence about
+// sharing all go by this, so they can't disagree.
+pub fn TrialWins.readiness(self, draft: Draft) -> Readiness {
+  claim match result {
+    :ready(shared) => @shareable(draft) == shared
+    :not_won(most_swells) => @shortest(draft.design) is none and most_swells == (draft.par else 30)
+    :over_par(shortest_win, par) =>
+      @shortest(draft.design)?.size == shortest_win and draft.par == par and shortest_win > par
+  }
+
+  if @shareable(draft) is some(shared) { return :ready(shared) }
+  most_swells: Int = draft.par else longest_win
+  route = @shortest(draft.design) else return :not_won(most_swells)
+  :over_par(route.size, most_swells)
 }
 
 pub fn TrialWins.record(edit self, design: Design, route: [Swell]) {

@@ -11,7 +11,7 @@ import ./words {
 
 pub view Briefing() {
   <section class="briefing">
-    <h2><small>"{venue_title(play.venue)} "</small><bdi>{play.chart.name}</bdi></h2>
+    <h2><small>"{venue_title(play.venue)} "</small><bdi>{play.reef_name}</bdi></h2>
     <p>
       {play.chart.note}
       if play.venue is :trial(_) {

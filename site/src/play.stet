@@ -9,6 +9,7 @@ import ./kept
 import ./progress
 import ./roll { Roll }
 import ./rules/charts { charts }
+import ./rules/draft { Draft }
 import ./rules/game { Game }
 import ./rules/island { largest_island }
 import ./rules/pilot { Advice, advise }
@@ -17,11 +18,13 @@ import ./rules/swell { Swell }
 import ./rules/venue { Venue }
 import ./sound
 
-// The reef as it was when it was opened. Another tab may since have changed a trial's name or par.
-pub var opened = Venue.numbered(1)
-
-pub live venue = @opened.given(drafting.draft)
+// These two change only when a reef is opened.
+pub var venue = Venue.numbered(1)
 pub live chart = @venue.chart()
+
+// These two also follow a name or a par that another tab gives the draft during a trial.
+pub live draft_on_trial: Draft? = @venue.draft_on_trial(drafting.draft)
+pub live reef_name: Text = @draft_on_trial?.name else @chart.name
 
 pub var game = charts[0].new_game()
 
@@ -88,7 +91,7 @@ action report_damage() {
 
 fn open(wanted: Venue) {
   leave_position()
-  @opened = wanted
+  @venue = wanted
   @game = @chart.new_game()
   @history.clear()
   if kept.game_on(wanted)?.resume(@game) is some(resumed) {

@@ -10,8 +10,7 @@ import ./rules/shared_reef { SharedReef }
 import ./sheet { Sheet }
 
 // Whether the reef that's being tried or drawn can be shared.
-pub live readiness =
-  progress.readiness(if play.venue is :trial(draft) { draft } else { drafting.draft })
+pub live readiness = progress.readiness(play.draft_on_trial else drafting.draft)
 
 live shareable: SharedReef? = if @readiness is :ready(shared) { shared } else { none }
 

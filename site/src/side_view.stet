@@ -19,7 +19,7 @@ pub live lane = if @inspected is some(place) {
 pub fn inspect(place: Place) { @inspected = place }
 
 task follow_aim {
-  restart on play.aim, play.opened
+  restart on play.aim, play.venue
 
   @inspected = none
 }

@@ -2,7 +2,7 @@
 import browser
 import icons { Icon }
 import router
-import ./address
+import ./address { Destination }
 import ./collection
 import ./ending { StarRating }
 import ./picture/map { draw_thumbnail }
@@ -12,7 +12,6 @@ import ./rules/charts { charts }
 import ./rules/game { stars_for }
 import ./rules/reef_code { read_code }
 import ./rules/uncharted { last_reef }
-import ./rules/venue { Venue }
 import ./sheet { Sheet }
 
 pub view Atlas(on.close) {
@@ -30,7 +29,7 @@ pub view Atlas(on.close) {
     </header>
     <ol class="atlas">
       for number in 1..=charts.size {
-        <li><ChartLink venue={:numbered(number)} on.open={on.close()}/></li>
+        <li><ChartLink reef={:numbered(number)} on.open={on.close()}/></li>
       }
     </ol>
     <footer>
@@ -59,7 +58,7 @@ view DrawnReefs(on.open) {
         for listing in collection.listings {
           shared = read_code(listing.code) else continue
           <li>
-            <ChartLink venue={:drawn(shared)} on.open={on.open()}/>
+            <ChartLink reef={:drawn(shared)} on.open={on.open()}/>
             <button
               class="remove icon small"
               aria-label="Remove {shared.draft.name}"
@@ -74,12 +73,13 @@ view DrawnReefs(on.open) {
   </section>
 }
 
-view ChartLink(venue: Venue, on.open) {
-  live chart = venue.chart()
+view ChartLink(reef: Destination, on.open) {
+  live venue = reef.venue()
+  live chart = @venue.chart()
 
   <a
-    href={address.of(venue)}
-    aria-current={if address.screen == :playing and venue.is_same_reef(play.venue) { "page" }}
+    href={address.of(reef)}
+    aria-current={if address.screen == :playing and @venue.is_same_reef(play.venue) { "page" }}
     on.click={on.open()}
   >
     <canvas
@@ -92,10 +92,10 @@ view ChartLink(venue: Venue, on.open) {
       }
     ></canvas>
     <strong>
-      if venue is :numbered(number) { "{number}. {@chart.name}" } else { <bdi>{@chart.name}</bdi> }
+      if reef is :numbered(number) { "{number}. {@chart.name}" } else { <bdi>{@chart.name}</bdi> }
     </strong>
     <small>
-      if progress.best_at(venue) is some(best) {
+      if progress.best_at(@venue) is some(best) {
         "Best {best}, par {@chart.par()}"
         <StarRating stars={stars_for(best, @chart.par())}/>
       } else {

@@ -75,7 +75,7 @@ task follow_address {
   // sound.
   if router.arrival != :replaced { report_damage.stop() }
   if address.reef is some(wanted) {
-    return open(if address.screen == :trial { :trial(drafting.draft) } else { wanted })
+    return open(if address.screen == :trial { :trial(drafting.draft) } else { wanted.venue() })
   }
 
   if address.is_damaged { report_damage() }

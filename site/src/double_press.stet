@@ -6,14 +6,33 @@ import browser
 const longest_gap = 500.0
 const widest_slip = 40.0
 
-// The end of the latest press, if it was off the drawing screen, and so may have brought that up.
-// Presses that could edit are passed over, so that a triple click's last is dropped too.
+// A view says which zone an element is in by its `data-zone`, and the innermost one counts.
+pub type Zone =
+  // The parts of the drawing screen that edit the draft when they're pressed.
+  | editing
+  // The rest of that screen.
+  | drawing
+  // Anywhere else, such as a dialog or the screen of play.
+  | elsewhere
+
+// The end of the press that may just have brought up the drawing screen.
 var release: PointerEvent? = none
 
 pub fn note_release(event: PointerEvent) {
-  pressed = browser.event_of(event.handle)?.target?.as<Element>() else return
-  if pressed.closest(".drawing :is(.squares, .tools)") is not none { return }
-  @release = if pressed.closest(".drawing") is none { event } else { none }
+  match zone_of(event) {
+    :elsewhere => @release = event
+
+    // The player has seen the drawing screen, so whatever comes next is meant.
+    :drawing => @release = none
+
+    // This may itself have been blind, and then so may a third press that follows it.
+    :editing => {}
+  }
+}
+
+fn zone_of(event: PointerEvent) -> Zone {
+  marked = browser.event_of(event.handle)?.target?.as<Element>()?.closest("[data-zone]")
+  Zone.from_name(marked?.get_attribute("data-zone") else "") else :elsewhere
 }
 
 // Whether this press follows, at once and in the same place, one on something that has gone since.

@@ -2,7 +2,7 @@
 import browser
 import icons { Icon }
 import ./address
-import ./double_press
+import ./double_press { Zone }
 import ./drafting
 import ./easel { Easel }
 import ./help { DepthKey }
@@ -20,7 +20,7 @@ import ./words {
 }
 
 pub view Drawing() {
-  <main class="game drawing">
+  <main class="game" data-zone={Zone.drawing.name}>
     <div class="essentials">
       <Particulars/>
       <Stage><Easel/></Stage>
@@ -78,7 +78,7 @@ fn is_all_selected(input: HTMLInputElement) -> Bool {
 }
 
 view Edits() {
-  <ToolRow>
+  <ToolRow data-zone={Zone.editing.name}>
     <EditButton disabled={not drafting.can_undo} on.press={drafting.take_back()}>
       <Icon name={icons.undo_2}/>"Undo"
     </EditButton>

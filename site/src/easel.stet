@@ -1,7 +1,7 @@
 // What lies over the map while it's drawn: the tools in the sea round it, and a button on each
 // square.
 import icons { Icon }
-import ./double_press
+import ./double_press { Zone }
 import ./drafting
 import ./picture/geometry { Point, center_of, places_between }
 import ./picture/seabed { band_at, deep_water }
@@ -72,6 +72,7 @@ pub view Easel() {
     class="squares"
     role="group"
     aria-label="Squares"
+    data-zone={Zone.editing.name}
     on.pointermove={follow_drag(event)}
     on.pointerup={end_drag(event)}
     on.pointercancel={end_drag(event)}

@@ -89,4 +89,4 @@ pub view Tools() {
   </ToolRow>
 }
 
-pub view ToolRow(children: view()) { <div class="tools">children()</div> }
+pub view ToolRow(children: view(), ...div) {<div class="tools" ...>children()</div>}

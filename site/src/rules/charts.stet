@@ -1,27 +1,6 @@
 // The twelve charted reefs. notation.stet says how to read their drawings.
-import ./game { Game }
+import ./chart { Chart }
 import ./notation { read_reef, read_route }
-import ./reef { Reef }
-import ./swell { Swell }
-
-// `route` is the shortest way that's known to build the island. Only a drawn reef can have a
-// `chosen_par`.
-pub data Chart {
-  name: Text,
-  note: Text,
-  reef: Reef,
-  goal: Int,
-  route: List<Swell>,
-  chosen_par: Size? = none,
-}
-
-pub fn Chart.par(self) -> Size { @chosen_par else @route.size }
-
-pub fn Chart.new_game(self) -> Game {
-  claim result.reef == @reef and result.goal == @goal and result.swells.is_empty()
-
-  Game(@reef, @goal)
-}
 
 pub const charts: List<Chart> = [
   Chart {

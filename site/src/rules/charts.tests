@@ -1,3 +1,4 @@
+import ./game { Game }
 import ./helpers { played }
 import ./swell { every_swell }
 

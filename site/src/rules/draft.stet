@@ -1,7 +1,7 @@
 // A reef as its maker draws it: a design with a name, and perhaps a par.
 import json { Json }
 import unicode
-import ./charts { Chart }
+import ./chart { Chart }
 import ./design { Design }
 import ./reef { Reef }
 import ./swell { Swell }

@@ -82,6 +82,17 @@ pub fn Game.after(self, swell: Swell) -> Game {
   next
 }
 
+// The game that the first `count` swells give.
+pub spec fn game_after(start: Game, swells: [Swell], count: Int) -> Game {
+  require 0 <= count <= swells.size
+
+  if count == 0 {
+    start
+  } else {
+    game_after(start, swells, count - 1).after(swells[count - 1])
+  }
+}
+
 pub type Stars = Int where 1 <= it <= 3
 
 // How many swells over par still earn two stars.

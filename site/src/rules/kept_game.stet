@@ -1,6 +1,6 @@
 // What's kept of a game between visits, and the game that comes back from it.
 import json { Json }
-import ./game { Game }
+import ./game { Game, game_after }
 import ./swell { Swell }
 
 // Only the swells are kept, so nothing can come back that the rules wouldn't give.
@@ -16,17 +16,6 @@ pub fn KeptGame.new(game: Game) -> KeptGame {
   }
 
   if game.outcome() == :nesting { KeptGame {} } else { KeptGame { swells: game.swells } }
-}
-
-// The game that the first `count` swells give.
-pub spec fn game_after(start: Game, swells: [Swell], count: Int) -> Game {
-  require 0 <= count <= swells.size
-
-  if count == 0 {
-    start
-  } else {
-    game_after(start, swells, count - 1).after(swells[count - 1])
-  }
 }
 
 // No swell comes after the game is over, and it doesn't end in a win.

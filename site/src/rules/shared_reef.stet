@@ -1,9 +1,8 @@
 // A drawn reef that's fit to share, since it comes with a win.
-import ./charts { Chart }
+import ./chart { Chart }
 import ./design { Design }
 import ./draft { Draft }
-import ./game { Game }
-import ./kept_game { game_after }
+import ./game { Game, game_after }
 import ./swell { Swell }
 
 pub const longest_win = 30

@@ -1,7 +1,8 @@
 // The reefs beyond the twelve charts. Each grows from its number, so it's the same for everyone.
 // Addresses and saved results rely on that, so published.tests pins what comes out.
 import random { Rng }
-import ./charts { Chart, charts }
+import ./chart { Chart }
+import ./charts { charts }
 import ./game { Game }
 import ./grid { Place, column_of, neighbors, place_at, row_of, square_count }
 import ./island { largest_island }

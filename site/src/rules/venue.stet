@@ -1,5 +1,5 @@
 // Where a game is played.
-import ./charts { Chart }
+import ./chart { Chart }
 import ./draft { Draft }
 import ./shared_reef { SharedReef }
 import ./uncharted { ReefNumber, chart_for }

@@ -33,7 +33,7 @@ view Nesting() {
 }
 
 fn next_reef() -> Int {
-  if play.venue is :numbered(number) { number + 1 } else { progress.logbook.first_unfinished() }
+  if play.venue is :numbered(number) { number + 1 } else { progress.first_unfinished() }
 }
 
 view TrialWon() {

@@ -10,7 +10,7 @@ import ./rules/venue { Venue }
 fn key_of(venue: Venue) -> Text? {
   claim (result is none) == (venue is :trial(_))
 
-  // So it's never the logbook's key.
+  // So it's never the key of the bests.
   claim if result is some(text) { text.starts_with("breakers-game-") }
 
   match venue {

@@ -39,7 +39,7 @@ const first_aim = Swell { side: :west, size: :small }
 // The swell whose forecast is on the map.
 pub var aim = first_aim
 
-// A swell that's still crossing the map. `game` and the logbook already have its result, and
+// A swell that's still crossing the map. `game` and the bests already have its result, and
 // `before` and `best_before` are what the page goes on showing until the wave has passed.
 pub data Rolling { before: Game, best_before: Size?, roll: Roll, began: MonotonicTime }
 
@@ -79,7 +79,7 @@ task follow_address {
   }
 
   if address.is_damaged { report_damage() }
-  router.replace("?reef={progress.logbook.first_unfinished()}")
+  router.replace("?reef={progress.first_unfinished()}")
 }
 
 action report_damage() {

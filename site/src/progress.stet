@@ -1,23 +1,22 @@
 // The results that the browser keeps between visits.
 import storage
+import ./rules/bests { DrawnBests, NumberedBests }
 import ./rules/draft { Draft }
-import ./rules/drawn_bests { DrawnBests }
 import ./rules/game { Game }
-import ./rules/logbook { Logbook }
 import ./rules/shared_reef { counts_as_win }
 import ./rules/swell { Swell }
 import ./rules/trial_wins { Readiness, TrialWins }
 import ./rules/venue { Venue }
 
-live saved = storage.slot("breakers-logbook", Logbook())
+live numbered_bests = storage.slot("breakers-logbook", NumberedBests())
 live drawn_bests = storage.slot("breakers-drawn-bests", DrawnBests())
 live trial_wins = storage.slot("breakers-draft-wins", TrialWins())
 
-pub live logbook = @saved.value
+pub fn first_unfinished() -> Int { @numbered_bests.value.first_unfinished() }
 
 pub fn best_at(venue: Venue) -> Size? {
   match venue {
-    :numbered(number) => @logbook.fewest_swells.get(number)
+    :numbered(number) => @numbered_bests.value.best_on(number)
     :drawn(shared) => @drawn_bests.value.best_on(shared.draft.design)
     :trial(_) => none
   }
@@ -32,7 +31,7 @@ pub fn record(venue: Venue, won: Game) {
 
   swells = won.swells.size
   match venue {
-    :numbered(number) => @saved.change(it => it.record(number, swells))
+    :numbered(number) => @numbered_bests.change(it => it.record(number, swells))
     :drawn(shared) => @drawn_bests.change(it => it.record(shared.draft.design, swells))
     :trial(draft) => if counts_as_win(draft.design, won.swells) {
       @trial_wins.change(it => it.record(draft.design, won.swells))

@@ -5,7 +5,8 @@ import ./rules/draft { Draft }
 import ./rules/kept_game { KeptGame }
 import ./rules/notation { read_route }
 
-// These are spelled out again here, so that a test fails if the page changes one.
+// These are spelled out again here, so that a test fails if the page changes one. The logbook is
+// the numbered reefs' bests.
 pub const logbook_key = "breakers-logbook"
 pub const draft_key = "breakers-draft"
 
